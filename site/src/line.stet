@@ -1,0 +1,146 @@
+// A line is a chain of links, each of which is one unit long. A shape only says which way each link
+// heads, so no change of shape can stretch the line, break it or give it a branch.
+import math { pi, tau }
+import ./point { Bounds, Point }
+
+pub const max_length = 4000
+
+// A length is a count of links. On the map, a link is 100 meters.
+pub type Length = Int where 1 <= it <= max_length
+
+// The points are the joints of the chain, in order, and the first is at the origin.
+pub type Line { pub readonly headings: List<F64>, pub readonly points: List<Point> }
+  claim 1 <= @headings.size <= max_length
+  claim @points.size == @headings.size + 1
+  claim every i in 0..@headings.size { is_link(@points[i], @points[i + 1]) }
+
+// Whether two points are one unit apart, allowing for rounding.
+spec fn is_link(a: Point, b: Point) -> Bool {
+  ((b.x - a.x) * (b.x - a.x) + (b.y - a.y) * (b.y - a.y) - 1.0).abs() <= 1e-9
+}
+
+// Each heading is in radians, clockwise from east.
+pub fn Line.new(take headings: List<F64>) -> Line {
+  require 1 <= headings.size <= max_length
+  claim identical(result.headings, headings)
+
+  var points: List<Point> = [Point {}]
+  for done, heading in headings {
+    invariant points.size == done + 1
+    invariant points[done].x.abs() <= 2.0 * F64(done) and points[done].y.abs() <= 2.0 * F64(done)
+    invariant every i in 0..done { is_link(points[i], points[i + 1]) }
+
+    points.push(next_joint(points[done], unit_step(heading.cos(), heading.sin())))
+  }
+
+  Line { headings, points }
+}
+
+fn next_joint(joint: Point, step: Point) -> Point {
+  proved require joint.x.abs() <= 1e4 and joint.y.abs() <= 1e4
+  proved require step.x.abs() <= 1.25 and step.y.abs() <= 1.25
+  proved require (step.x * step.x + step.y * step.y - 1.0).abs() <= 1e-14
+  claim is_link(joint, result)
+  claim result.x.abs() <= joint.x.abs() + 1.5 and result.y.abs() <= joint.y.abs() + 1.5
+
+  next = Point { x: joint.x + step.x, y: joint.y + step.y }
+  prove (next.x - joint.x - step.x).abs() <= 1e-11 and (next.y - joint.y - step.y).abs() <= 1e-11
+  proof rounding_keeps_unit(step.x, step.y, next.x - joint.x, next.y - joint.y)
+  next
+}
+
+proof fn rounding_keeps_unit(x: F64, y: F64, near_x: F64, near_y: F64) {
+  require x.abs() <= 1.25 and y.abs() <= 1.25 and near_x.abs() <= 1.5 and near_y.abs() <= 1.5
+  require (x * x + y * y - 1.0).abs() <= 1e-14
+  require (near_x - x).abs() <= 1e-11 and (near_y - y).abs() <= 1e-11
+  claim (near_x * near_x + near_y * near_y - 1.0).abs() <= 1e-9
+
+  prove (near_x * near_x - x * x).abs() <= 1e-10
+  prove (near_y * near_y - y * y).abs() <= 1e-10
+}
+
+// Dividing by the length makes a step one unit long, however accurate sin and cos may be. One that
+// came from a heading that isn't a number goes east.
+fn unit_step(x: F64, y: F64) -> Point {
+  claim (result.x * result.x + result.y * result.y - 1.0).abs() <= 1e-14
+  claim result.x.abs() <= 1.25 and result.y.abs() <= 1.25
+
+  if not (x.abs() <= 1.0 and y.abs() <= 1.0) { return Point { x: 1.0 } }
+  length = (x * x + y * y).sqrt()
+  if length < 0.9 { return Point { x: 1.0 } }
+  Point { x: x / length, y: y / length }
+}
+
+// A line of the given length that has the same shape as `path`, whatever the size of that is.
+pub fn Line.along(path: [Point], length: Length) -> Line {
+  claim result.length() == length
+
+  marks = spaced_evenly(path, length)
+  Line(List.filled_by(length, i => (marks[i + 1] - marks[i]).angle()))
+}
+
+pub fn Line.length(self) -> Length { @headings.size }
+pub fn Line.start(self) -> Point { @points[0] }
+pub fn Line.end(self) -> Point { @points[@headings.size] }
+pub fn Line.bounds(self) -> Bounds { Bounds.around(@points) }
+
+// How far the line reaches from west to east.
+pub fn Line.span(self) -> F64 { @bounds().width() }
+
+// The sum of all its turns, left and right alike, in degrees.
+pub fn Line.turning(self) -> F64 {
+  var total = 0.0
+  for i in 1..@headings.size {
+    total += shortest_turn(@headings[i] - @headings[i - 1]).abs()
+  }
+
+  total.to_degrees()
+}
+
+// The same direction as `angle`, but no more than half a turn either way.
+pub fn shortest_turn(angle: F64) -> F64 { (angle + pi).floor_mod(tau) - pi }
+
+pub fn path_length(path: [Point]) -> F64 {
+  var total = 0.0
+  for i in 1..path.size { total += path[i - 1].distance(path[i]) }
+  total
+}
+
+// The points that cut `path` into `count` parts of equal length, including both of its ends.
+pub fn spaced_evenly(path: [Point], count: Length) -> List<Point> {
+  require path.size > 0
+  claim result.size == count + 1
+
+  spacing = path_length(path) / F64(count)
+  var marks = List<Point>(), at = 0, passed = 0.0
+  for i in 0..count {
+    wanted = spacing * F64(i)
+    while at + 2 < path.size and passed + path[at].distance(path[at + 1]) < wanted {
+      passed += path[at].distance(path[at + 1])
+      at += 1
+    }
+
+    (from, to) = (path[at], path[min(at + 1, path.size - 1)])
+    marks.push(from.toward(to, (wanted - passed) / max(from.distance(to), 1e-9)))
+  }
+
+  marks.push(path[path.size - 1])
+  marks
+}
+
+// Rounds off a path's corners, more so with each pass, and leaves its ends where they are.
+pub fn smoothed(take path: List<Point>, passes: Int) -> List<Point> {
+  claim result.size == path.size
+
+  var points = path
+  for _ in 0..passes {
+    var before = points.first() else break
+    for i in 1..points.size - 1 {
+      here = copy points[i]
+      points[i] = here * 0.5 + (before + points[i + 1]) * 0.25
+      before = here
+    }
+  }
+
+  points
+}
