@@ -1,0 +1,26 @@
+.water {
+  fill: color-mix(in oklab, var(--water) var(--wetness), var(--ink));
+  stroke: color-mix(in oklab, var(--deep-water) var(--wetness), var(--ink));
+  stroke-width: 1.8;
+  stroke-linejoin: round;
+  paint-order: stroke;
+}
+
+/* The glints are uneven, so that nobody can count them to get the length. */
+.current {
+  fill: none;
+  stroke: #fff9;
+  stroke-width: 1.2;
+  stroke-linecap: round;
+  stroke-dasharray: 7 41 3 23 11 67 4 44;
+}
+
+@media (prefers-reduced-motion: no-preference) {
+  .current { animation: flow 7s linear infinite }
+}
+
+@keyframes flow { to { stroke-dashoffset: -200 } }
+
+.source { fill: var(--paper); stroke: var(--deep-water); stroke-width: 2 }
+.holder { fill: var(--ribbon) }
+.nib { fill: var(--gold); stroke: var(--ink); stroke-linejoin: round }

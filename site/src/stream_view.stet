@@ -1,0 +1,25 @@
+// Draws a river, as ink or as water or as anything between.
+import ./layout { Placed }
+import ./paths
+
+// `written` is how much of the line the pen has drawn, and `wetness` how far it has turned to
+// water.
+pub view Stream(stream: Placed, written: F64, wetness: F64) {
+  count = (F64(stream.shape.points.size) * written).to_int_clamped(1, stream.shape.points.size)
+  points = stream.points()[..count].list()
+  widest = (6.5 * stream.scale).clamp(3.0, 11.0)
+  (start_width, end_width) = (2.0 + (widest * 0.4 - 2.0) * wetness, 2.0 + (widest - 2.0) * wetness)
+
+  <g class="stream" style.--wetness="{wetness * 100.0}%">
+    <path class="water" d={paths.band(points, start_width, end_width)}/>
+    <path class="current" d={paths.through(points)} opacity={wetness}/>
+    <circle class="source" cx={stream.source.x} cy={stream.source.y} r={4.5 * wetness}/>
+    if written < 1.0 {
+      tip = points[count - 1]
+      <g class="pen" transform="translate({paths.spot(tip)}) rotate(32)">
+        <path class="holder" d="M-5.5,-34 -7,-60 -2.5,-170 2.5,-170 7,-60 5.5,-34Z"/>
+        <path class="nib" d="M0,0C-2,-10 -8,-16 -7,-24L-5,-35H5L7,-24C8,-16 2,-10 0,0ZV-20"/>
+      </g>
+    }
+  </g>
+}
