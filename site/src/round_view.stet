@@ -2,6 +2,7 @@
 import page
 import ./frame { Frame }
 import ./journey { Round }
+import ./land_view { Land }
 import ./layout { Layout, Stage }
 import ./motion { eased }
 import ./playhead { Playhead }
@@ -41,7 +42,13 @@ pub view RoundView(round: Round) {
   }
 
   <div class="stage">
-    <div class="ruled" style.opacity="{1.0 - @wetness}"></div>
+    <div class="ruled"></div>
+    <div style.opacity="{eased(@playhead.done(:loosening) * 2.0 - 1.0)}">
+      <Land
+        layout={@layout}
+        scale={if @playhead.is_playing() { @layout.scale } else { @frame.scale }}
+      />
+    </div>
     <svg
       class="board"
       viewBox="0 0 {@stage.width} {@stage.height}"

@@ -1,0 +1,58 @@
+// Draws the map that lies under the rivers.
+import ./layout { Layout }
+import ./paths
+import ./point { Point }
+import ./scenery { Scenery }
+
+// The map is drawn at `scale`, and shrinks toward the layout's center.
+pub view Land(layout: Layout, scale: F64) {
+  live scenery = Scenery(layout)
+  live courses = layout.lines.map(line => paths.through(line.points())).join("")
+
+  zoom = scale / layout.scale
+
+  <svg viewBox="0 0 {layout.stage.width} {layout.stage.height}" aria-hidden="true">
+    <g transform="translate({paths.spot(layout.center * (1.0 - zoom))}) scale({zoom})">
+      <path class="valley" d={@courses} stroke-width="92"/>
+      <path class="valley" d={@courses} stroke-width="44"/>
+      <path class="bed" d={@courses}/>
+      <path class="peaks" d={@scenery.peaks}/>
+      <path class="shadows" d={@scenery.shadows}/>
+      <path class="crowns" d={@scenery.crowns}/>
+      <path class="stems" d={@scenery.stems}/>
+      <Sea outline={@scenery.sea}/>
+      for i, lake in @scenery.lakes key i {
+        <ellipse class="lake" cx={lake.x} cy={lake.y} rx="17" ry="12"/>
+      }
+    </g>
+    if not layout.stage.is_narrow() {
+      <Compass at={Point { x: layout.stage.width - 70.0, y: 84.0 }}/>
+    }
+  </svg>
+}
+
+// Copies of the coast, further and further out, stand for the waves.
+view Sea(outline: Str) {
+  <path class="sea" d={outline}/>
+  for offset in [7, 17, 32, 54] {
+    <path
+      class="wave"
+      d={outline}
+      transform="translate({offset})"
+      opacity={0.6 - F64(offset) / 120.0}
+    />
+  }
+}
+
+view Compass(at: Point) {
+  <g class="compass" transform="translate({paths.spot(at)})">
+    <circle r="24"/>
+    for quarter in 0..4 {
+      <g transform="rotate({quarter * 90})">
+        <path d="M0,0 0,-38 6,-6Z" class="shaded"/>
+        <path d="M0,0 0,-38 -6,-6Z"/>
+      </g>
+    }
+    <text y="-45">"N"</text>
+  </g>
+}
