@@ -1,11 +1,22 @@
 // Where things go on the stage. Everything here is in the stage's pixels, and a scale is the number
 // of pixels to a link.
-import ./line { Line }
+import ./line { Length, Line, max_length }
 import ./point { Bounds, Point }
 
 pub data Stage { width: F64 = 1200.0, height: F64 = 560.0 }
 
 pub fn Stage.is_narrow(self) -> Bool { @width < 640.0 }
+
+// The ribbon starts here.
+pub fn Stage.pin(self) -> Point {
+  Point { x: if @is_narrow() { 18.0 } else { 56.0 }, y: @height - max(52.0, @height * 0.17) }
+}
+
+// The ribbon rises to here for the pull, which leaves room for the bends that hang below it.
+pub fn Stage.lane(self) -> Point { Point { x: @pin().x, y: @height * 0.68 } }
+
+// The width that a straight line may take up.
+pub fn Stage.room(self) -> F64 { @width - 2.0 * @pin().x }
 
 // A line as it's drawn, with its first point at `source`.
 pub data Placed { shape: Line, source: Point, scale: F64 }
@@ -45,3 +56,30 @@ pub fn Layout.new(shapes: [Line], stage: Stage) -> Layout {
 }
 
 const stack_gap = 52.0
+
+// Where a place on the map is, when the map is drawn at another scale.
+pub fn Layout.zoomed(self, place: Point, scale: F64) -> Point {
+  @center.toward(place, scale / @scale)
+}
+
+// Once the ribbon is into the last part of its room, the map draws back as it grows. So the ribbon
+// never runs out of room, and the stage's edge gives no hint of the answer.
+const elastic_share = 0.4
+
+pub fn Layout.scale_for_ribbon(self, links: Int) -> F64 {
+  min(@scale, @stage.room() / (F64(links) + @elastic_links()))
+}
+
+// The length of the ribbon whose end is at `x`, at the scale that such a ribbon gets.
+pub fn Layout.ribbon_ending_at(self, x: F64) -> Length {
+  pixels = (x - @stage.pin().x).clamp(0.0, @stage.room() - 0.01)
+  links = max(pixels / @scale, @elastic_links() * pixels / (@stage.room() - pixels))
+  links.round().to_int_clamped(1, max_length)
+}
+
+// How long the ribbon is before it's touched. That says nothing about the river.
+pub fn Layout.slack_ribbon(self) -> Length {
+  @ribbon_ending_at(@stage.pin().x + @stage.room() * 0.16)
+}
+
+fn Layout.elastic_links(self) -> F64 { elastic_share * @stage.room() / @scale }

@@ -1,5 +1,5 @@
 // Helpers for page tests, which measure what's drawn without asking the page's own rules.
-import test_tabs { BrowserTab, css }
+import test_tabs { BrowserTab, css, open_blank_tab }
 import ./point { Point }
 
 pub fn number(text: Str?) -> F64 { (text else "").to_float() else panic("that isn't a number") }
@@ -20,4 +20,23 @@ pub fn measured(points: [Point]) -> F64 {
   }
 
   total
+}
+
+pub fn river_pixels(tab: BrowserTab) -> F64 { measured(drawn(tab, ".current")) }
+pub fn ribbon_pixels(tab: BrowserTab) -> F64 { number(tab.attribute(css(".silk"), "width")) }
+pub fn headline(tab: BrowserTab) -> Text { tab.texts(css(".caption h2")).join("") }
+
+// A tab in which nothing is animated, so that each step's result shows at once.
+pub fn still_tab(address: Str = "/", browser: Str = "tab") -> BrowserTab {
+  tab = open_blank_tab(browser: browser)
+  tab.set_reduced_motion(true)
+  tab.resize(1280, 760)
+  tab.visit(address)
+  tab
+}
+
+pub fn press_map(tab: BrowserTab, at: Point) {
+  tab.point_at(css(".stage"), at.x, at.y)
+  tab.pointer_down()
+  tab.pointer_up()
 }

@@ -1,12 +1,28 @@
-.stage { position: relative; overflow: hidden; background: var(--land); user-select: none }
-.stage > * { position: absolute; inset: 0; width: 100%; height: 100% }
+.stage { position: relative; overflow: hidden; touch-action: none; user-select: none; outline: none }
+.stage.is-open { cursor: pointer }
+.stage:focus-visible :global(.knob) { stroke-width: 5 }
 
-/* The current never stops moving, so it has a layer of its own, and the land isn't painted again. */
-.board { touch-action: none; will-change: transform }
+/* The panel keeps its height whatever it says, so that the map doesn't shift. */
+.panel {
+  display: flex;
+  align-items: center;
+  justify-content: space-between;
+  gap: 0.5rem 2rem;
+  min-height: 7rem;
+  padding: 0.5rem 1.5rem;
+  border-top: 1px solid var(--rule);
+}
 
-.ruled {
-  background:
-    linear-gradient(90deg, transparent 9%, #d9776a66 0 calc(9% + 1px), transparent 0),
-    repeating-linear-gradient(transparent 0 55px, #7fa8c955 0 56px),
-    var(--paper);
+.caption h2 { margin: 0; font-size: 1.75rem; line-height: 1.2 }
+.caption p { margin: 0.2rem 0 0; color: var(--faint-ink) }
+
+.controls { display: flex; flex: none; align-items: center; gap: 1rem }
+.nudges { display: flex; gap: 0.25rem }
+.points { margin: 0; color: var(--faint-ink) }
+.points strong { font: 2.5rem/1 var(--font-heading); color: var(--ribbon) }
+
+@media (width < 56rem) {
+  .panel { flex-direction: column; align-items: stretch; min-height: 11.5rem; padding: 0.75rem 1rem }
+  .caption h2 { font-size: 1.35rem }
+  .controls { justify-content: space-between; gap: 0.5rem }
 }

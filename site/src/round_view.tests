@@ -1,0 +1,110 @@
+import test_tabs { css, open_blank_tab, open_tab, wait }
+import ./reading { drawn, headline, number, press_map, ribbon_pixels, river_pixels, still_tab }
+
+with test_tabs
+
+test "the verdict agrees with the river and the ribbon as they were drawn" {
+  tab = still_tab()
+  press_map(tab, Point { x: each(700.0, 1100.0), y: 480.0 })
+  ratio = ribbon_pixels(tab) / river_pixels(tab)
+  links = drawn(tab, ".current").size - 1
+  percent = ((ratio - 1.0).abs() * 100.0).round().to_int_clamped(0, 999)
+  tab.click("Pull it straight")
+  expect headline(tab) == "{percent}% {if ratio < 1.0 { "short" } else { "too long" }}"
+  expect tab.texts(css(".points strong")) == ["{max(0, 100 - 2 * percent)}"]
+  expect tab.has_text(css(".caption"), "is {links / 10}.{links % 10} km long")
+  expect tab.texts(css(".of-guess"))
+    == ["Your ribbon, {(ratio * F64(links) / 10.0).to_fixed(1)} km"]
+}
+
+test "against the ribbon, the river keeps its length through the pull, and ends straight on it" {
+  tab = open_tab("/")
+  tab.resize(1280, 760)
+  tab.set_frame_rate(5)
+  tab.press("enter")
+  press_map(tab, Point { x: 640.0, y: 480.0 })
+  ratio = river_pixels(tab) / ribbon_pixels(tab)
+  tab.click("Pull it straight")
+  var pulling_frames = 0
+  for _ in 0..18 {
+    wait(400ms)
+    expect (river_pixels(tab) / ribbon_pixels(tab)).is_near(ratio, 0.001)
+    if headline(tab) == "Pulling, bend by bend…" { pulling_frames += 1 }
+  }
+
+  points = drawn(tab, ".current")
+  expect pulling_frames >= 8 and tab.is_focused("Next river")
+  expect tab.attribute(css(".ribbon"), "transform")
+    == "translate({points[0].x.to_fixed(2)},{points[0].y.to_fixed(2)})"
+  expect points.all(point => point.y == points[0].y and point.x < 1280.0)
+}
+
+test "the ribbon's end follows the pointer until it's let go" {
+  tab = still_tab()
+  expect tab.is_disabled("Pull it straight") and tab.is_visible("Drag to stretch")
+  tab.point_at(css(".stage"), 240.0, 480.0)
+  tab.pointer_down()
+  for x in [500.0, 1050.0, 900.0] {
+    tab.point_at(css(".stage"), x, 450.0)
+    expect (56.0 + ribbon_pixels(tab)).is_near(x, 2.0)
+  }
+
+  tab.pointer_up()
+  tab.point_at(css(".stage"), 300.0, 450.0)
+  expect (56.0 + ribbon_pixels(tab)).is_near(900.0, 2.0)
+  expect tab.is_enabled("Pull it straight") and not tab.is_visible("Drag to stretch")
+}
+
+test "a drag that leaves the stage stops at the ribbon's limits" {
+  tab = still_tab()
+  tab.point_at(css(".stage"), 240.0, 480.0)
+  tab.pointer_down()
+  tab.point_at(css(".stage"), 1279.0, 620.0)
+  expect tab.attribute("Your guess", "aria-valuetext") == "400.0 km"
+  tab.point_at(css(".stage"), 1.0, -20.0)
+  expect tab.attribute("Your guess", "aria-valuetext") == "0.1 km"
+}
+
+test "a second finger doesn't take the ribbon, and an interrupted touch doesn't hold on to it" {
+  tab = open_blank_tab()
+  tab.add_touch_screen()
+  tab.set_reduced_motion(true)
+  tab.resize(390, 800)
+  tab.visit("/")
+  tab.finger_down(css(".stage"), 200.0, 300.0)
+  tab.finger_down(css(".stage"), 90.0, 300.0, finger: 2)
+  expect (18.0 + ribbon_pixels(tab)).is_near(200.0, 2.0)
+  tab.cancel_touch()
+  tab.finger_down(css(".stage"), 120.0, 300.0)
+  expect (18.0 + ribbon_pixels(tab)).is_near(120.0, 2.0)
+}
+
+test "the keys and the small buttons move the ribbon, and Enter pulls" {
+  tab = still_tab()
+  tab.press("enter")
+  expect headline(tab).starts_with("How long is the")
+  tab.press("right")
+  start = number(tab.attribute("Your guess", "aria-valuenow"))
+  tab.press("shift+right")
+  tab.press("left")
+  tab.click("A little more")
+  tab.click("A little more")
+  tab.click("A little less")
+  expect number(tab.attribute("Your guess", "aria-valuenow")) == start + 100.0
+  tab.press_in("Your guess", "enter")
+  expect tab.is_focused("Next river")
+}
+
+test "a press skips an animation without guessing, and can't change an answer" {
+  tab = open_tab("/")
+  tab.resize(1280, 760)
+  press_map(tab, Point { x: 900.0, y: 300.0 })
+  expect tab.count(css(".pen")) == 0 and tab.is_disabled("Pull it straight")
+  press_map(tab, Point { x: 900.0, y: 300.0 })
+  tab.click("Pull it straight")
+  answer = tab.texts(css(".of-guess"))
+  press_map(tab, Point { x: 300.0, y: 300.0 })
+  press_map(tab, Point { x: 300.0, y: 300.0 })
+  tab.press_in("Your guess", "right")
+  expect tab.is_visible("Next river") and answer.size == 1 and tab.texts(css(".of-guess")) == answer
+}

@@ -1,0 +1,27 @@
+// What the page says about a round.
+import ./river { River }
+import ./score { Guess }
+
+pub data Words { headline: Text, detail: Text }
+
+pub fn km(links: F64) -> Text { "{(links / 10.0).to_fixed(1)} km" }
+
+pub fn question(river: River) -> Words {
+  Words {
+    headline: "How long is the {river.name}?",
+    detail: "Stretch the ribbon until it looks as long as the river would be, pulled straight.",
+  }
+}
+
+pub fn verdict(river: River, guess: Guess) -> Words {
+  times = (F64(river.length()) / max(river.span(), 1.0)).to_fixed(1)
+  Words {
+    headline: miss(guess, "short", "too long"),
+    detail: "The {river.name} is {km(F64(guess.actual))} long, which is {times} times its span.",
+  }
+}
+
+fn miss(guess: Guess, under: Str, over: Str) -> Text {
+  if guess.percent_off() == 0 { return "Spot on!" }
+  "{guess.percent_off()}% {if guess.is_short() { under } else { over }}"
+}
