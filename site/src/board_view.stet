@@ -1,17 +1,17 @@
 // Draws one frame of a round: the paper, the map, the rivers and the guess.
 import ./frame { Frame }
 import ./land_view { Land }
-import ./layout { Layout, Placed }
-import ./marks_view { Grip, Label, Ribbon }
+import ./layout { Layout, Placed, Stage }
+import ./marks_view { Flag, Grip, Label, Ribbon, Stake }
 import ./motion { eased }
 import ./playhead { Playhead }
 import ./point { Point }
 import ./river { River }
-import ./score { Guess }
+import ./score { Guess, Kind }
 import ./stream_view { Stream }
 import ./wording { km }
 
-pub view Board(rivers: List<River>, layout: Layout, playhead: Playhead, guess: Guess?) {
+pub view Board(rivers: List<River>, layout: Layout, playhead: Playhead, tool: Kind, guess: Guess?) {
   live frame = Frame(rivers, layout, playhead, guess)
 
   stage = layout.stage
@@ -22,7 +22,9 @@ pub view Board(rivers: List<River>, layout: Layout, playhead: Playhead, guess: G
     <Land layout={layout} scale={@frame.map_scale}/>
   </div>
   <svg class="layer board" viewBox="0 0 {stage.width} {stage.height}" aria-hidden="true">
-    if playhead.is_past(:loosening) {
+    if tool == :flag and playhead.is_past(:lifting) and guess is some(flag) {
+      <Ribbon pin={@frame.pin} width={F64(flag.given) * @frame.scale}/>
+    } else if tool == :ribbon and playhead.is_past(:loosening) {
       <Stretched layout={layout} frame={@frame} playhead={playhead} guess={guess}/>
     }
     for i, stream in @frame.streams key i {
@@ -32,6 +34,9 @@ pub view Board(rivers: List<River>, layout: Layout, playhead: Playhead, guess: G
         wetness={eased(loosened)}
       />
       <Name river={rivers[i]} stream={stream} layout={layout} playhead={playhead}/>
+    }
+    if tool == :flag and playhead.is_past(:loosening) and guess is some(flag) {
+      <Planted stream={@frame.streams[0]} guess={flag} stage={stage} playhead={playhead}/>
     }
   </svg>
 }
@@ -72,4 +77,27 @@ view Stretched(layout: Layout, frame: Frame, playhead: Playhead, guess: Guess?) 
       tone="of-guess"
     />
   }
+}
+
+// The flag stays on its own link of the river, and so it rides along with the pull.
+view Planted(stream: Placed, guess: Guess, stage: Stage, playhead: Playhead) {
+  foot = stream.at(min(guess.given, stream.shape.length()))
+
+  if playhead.act == :settled {
+    middle = stream.source.toward(stream.mouth(), 0.5)
+    <Stake at={middle}/>
+    <Label
+      at={middle + Point { y: 62.0 }}
+      words="Halfway, {km(F64(guess.actual) / 2.0)}"
+      stage={stage}
+      tone="of-water"
+    />
+    <Label
+      at={foot - Point { y: 66.0 }}
+      words="Your flag, {km(F64(guess.given))}"
+      stage={stage}
+      tone="of-guess"
+    />
+  }
+  <Flag at={foot}/>
 }

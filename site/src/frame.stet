@@ -28,10 +28,18 @@ pub fn Frame.new(rivers: [River], layout: Layout, playhead: Playhead, guess: Gue
     else => river.course
   })
 
-  // The map draws back only when a river is about to outgrow the stage, which keeps the suspense.
-  reach = shapes.map(shape => shape.bounds().right).max() else 1.0
-  scale = min(layout.scale_for_ribbon(guess?.given else 0), layout.stage.room() / max(reach, 1.0))
   lifted = eased(playhead.done(:lifting))
+  scale = if guess is some(ribbon) and ribbon.kind == :ribbon {
+    // The map draws back only when the river is about to outgrow it, which keeps the suspense.
+    min(
+      layout.scale_for_ribbon(ribbon.given),
+      layout.stage.room() / max(shapes[0].bounds().right, 1.0),
+    )
+  } else {
+    longest = rivers.map(river => river.length()).max() else 1
+    layout.scale + (min(layout.scale, layout.stage.room() / F64(longest)) - layout.scale) * lifted
+  }
+
   streams = List.filled_by(shapes.size, i => {
     spring = layout.zoomed(layout.lines[i].source, scale)
     Placed { shape: shapes[i], source: spring.toward(layout.stage.lane(), lifted), scale }

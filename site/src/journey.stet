@@ -17,6 +17,10 @@ pub fn Round.rivers(self) -> List<River> {
   }
 }
 
+pub fn Round.first_tool(self) -> Kind {
+  if self is :single(_, tool) { tool } else { :pick }
+}
+
 // Whether the round has two rivers, of which the wider is also the longer, or is the shorter.
 spec fn has_wider_longer(round: Round) -> Bool {
   round is :pair(p)

@@ -26,3 +26,7 @@
 .centered { text-anchor: middle }
 .of-water { fill: var(--deep-water) }
 .of-guess { fill: var(--ribbon) }
+
+.pennant { fill: var(--ribbon) }
+.pole { stroke: var(--ink); stroke-width: 2.5; stroke-linecap: round }
+.stake { stroke: var(--deep-water); stroke-width: 2.5; stroke-linecap: round }

@@ -23,6 +23,17 @@ pub view Grip(at: Point, is_untouched: Bool) {
   </g>
 }
 
+pub view Flag(at: Point) {
+  <g class="flag" transform="translate({spot(at)})">
+    <path class="pennant" d="M0,-52c10,-5 18,7 32,3l-8,9 9,9c-14,4 -22,-8 -33,-3z"/>
+    <path class="pole" d="M0,0v-54"/>
+    <circle class="knob" r="5"/>
+  </g>
+}
+
+// A stake that marks the true middle of a straight river.
+pub view Stake(at: Point) { <path class="stake" d="M{spot(at)}m0,-16v58"/> }
+
 // A label that's centered on a point, but is kept inside the stage.
 pub view Label(at: Point, words: Str, stage: Stage, tone: Literal = "plain") {
   half = min(F64(words.char_count()) * 4.4 + 8.0, stage.width / 2.0)

@@ -9,7 +9,7 @@ import ./line { max_length }
 import ./motion
 import ./playhead { Playhead }
 import ./point { Point }
-import ./score { Guess }
+import ./score { Guess, Kind }
 import ./wording { Words }
 
 // This outlasts a round, so that the next one starts at the right size.
@@ -27,6 +27,7 @@ task measure {
 // to go on from the verdict.
 pub view RoundView(round: Round, answer: Guess?, on.answer: Guess, children: view()) {
   var playhead = Playhead { act: if answer is none { :writing } else { :settled } }
+  var tool = round.first_tool()
   var draft: Guess? = none
   var held_pointer: Int? = none
 
@@ -66,7 +67,7 @@ pub view RoundView(round: Round, answer: Guess?, on.answer: Guess, children: vie
 
   fn follow(event: PointerEvent) {
     if @is_open and @held_pointer == event.id {
-      @draft = aim.stretched_to(Point { x: event.x, y: event.y }, @rivers[0], @layout)
+      @draft = aim.pointed_at(Point { x: event.x, y: event.y }, @tool, @rivers[0], @layout)
     }
   }
 
@@ -77,7 +78,11 @@ pub view RoundView(round: Round, answer: Guess?, on.answer: Guess, children: vie
   fn nudge(steps: Int) {
     if answer is not none { return }
     skip_ahead()
-    @draft = aim.nudged(@draft, steps, @rivers[0], @layout)
+    @draft = aim.nudged(@draft, steps, @tool, @rivers[0], @layout)
+  }
+
+  fn take_up(tool: Kind) {
+    if tool != @tool { (@tool, @draft) = (tool, none) }
   }
 
   fn pull() {
@@ -114,7 +119,13 @@ pub view RoundView(round: Round, answer: Guess?, on.answer: Guess, children: vie
     on.pointercancel={let_go(event)}
     on.keydown={hear_key(event)}
   >
-    <Board rivers={@rivers} layout={@layout} playhead={@playhead} guess={answer else @draft}/>
+    <Board
+      rivers={@rivers}
+      layout={@layout}
+      playhead={@playhead}
+      tool={answer?.kind else @tool}
+      guess={answer else @draft}
+    />
   </div>
   <section class="panel">
     if @playhead.act == :settled and answer is some(guess) {
@@ -128,8 +139,16 @@ pub view RoundView(round: Round, answer: Guess?, on.answer: Guess, children: vie
         words={Words { headline: "Pulling, bend by bend…", detail: "Press the map to skip ahead." }}
       />
     } else {
-      <Caption words={wording.question(@rivers[0])}/>
+      <Caption words={wording.question(@rivers[0], @tool)}/>
       <div class="controls">
+        <div class="segmented" role="group" aria-label="Guess with">
+          <button aria-pressed={@tool == :ribbon} on.click={take_up(:ribbon)}>
+            <Icon name={icons.move_horizontal}/>"Ribbon"
+          </button>
+          <button aria-pressed={@tool == :flag} on.click={take_up(:flag)}>
+            <Icon name={icons.flag}/>"Flag"
+          </button>
+        </div>
         <div class="nudges">
           <button class="icon" aria-label="A little less" on.click={nudge(-1)}>
             <Icon name={icons.minus}/>

@@ -1,4 +1,4 @@
-import test_tabs { css, open_blank_tab, open_tab, wait }
+import test_tabs { BrowserTab, css, open_blank_tab, open_tab, wait }
 import ./reading { drawn, headline, number, press_map, ribbon_pixels, river_pixels, still_tab }
 
 with test_tabs
@@ -34,8 +34,7 @@ test "against the ribbon, the river keeps its length through the pull, and ends 
 
   points = drawn(tab, ".current")
   expect pulling_frames >= 8 and tab.is_focused("Next river")
-  expect tab.attribute(css(".ribbon"), "transform")
-    == "translate({points[0].x.to_fixed(2)},{points[0].y.to_fixed(2)})"
+  expect tab.attribute(css(".ribbon"), "transform") == moved_to(points[0])
   expect points.all(point => point.y == points[0].y and point.x < 1280.0)
 }
 
@@ -107,4 +106,45 @@ test "a press skips an animation without guessing, and can't change an answer" {
   press_map(tab, Point { x: 300.0, y: 300.0 })
   tab.press_in("Your guess", "right")
   expect tab.is_visible("Next river") and answer.size == 1 and tab.texts(css(".of-guess")) == answer
+}
+
+fn flag_foot(tab: BrowserTab) -> Text { tab.attribute(css(".flag"), "transform") else "" }
+fn moved_to(point: Point) -> Text { "translate({point.x.to_fixed(2)},{point.y.to_fixed(2)})" }
+
+test "a flag stays on its place in the river, and is judged against the true middle" {
+  tab = still_tab()
+  tab.click("Flag")
+  course = drawn(tab, ".current")
+  (tenths, verdict, points) =
+    each((4, "20% short of halfway", "60"), (5, "Spot on!", "100"), (7, "40% past halfway", "20"))
+  link = (course.size - 1) * tenths / 10
+  press_map(tab, course[link])
+  expect flag_foot(tab) == moved_to(course[link])
+  tab.click("Pull it straight")
+  expect headline(tab) == verdict and tab.texts(css(".points strong")) == [points]
+
+  straight = drawn(tab, ".current")
+  expect flag_foot(tab) == moved_to(straight[link])
+  expect tab.is_visible("Your flag, {link / 10}.{link % 10} km")
+  expect tab.is_visible("Halfway, {(F64(course.size - 1) / 20.0).to_fixed(1)} km")
+  stake = number((tab.attribute(css(".stake"), "d") else "").cut(',').0.replace("M", ""))
+  expect stake.is_near((straight[0].x + straight[straight.size - 1].x) / 2.0, 0.02)
+}
+
+test "a flag can't be nudged past the mouth" {
+  tab = still_tab()
+  tab.click("Flag")
+  press_map(tab, Point { x: 1270.0, y: 300.0 })
+  for _ in 0..3 { tab.press("shift+right") }
+  expect flag_foot(tab) == moved_to(drawn(tab, ".current").last() else Point {})
+}
+
+test "changing tools drops the guess, and pressing the same tool keeps it" {
+  tab = still_tab()
+  press_map(tab, Point { x: 700.0, y: 480.0 })
+  tab.click("Ribbon")
+  expect tab.is_enabled("Pull it straight")
+  tab.click("Flag")
+  expect tab.is_disabled("Pull it straight") and tab.count(css(".ribbon")) == 0
+  expect headline(tab).starts_with("Where is halfway down the")
 }
