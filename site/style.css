@@ -12,6 +12,7 @@
   --water: light-dark(#3f97c2, #62b7e0);
   --deep-water: light-dark(#1b5878, #b4e0f5);
   --ribbon: light-dark(#c2412d, #ee7b62);
+  --silk: light-dark(#f2a18a, #8f4334);
   --gold: light-dark(#d9a441, #d9b25f);
 }
 

@@ -7,6 +7,7 @@ import ./score { Guess }
 const config = site.Config { base: "./" }
 
 var seed = Random.below(1_000_000_000)
+var number = 0
 var answer: Guess? = none
 live rounds = journey.rounds(@seed)
 
@@ -16,12 +17,17 @@ view Page() {
       <h1>"Pull the River Straight"</h1>
     </header>
     <main class="game">
-      <RoundView round={@rounds[0]} key={@seed} answer={@answer} on.answer={@answer = value}>
+      <RoundView
+        round={@rounds[@number % 10]}
+        key={@number}
+        answer={@answer}
+        on.answer={@answer = value}
+      >
         <button
           class="primary"
           autofocus
           on.click={
-            @seed += 1
+            @number += 1
             @answer = none
           }
         >

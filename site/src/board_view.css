@@ -9,3 +9,6 @@
     repeating-linear-gradient(transparent 0 55px, #7fa8c955 0 56px),
     var(--paper);
 }
+
+/* The map fades a little during the pull, so that the river stands out from it. */
+.mist { background: var(--paper) }

@@ -2,8 +2,9 @@
 import ./frame { Frame }
 import ./land_view { Land }
 import ./layout { Layout, Placed, Stage }
-import ./marks_view { Flag, Grip, Label, Ribbon, Stake }
+import ./marks_view { Flag, Grip, Label, Picked, Ribbon, Stake }
 import ./motion { eased }
+import ./pair { is_picked }
 import ./playhead { Playhead }
 import ./point { Point }
 import ./river { River }
@@ -21,6 +22,7 @@ pub view Board(rivers: List<River>, layout: Layout, playhead: Playhead, tool: Ki
   <div class="layer" style.opacity="{eased(loosened * 2.0 - 1.0)}">
     <Land layout={layout} scale={@frame.map_scale}/>
   </div>
+  <div class="layer mist" style.opacity="{0.4 * playhead.done(:lifting)}"></div>
   <svg class="layer board" viewBox="0 0 {stage.width} {stage.height}" aria-hidden="true">
     if tool == :flag and playhead.is_past(:lifting) and guess is some(flag) {
       <Ribbon pin={@frame.pin} width={F64(flag.given) * @frame.scale}/>
@@ -28,7 +30,9 @@ pub view Board(rivers: List<River>, layout: Layout, playhead: Playhead, tool: Ki
       <Stretched layout={layout} frame={@frame} playhead={playhead} guess={guess}/>
     }
     for i, stream in @frame.streams key i {
+      if playhead.is_past(:loosening) and is_picked(rivers[i], guess) { <Picked stream={stream}/> }
       <Stream
+        index={i}
         stream={stream}
         written={min(playhead.done(:writing) * 1.15, 1.0)}
         wetness={eased(loosened)}
@@ -37,6 +41,12 @@ pub view Board(rivers: List<River>, layout: Layout, playhead: Playhead, tool: Ki
     }
     if tool == :flag and playhead.is_past(:loosening) and guess is some(flag) {
       <Planted stream={@frame.streams[0]} guess={flag} stage={stage} playhead={playhead}/>
+    } else if playhead.act == :guessing and tool == :flag {
+      <Label
+        at={Point { x: layout.center.x, y: stage.pin().y }}
+        words="Press the river to plant the flag"
+        stage={stage}
+      />
     }
   </svg>
 }

@@ -42,13 +42,14 @@ pub fn Frame.new(rivers: [River], layout: Layout, playhead: Playhead, guess: Gue
 
   streams = List.filled_by(shapes.size, i => {
     spring = layout.zoomed(layout.lines[i].source, scale)
-    Placed { shape: shapes[i], source: spring.toward(layout.stage.lane(), lifted), scale }
+    lane = layout.stage.lane(shapes.size - 1 - i)
+    Placed { shape: shapes[i], source: spring.toward(lane, lifted), scale }
   })
 
   Frame {
     scale,
     map_scale: scale,
-    pin: layout.stage.pin().toward(layout.stage.lane(), lifted),
+    pin: layout.stage.pin().toward(layout.stage.lane(0), lifted),
     streams,
   }
 }

@@ -12,8 +12,11 @@ pub fn Stage.pin(self) -> Point {
   Point { x: if @is_narrow() { 18.0 } else { 56.0 }, y: @height - max(52.0, @height * 0.17) }
 }
 
-// The ribbon rises to here for the pull, which leaves room for the bends that hang below it.
-pub fn Stage.lane(self) -> Point { Point { x: @pin().x, y: @height * 0.68 } }
+// The ribbon rises to lane 0 for the pull, which leaves room for the bends that hang below it. The
+// northern river of a pair is pulled in lane 1.
+pub fn Stage.lane(self, number: Int) -> Point {
+  Point { x: @pin().x, y: @height * (0.68 - 0.3 * F64(number)) }
+}
 
 // The width that a straight line may take up.
 pub fn Stage.room(self) -> F64 { @width - 2.0 * @pin().x }

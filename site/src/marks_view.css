@@ -1,4 +1,5 @@
-.silk { fill: light-dark(#f2a18a, #8f4334); stroke: var(--ribbon); stroke-width: 2 }
+.picked { fill: none; stroke: var(--silk); stroke-width: 18; stroke-linejoin: round }
+.silk { fill: var(--silk); stroke: var(--ribbon); stroke-width: 2 }
 .stitches { stroke: var(--ribbon); stroke-width: 1 }
 .hem { stroke: var(--ribbon); stroke-width: 2; stroke-linecap: round }
 
@@ -8,7 +9,7 @@
 
 @media (prefers-reduced-motion: no-preference) {
   .pulse { animation: pulse 1.8s ease-out infinite }
-  .label, .grip { animation: appear 0.4s }
+  .label, .grip, .ribbon { animation: appear 0.4s }
 }
 
 @keyframes pulse { from { opacity: 0.5 } to { scale: 2 } }

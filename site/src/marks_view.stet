@@ -1,6 +1,6 @@
 // Draws what's laid on the map: the ribbon, and the names and measurements.
-import ./layout { Stage }
-import ./paths { spot }
+import ./layout { Placed, Stage }
+import ./paths { spot, through }
 import ./point { Point }
 
 pub view Ribbon(pin: Point, width: F64) {
@@ -22,6 +22,9 @@ pub view Grip(at: Point, is_untouched: Bool) {
     <path class="arrows" d="M-5,-6l-6,6 6,6M5,-6l6,6 -6,6"/>
   </g>
 }
+
+// The ribbon lies along whichever river of a pair has been picked.
+pub view Picked(stream: Placed) { <path class="picked" d={through(stream.points())}/> }
 
 pub view Flag(at: Point) {
   <g class="flag" transform="translate({spot(at)})">

@@ -28,6 +28,11 @@ pub fn Pair.pick(self, picked: River) -> Guess {
   Guess { kind: :pick, given: picked.length(), actual: max(@wide.length(), @narrow.length()) }
 }
 
+// The two rivers of a pair never have the same length, so that says which was picked.
+pub fn is_picked(river: River, guess: Guess?) -> Bool {
+  guess is some(pick) and pick.kind == :pick and pick.given == river.length()
+}
+
 // Both kinds of pair set a gentle river against a curlier one, so that style alone gives no hint.
 pub fn make_pair(is_deceptive: Bool, edit rng: Rng) -> Pair {
   claim result.is_deceptive() == is_deceptive

@@ -40,3 +40,17 @@ pub fn press_map(tab: BrowserTab, at: Point) {
   tab.pointer_down()
   tab.pointer_up()
 }
+
+// Makes some guess or other, and pulls.
+pub fn guess_anything(tab: BrowserTab) {
+  press_map(tab, Point { x: 800.0, y: 200.0 })
+  tab.press("enter")
+}
+
+// Plays on until the round that's this many after the present one.
+pub fn play_rounds(tab: BrowserTab, count: Int) {
+  for _ in 0..count {
+    guess_anything(tab)
+    tab.press("enter")
+  }
+}

@@ -7,6 +7,7 @@ import ./journey { Round }
 import ./layout { Layout, Stage }
 import ./line { max_length }
 import ./motion
+import ./pair { Pair, is_picked }
 import ./playhead { Playhead }
 import ./point { Point }
 import ./score { Guess, Kind }
@@ -67,7 +68,7 @@ pub view RoundView(round: Round, answer: Guess?, on.answer: Guess, children: vie
 
   fn follow(event: PointerEvent) {
     if @is_open and @held_pointer == event.id {
-      @draft = aim.pointed_at(Point { x: event.x, y: event.y }, @tool, @rivers[0], @layout)
+      @draft = aim.pointed_at(Point { x: event.x, y: event.y }, @tool, round, @layout)
     }
   }
 
@@ -78,7 +79,7 @@ pub view RoundView(round: Round, answer: Guess?, on.answer: Guess, children: vie
   fn nudge(steps: Int) {
     if answer is not none { return }
     skip_ahead()
-    @draft = aim.nudged(@draft, steps, @tool, @rivers[0], @layout)
+    @draft = aim.nudged(@draft, steps, @tool, round, @layout)
   }
 
   fn take_up(tool: Kind) {
@@ -110,7 +111,7 @@ pub view RoundView(round: Round, answer: Guess?, on.answer: Guess, children: vie
     aria-valuemin="0"
     aria-valuemax={max_length}
     aria-valuenow={@draft?.given else 0}
-    aria-valuetext={if @draft is some(draft) { wording.km(F64(draft.given)) } else { "None yet" }}
+    aria-valuetext={wording.draft(round, @draft)}
     tabindex="0"
     autofocus={@playhead.act != :settled}
     on.pointerdown={press(event)}
@@ -129,7 +130,7 @@ pub view RoundView(round: Round, answer: Guess?, on.answer: Guess, children: vie
   </div>
   <section class="panel">
     if @playhead.act == :settled and answer is some(guess) {
-      <Caption words={wording.verdict(@rivers[0], guess)}/>
+      <Caption words={wording.verdict(round, guess)}/>
       <div class="controls">
         <p class="points"><strong>"{guess.points()}"</strong>" points"</p>
         children()
@@ -139,30 +140,51 @@ pub view RoundView(round: Round, answer: Guess?, on.answer: Guess, children: vie
         words={Words { headline: "Pulling, bend by bend…", detail: "Press the map to skip ahead." }}
       />
     } else {
-      <Caption words={wording.question(@rivers[0], @tool)}/>
+      <Caption words={wording.question(round, @tool)}/>
       <div class="controls">
-        <div class="segmented" role="group" aria-label="Guess with">
-          <button aria-pressed={@tool == :ribbon} on.click={take_up(:ribbon)}>
-            <Icon name={icons.move_horizontal}/>"Ribbon"
-          </button>
-          <button aria-pressed={@tool == :flag} on.click={take_up(:flag)}>
-            <Icon name={icons.flag}/>"Flag"
-          </button>
-        </div>
-        <div class="nudges">
-          <button class="icon" aria-label="A little less" on.click={nudge(-1)}>
-            <Icon name={icons.minus}/>
-          </button>
-          <button class="icon" aria-label="A little more" on.click={nudge(1)}>
-            <Icon name={icons.plus}/>
-          </button>
-        </div>
+        if round is :pair(pair) {
+          <Choices
+            pair={pair}
+            draft={@draft}
+            on.pick={
+              @draft = value
+              skip_ahead()
+            }
+          />
+        } else {
+          <Tools tool={@tool} on.take_up={take_up(value)} on.nudge={nudge(value)}/>
+        }
         <button class="primary" disabled={@draft is none} on.click={pull()}>
-          "Pull it straight"
+          if round is :pair(_) { "Pull them straight" } else { "Pull it straight" }
         </button>
       </div>
     }
   </section>
+}
+
+view Choices(pair: Pair, draft: Guess?, on.pick: Guess) {
+  <div class="segmented" role="group" aria-label="The longer river">
+    for river in pair.rivers() key river.name {
+      <button aria-pressed={is_picked(river, draft)} on.click={on.pick(pair.pick(river))}>
+        {river.name}
+      </button>
+    }
+  </div>
+}
+
+view Tools(tool: Kind, on.take_up: Kind, on.nudge: Int) {
+  <div class="segmented" role="group" aria-label="Guess with">
+    <button aria-pressed={tool == :ribbon} on.click={on.take_up(:ribbon)}>"Ribbon"</button>
+    <button aria-pressed={tool == :flag} on.click={on.take_up(:flag)}>"Flag"</button>
+  </div>
+  <div class="nudges">
+    <button class="icon" aria-label="A little less" on.click={on.nudge(-1)}>
+      <Icon name={icons.minus}/>
+    </button>
+    <button class="icon" aria-label="A little more" on.click={on.nudge(1)}>
+      <Icon name={icons.plus}/>
+    </button>
+  </div>
 }
 
 view Caption(words: Words) {

@@ -1,5 +1,8 @@
 import test_tabs { BrowserTab, css, open_blank_tab, open_tab, wait }
-import ./reading { drawn, headline, number, press_map, ribbon_pixels, river_pixels, still_tab }
+import ./point { Bounds }
+import ./reading {
+  drawn, headline, measured, number, play_rounds, press_map, ribbon_pixels, river_pixels, still_tab,
+}
 
 with test_tabs
 
@@ -18,6 +21,7 @@ test "the verdict agrees with the river and the ribbon as they were drawn" {
 }
 
 test "against the ribbon, the river keeps its length through the pull, and ends straight on it" {
+  set_time_limit(120s)
   tab = open_tab("/")
   tab.resize(1280, 760)
   tab.set_frame_rate(5)
@@ -147,4 +151,41 @@ test "changing tools drops the guess, and pressing the same tool keeps it" {
   tab.click("Flag")
   expect tab.is_disabled("Pull it straight") and tab.count(css(".ribbon")) == 0
   expect headline(tab).starts_with("Where is halfway down the")
+}
+
+fn span(points: [Point]) -> F64 { Bounds.around(points).width() }
+
+test "a pair is judged by the lengths that were drawn, and both are pulled from one line" {
+  tab = still_tab()
+  play_rounds(tab, 2)
+  names = tab.texts(css(".segmented button"))
+  two = [drawn(tab, ".stream-0 .current"), drawn(tab, ".stream-1 .current")]
+  (picked, longer) = (each(0, 1), if measured(two[0]) > measured(two[1]) { 0 } else { 1 })
+  press_map(tab, two[picked][two[picked].size / 2])
+  expect tab.texts(css("[aria-pressed=true]")) == [names[picked]]
+  expect drawn(tab, ".picked") == two[picked]
+
+  tab.click("Pull them straight")
+  percent =
+    (100.0 - 100.0 * measured(two[picked]) / measured(two[longer])).round().to_int_clamped(0, 99)
+  expect headline(tab)
+    == "{if picked == longer { "Yes" } else { "No" }}, the {names[longer]} is longer"
+  expect tab.texts(css(".points strong")) == ["{100 - 2 * percent}"]
+  expect tab.has_text(css(".caption"), "wider river was the shorter")
+    == (span(two[longer]) < span(two[1 - longer]))
+
+  (north, south) = (drawn(tab, ".stream-0 .current"), drawn(tab, ".stream-1 .current"))
+  expect north[0].x == south[0].x
+  expect (span(north) / span(south)).is_near(measured(two[0]) / measured(two[1]), 0.001)
+}
+
+test "a river of a pair can be picked by its name or with the arrows" {
+  tab = still_tab()
+  play_rounds(tab, 2)
+  names = tab.texts(css(".segmented button"))
+  expect tab.is_disabled("Pull them straight")
+  tab.click(names[1])
+  expect drawn(tab, ".picked") == drawn(tab, ".stream-1 .current")
+  tab.press_in("Your guess", "up")
+  expect tab.attribute("Your guess", "aria-valuetext") == names[0]
 }

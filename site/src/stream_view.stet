@@ -4,13 +4,13 @@ import ./paths
 
 // `written` is how much of the line the pen has drawn, and `wetness` how far it has turned to
 // water.
-pub view Stream(stream: Placed, written: F64, wetness: F64) {
+pub view Stream(index: Int, stream: Placed, written: F64, wetness: F64) {
   count = (F64(stream.shape.points.size) * written).to_int_clamped(1, stream.shape.points.size)
   points = stream.points()[..count].list()
   widest = (6.5 * stream.scale).clamp(3.0, 11.0)
   (start_width, end_width) = (2.0 + (widest * 0.4 - 2.0) * wetness, 2.0 + (widest - 2.0) * wetness)
 
-  <g class="stream" style.--wetness="{wetness * 100.0}%">
+  <g class="stream-{index}" style.--wetness="{wetness * 100.0}%">
     <path class="water" d={paths.band(points, start_width, end_width)}/>
     <path class="current" d={paths.through(points)} opacity={wetness}/>
     <circle class="source" cx={stream.source.x} cy={stream.source.y} r={4.5 * wetness}/>

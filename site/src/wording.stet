@@ -1,38 +1,71 @@
 // What the page says about a round.
-import ./river { River }
+import ./journey { Round }
+import ./pair { Pair, is_picked }
 import ./score { Guess, Kind }
 
 pub data Words { headline: Text, detail: Text }
 
 pub fn km(links: F64) -> Text { "{(links / 10.0).to_fixed(1)} km" }
 
-pub fn question(river: River, tool: Kind) -> Words {
-  if tool == :flag {
-    return Words {
+pub fn question(round: Round, tool: Kind) -> Words {
+  match round {
+    :single(river, _) if tool == :flag => Words {
       headline: "Where is halfway down the {river.name}?",
       detail: "Plant the flag where a boat from the source would have half its trip behind it.",
     }
-  }
-
-  Words {
-    headline: "How long is the {river.name}?",
-    detail: "Stretch the ribbon until it looks as long as the river would be, pulled straight.",
+    :single(river, _) => Words {
+      headline: "How long is the {river.name}?",
+      detail: "Stretch the ribbon until it looks as long as the river would be, pulled straight.",
+    }
+    :pair(_) => Words {
+      headline: "Which river is longer?",
+      detail: "Pick one. The river that spans more of the map isn't always the longer.",
+    }
   }
 }
 
-pub fn verdict(river: River, guess: Guess) -> Words {
+// The guess that's being made, for someone who uses a screen reader.
+pub fn draft(round: Round, guess: Guess?) -> Text {
+  if round.rivers().first_where(river => is_picked(river, guess)) is some(river) {
+    return river.name
+  }
+
+  if guess is some(made) { km(F64(made.given)) } else { "None yet" }
+}
+
+pub fn verdict(round: Round, guess: Guess) -> Words {
   length = F64(guess.actual)
-  if guess.kind == :flag {
-    return Words {
+  match round {
+    :single(river, _) if guess.kind == :flag => Words {
       headline: miss(guess, "short of halfway", "past halfway"),
       detail: "The {river.name} is {km(length)} long, so halfway is {km(length / 2.0)} from its source.",
     }
+    :single(river, _) => {
+      times = (length / max(river.span(), 1.0)).to_fixed(1)
+      Words {
+        headline: miss(guess, "short", "too long"),
+        detail: "The {river.name} is {km(length)} long, which is {times} times its span.",
+      }
+    }
+    :pair(pair) => pair_verdict(pair, guess)
+  }
+}
+
+fn pair_verdict(pair: Pair, guess: Guess) -> Words {
+  longer = if pair.is_deceptive() { pair.narrow } else { pair.wide }
+  lesson = if pair.is_deceptive() {
+    "The wider river was the shorter one."
+  } else {
+    "This time the wider river really was longer."
   }
 
-  times = (length / max(river.span(), 1.0)).to_fixed(1)
+  if not guess.is_short() {
+    return Words { headline: "Yes, the {longer.name} is longer", detail: lesson }
+  }
+
   Words {
-    headline: miss(guess, "short", "too long"),
-    detail: "The {river.name} is {km(length)} long, which is {times} times its span.",
+    headline: "No, the {longer.name} is longer",
+    detail: "Your pick was {guess.percent_off()}% short of it. {lesson}",
   }
 }
 
