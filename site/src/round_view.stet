@@ -40,7 +40,7 @@ pub view RoundView(round: Round, answer: Guess?, on.answer: Guess, children: vie
   task play {
     run while @playhead.is_playing()
 
-    if Window.matches_media("(prefers-reduced-motion: reduce)") { skip_ahead() }
+    if Window.matches_media("(prefers-reduced-motion: reduce)") { return skip_ahead() }
     var last_frame = await Window.next_frame()
     loop {
       now = await Window.next_frame()

@@ -1,0 +1,60 @@
+// All that's kept about one player: the journey that they're on, and their record.
+import json { Json }
+import ./journey { round_count }
+import ./record { Sighting }
+import ./score { Guess }
+
+pub type Name = Text where 1 <= it.char_count() <= 24, "A name has 1 to 24 characters."
+
+// `round` counts from 0, and is `round_count` once the journey is over. The round has a guess while
+// its verdict is showing.
+pub type Person {
+  pub name: Name,
+  pub readonly seed: Int,
+  pub readonly round: Int = 0,
+  pub readonly guesses: List<Guess> = [],
+  pub readonly best: Int? = none,
+  pub readonly sightings: List<Sighting> = [],
+}
+  claim 0 <= @round <= @guesses.size <= min(@round + 1, round_count)
+
+pub Person is Json
+
+pub fn Person.new(name: Name, seed: Int) -> Person { Person { name, seed } }
+
+pub fn Person.is_finished(self) -> Bool { @round == round_count }
+
+// The present round is left out, so that the total doesn't give away its verdict.
+pub fn Person.total(self) -> Int { @guesses[..@round].sum(guess => guess.points()) }
+
+// The caller says which round it was showing, since another tab may have moved on.
+pub fn Person.answer(edit self, seed: Int, round: Int, guess: Guess, turning: Int) {
+  spec is_open =
+    seed == old @seed and round == old @round == old @guesses.size and round < round_count
+  claim if is_open { @guesses == old @guesses + [guess] } else { identical(self, old self) }
+
+  if seed != @seed or round != @round or round != @guesses.size or @is_finished() { return }
+  @guesses.push(guess)
+  @note(guess, turning)
+}
+
+// Only a ribbon says how long a river looked.
+fn Person.note(edit self, guess: Guess, turning: Int) {
+  if guess.kind == :ribbon {
+    @sightings.push(Sighting { turning, given: guess.given, actual: guess.actual })
+  }
+}
+
+pub fn Person.go_on(edit self) {
+  claim identical(@guesses, old @guesses)
+
+  if @round == @guesses.size { return }
+  @round += 1
+  if @is_finished() { @best = max(@best else 0, @total()) }
+}
+
+pub fn Person.set_out(edit self, seed: Int) {
+  claim identical(@sightings, old @sightings) and @best == old @best
+
+  if @is_finished() { self = Person { ..self, seed, round: 0, guesses: [] } }
+}

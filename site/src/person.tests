@@ -1,0 +1,33 @@
+const tenth_short = Guess { kind: :ribbon, given: 900, actual: 1000 }
+
+fn travel(edit person: Person, guess: Guess) {
+  for round in 0..round_count {
+    person.answer(person.seed, round, guess, 700)
+    person.go_on()
+  }
+}
+
+test "a round takes one guess, and only from a tab that's showing it" {
+  var person = Person("Ada", 5)
+  person.go_on()
+  person.answer(6, 0, tenth_short, 700)
+  person.answer(5, 1, tenth_short, 700)
+  expect person.round == 0 and person.guesses.is_empty()
+  person.answer(5, 0, tenth_short, 700)
+  person.answer(5, 0, Guess { ..tenth_short, given: 1000 }, 700)
+  expect person.guesses == [tenth_short] and person.total() == 0
+  expect person.sightings == [Sighting { turning: 700, given: 900, actual: 1000 }]
+  person.go_on()
+  person.go_on()
+  expect person.round == 1 and person.total() == 80
+}
+
+test "a worse journey leaves the best alone, and flags stay out of the record" {
+  var person = Person("Ada", 5)
+  travel(edit person, tenth_short)
+  person.set_out(6)
+  person.set_out(7)
+  travel(edit person, Guess { kind: :flag, given: 400, actual: 1000 })
+  expect person.seed == 6 and person.total() == 600 and person.best == 800
+  expect person.sightings.size == 10
+}
