@@ -33,5 +33,37 @@ h1, h2, h3 { font-family: var(--font-heading); font-weight: 500; letter-spacing:
 }
 
 /* The stage takes whatever room the panel under it leaves. */
-.game { display: grid; grid-template: minmax(17rem, 1fr) auto / minmax(0, 1fr) }
+.game { position: relative; display: grid; grid-template: minmax(17rem, 1fr) auto / minmax(0, 1fr) }
 .game button.primary { min-height: 2.75rem; padding-inline: 1.25rem; font-size: 1rem }
+
+.cartouche {
+  position: absolute;
+  inset: 0.75rem auto auto 1.5rem;
+  display: flex;
+  align-items: center;
+  gap: 0.75rem;
+  margin: 0;
+  padding: 0.3rem 0.75rem;
+  border: 1px solid var(--rule);
+  border-radius: 4px;
+  background: var(--paper);
+  font-size: 0.875rem;
+  pointer-events: none;
+
+  @media (width < 40rem) { inset: 0.5rem auto auto 1rem }
+}
+
+/* A screen that's read from top to bottom. */
+.sheet {
+  display: grid;
+  grid-template-columns: minmax(0, 1fr);
+  align-content: start;
+  gap: 1.75rem;
+  width: min(100%, 68rem);
+  margin-inline: auto;
+  padding: 2rem clamp(1rem, 3vw, 1.5rem) 3rem;
+
+  > header { display: flex; flex-wrap: wrap; align-items: center; justify-content: space-between; gap: 1rem }
+  h2 { margin: 0; font-size: clamp(1.6rem, 4vw, 2.4rem); line-height: 1.15 }
+  hgroup p { margin: 0.35rem 0 0; color: var(--faint-ink); font-size: 1rem }
+}

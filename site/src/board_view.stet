@@ -59,14 +59,14 @@ view Name(river: River, stream: Placed, layout: Layout, playhead: Playhead) {
       at={Point { x: bounds.center().x, y: bounds.top - 16.0 }}
       words="The {river.name}"
       stage={layout.stage}
-      tone="of-water"
+      tone="river-name"
     />
   } else if playhead.act == :settled {
     <Label
       at={stream.mouth() - Point { y: 26.0 }}
       words="{river.name}, {km(F64(river.length()))}"
       stage={layout.stage}
-      tone="of-water"
+      tone="river-name"
     />
   }
 }

@@ -25,7 +25,7 @@
 }
 
 .centered { text-anchor: middle }
-.of-water { fill: var(--deep-water) }
+.of-water, .river-name { fill: var(--deep-water) }
 .of-guess { fill: var(--ribbon) }
 
 .pennant { fill: var(--ribbon) }

@@ -37,13 +37,13 @@ pub fn verdict(round: Round, guess: Guess) -> Words {
   length = F64(guess.actual)
   match round {
     :single(river, _) if guess.kind == :flag => Words {
-      headline: miss(guess, "short of halfway", "past halfway"),
+      headline: outcome(guess),
       detail: "The {river.name} is {km(length)} long, so halfway is {km(length / 2.0)} from its source.",
     }
     :single(river, _) => {
       times = (length / max(river.span(), 1.0)).to_fixed(1)
       Words {
-        headline: miss(guess, "short", "too long"),
+        headline: outcome(guess),
         detail: "The {river.name} is {km(length)} long, which is {times} times its span.",
       }
     }
@@ -69,7 +69,13 @@ fn pair_verdict(pair: Pair, guess: Guess) -> Words {
   }
 }
 
-fn miss(guess: Guess, under: Str, over: Str) -> Text {
-  if guess.percent_off() == 0 { return "Spot on!" }
-  "{guess.percent_off()}% {if guess.is_short() { under } else { over }}"
+// How a guess came out, in a few words.
+pub fn outcome(guess: Guess) -> Text {
+  percent = guess.percent_off()
+  match guess.kind {
+    _ if percent == 0 and guess.kind != :pick => "Spot on!"
+    :ribbon => "{percent}% {if guess.is_short() { "short" } else { "too long" }}"
+    :flag => "{percent}% {if guess.is_short() { "short of" } else { "past" }} halfway"
+    :pick => "Picked the {if guess.is_short() { "shorter" } else { "longer" }}"
+  }
 }

@@ -1,0 +1,77 @@
+// The player's journey: the round that they're on, or at the end, how it all went.
+import ./journey { Round, round_count }
+import ./person { Person }
+import ./round_view { RoundView }
+import ./score { Guess, full_marks }
+import ./sketch_view { Sketch }
+import ./state
+import ./wording
+
+live seed = state.player.seed
+live rounds = journey.rounds(@seed)
+
+pub view JourneyView() {
+  player = state.player
+
+  if @rounds.get(player.round) is some(round) {
+    <main class="game">
+      <RoundView
+        key={(player.seed, player.round)}
+        round={round}
+        answer={player.guesses.get(player.round)}
+        on.answer={state.answer(player.seed, player.round, value, round.rivers()[0].turning())}
+      >
+        <button class="primary" autofocus on.click={state.go_on()}>
+          if player.round + 1 < round_count { "Next river" } else { "See how you did" }
+        </button>
+      </RoundView>
+      <Progress player={player}/>
+    </main>
+  } else {
+    <Summary player={player}/>
+  }
+}
+
+view Progress(player: Person) {
+  <p class="cartouche">
+    <span class="stops" aria-hidden="true">
+      for stop in 0..round_count {
+        <i class.passed={stop < player.round} class.here={stop == player.round}></i>
+      }
+    </span>
+    "Round {player.round + 1} of {round_count} · {player.total()} points"
+  </p>
+}
+
+view Summary(player: Person) {
+  best = player.best else 0
+
+  <main class="sheet">
+    <header>
+      <hgroup>
+        <h2>"{player.total()} points out of {round_count * full_marks}"</h2>
+        <p>
+          if player.total() == best {
+            "That's your best journey so far."
+          } else {
+            "Your best is {best}."
+          }
+        </p>
+      </hgroup>
+      <div class="row">
+        <button class="primary" on.click={state.set_out()}>"Set out again"</button>
+      </div>
+    </header>
+    <ol class="log">
+      for i, guess in player.guesses key i { <Entry round={@rounds[i]} guess={guess}/> }
+    </ol>
+  </main>
+}
+
+view Entry(round: Round, guess: Guess) {
+  <li>
+    <Sketch rivers={round.rivers()}/>
+    <h3>{round.rivers().map(river => river.name).join(" and ")}</h3>
+    <p><span>{wording.outcome(guess)}</span><strong>"{guess.points()}"</strong></p>
+  </li>
+}

@@ -1,0 +1,77 @@
+import test_tabs { css, open_tab }
+import ./point { Point }
+import ./reading { drawn, guess_anything, headline, number, press_map, still_tab }
+
+with test_tabs
+
+test "a whole journey adds up, is listed at the end, and leads on to another" {
+  set_time_limit(120s)
+  tab = still_tab()
+  var points = List<Text>(), names = List<Text>(), total = 0.0
+  for round in 1..=10 {
+    guess_anything(tab)
+    expect tab.texts(css(".cartouche")) == ["Round {round} of 10 · {total.to_fixed(0)} points"]
+    points.extend(tab.texts(css(".points strong")))
+    names.push(tab.texts(css(".river-name")).map(label => "{label.cut(',').0}").join(" and "))
+    total += number(points[round - 1])
+    tab.click(if round < 10 { "Next river" } else { "See how you did" })
+  }
+
+  expect tab.texts(css("h2")) == ["{total.to_fixed(0)} points out of 1000"]
+  expect tab.texts(css(".log strong")) == points and tab.texts(css(".log h3")) == names
+  expect tab.is_visible("That's your best journey so far.")
+  tab.click("Set out again")
+  expect tab.texts(css(".cartouche")) == ["Round 1 of 10 · 0 points"]
+  expect headline(tab) != "How long is the {names[0]}?"
+}
+
+test "a reload gives no second try, and comes back to the same river" {
+  tab = still_tab()
+  guess_anything(tab)
+  verdict = headline(tab)
+  tab.reload()
+  expect headline(tab) == verdict and not tab.is_visible("Pull it straight")
+  tab.click("Next river")
+  course = drawn(tab, ".current")
+  tab.reload()
+  expect drawn(tab, ".current") == course and tab.is_visible("Pull it straight")
+}
+
+test "a double click on Next river doesn't answer the next round" {
+  tab = still_tab()
+  guess_anything(tab)
+  tab.double_click("Next river")
+  expect tab.has_text(css(".cartouche"), "Round 2 of 10") and tab.is_disabled("Pull it straight")
+}
+
+test "two tabs on one round end with the one answer" {
+  first = still_tab()
+  guess_anything(first)
+  first.click("Next river")
+  second = still_tab()
+  press_map(second, Point { x: 300.0, y: 480.0 })
+  guess_anything(first)
+  expect headline(second) == headline(first) and not second.is_visible("Pull it straight")
+  second.click("Next river")
+  expect headline(first) == "Which river is longer?"
+}
+
+test "the game goes on when the logbook is damaged" {
+  tab = still_tab()
+  tab.store(
+    :local,
+    "logbook",
+    each("\{", `{"people":[]}`, `{"people":[{"name":"A","seed":1,"round":7}]}`),
+  )
+  tab.reload()
+  guess_anything(tab)
+  expect tab.is_visible("Next river")
+}
+
+test "the game goes on when nothing can be saved" {
+  tab = still_tab()
+  tab.set_storage_full(true)
+  guess_anything(tab)
+  tab.press("enter")
+  expect tab.has_text(css(".cartouche"), "Round 2 of 10")
+}

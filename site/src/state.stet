@@ -1,0 +1,25 @@
+// The logbook, as it's kept in this browser. Every change to it is made here.
+import storage
+import ./logbook { Logbook }
+import ./score { Guess }
+
+fn new_seed() -> Int { Random.below(1_000_000_000) }
+
+var first_seed = new_seed()
+live saved = storage.slot("logbook", Logbook(@first_seed))
+
+pub live book = @saved.value
+pub live player = @book.player()
+
+pub fn answer(seed: Int, round: Int, guess: Guess, turning: Int) {
+  @saved.change(it => it.change_player(person => person.answer(seed, round, guess, turning)))
+}
+
+pub fn go_on() {
+  @saved.change(it => it.change_player(person => person.go_on()))
+}
+
+pub fn set_out() {
+  seed = new_seed()
+  @saved.change(it => it.change_player(person => person.set_out(seed)))
+}
