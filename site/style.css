@@ -5,6 +5,7 @@
 :root {
   --font-heading: "Iowan Old Style", "Palatino Linotype", Palatino, Georgia, "Liberation Serif", serif;
   --paper: light-dark(#fbf6e9, #171c21);
+  --background: var(--paper);
   --land: light-dark(#f1e6c8, #232a2b);
   --rule: light-dark(#d9cba6, #3a4346);
   --ink: light-dark(#232a45, #ece5d2);
@@ -30,6 +31,10 @@ h1, h2, h3 { font-family: var(--font-heading); font-weight: 500; letter-spacing:
   border-bottom: 1px solid var(--rule);
 
   h1 { margin: 0; font-size: 1.5rem; font-style: italic }
+  nav { display: flex; gap: 1.25rem }
+  nav a { padding-block: 0.3rem; border-bottom: 2px solid transparent; color: var(--faint-ink); text-decoration: none }
+  nav a:hover, nav a[aria-current] { color: var(--ink) }
+  nav a[aria-current] { border-color: var(--ribbon) }
 }
 
 /* The stage takes whatever room the panel under it leaves. */
@@ -65,5 +70,7 @@ h1, h2, h3 { font-family: var(--font-heading); font-weight: 500; letter-spacing:
 
   > header { display: flex; flex-wrap: wrap; align-items: center; justify-content: space-between; gap: 1rem }
   h2 { margin: 0; font-size: clamp(1.6rem, 4vw, 2.4rem); line-height: 1.15 }
+  h3 { margin: 0; font-size: 1.25rem }
+  .columns { --gap: 2.5rem }
   hgroup p { margin: 0.35rem 0 0; color: var(--faint-ink); font-size: 1rem }
 }

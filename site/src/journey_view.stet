@@ -59,6 +59,7 @@ view Summary(player: Person) {
         </p>
       </hgroup>
       <div class="row">
+        <a class="button" href="#record">"See your record"</a>
         <button class="primary" on.click={state.set_out()}>"Set out again"</button>
       </div>
     </header>

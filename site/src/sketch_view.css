@@ -1,2 +1,2 @@
-svg { display: block; width: 100%; max-height: 7.5rem }
-path { fill: none; stroke: var(--water); stroke-width: 8; stroke-linecap: round; stroke-linejoin: round }
+svg { display: block; width: 100%; height: 8rem }
+path { fill: none; stroke: var(--water); stroke-width: 6; stroke-linecap: round; stroke-linejoin: round }
