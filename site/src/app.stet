@@ -2,7 +2,9 @@
 // serve the page from any folder.
 import router
 import site
+import widgets/dialog
 import ./journey_view { JourneyView }
+import ./people_view { PlayerButton }
 import ./record_view { RecordView }
 
 const config = site.Config { base: "./" }
@@ -19,10 +21,12 @@ view Page() {
         <a href="#play" aria-current={if @screen == :journey { "page" }}>"Play"</a>
         <a href="#record" aria-current={if @screen == :record { "page" }}>"Record"</a>
       </nav>
+      <PlayerButton/>
     </header>
     match @screen {
       :journey => <JourneyView/>
       :record => <RecordView/>
     }
+    <dialog.ConfirmDialog/>
   </div>
 }

@@ -54,3 +54,9 @@ pub fn play_rounds(tab: BrowserTab, count: Int) {
     tab.press("enter")
   }
 }
+
+pub fn add_player(tab: BrowserTab, name: Str) {
+  tab.click(css(".player"))
+  tab.type(css("dialog input"), name)
+  tab.click("Add player")
+}

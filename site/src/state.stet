@@ -1,6 +1,7 @@
 // The logbook, as it's kept in this browser. Every change to it is made here.
 import storage
 import ./logbook { Logbook }
+import ./person { Name }
 import ./score { Guess }
 
 fn new_seed() -> Int { Random.below(1_000_000_000) }
@@ -22,4 +23,17 @@ pub fn go_on() {
 pub fn set_out() {
   seed = new_seed()
   @saved.change(it => it.change_player(person => person.set_out(seed)))
+}
+
+pub fn choose(name: Text) { @saved.change(it => it.choose(name)) }
+pub fn rename(name: Name) { @saved.change(it => it.rename(name)) }
+
+pub fn join(name: Name) {
+  seed = new_seed()
+  @saved.change(it => it.join(name, seed))
+}
+
+pub fn remove(name: Text) {
+  seed = new_seed()
+  @saved.change(it => it.remove(name, seed))
 }
