@@ -100,6 +100,21 @@ pub fn Line.turning(self) -> F64 {
 // The same direction as `angle`, but no more than half a turn either way.
 pub fn shortest_turn(angle: F64) -> F64 { (angle + pi).floor_mod(tau) - pi }
 
+// Whether a line comes back within `gap` of one of its points. The next few are always close to it,
+// so they don't count.
+pub fn touches_later_reach(points: [Point], from: Int, gap: F64) -> Bool {
+  var later = from + 14
+  while later < points.size {
+    room = points[from].distance(points[later]) - gap
+    if room < 0.0 { return true }
+
+    // A link is one unit long, so it takes this many of them to come near.
+    later += room.to_int_clamped(1, points.size)
+  }
+
+  false
+}
+
 pub fn path_length(path: [Point]) -> F64 {
   var total = 0.0
   for i in 1..path.size { total += path[i - 1].distance(path[i]) }

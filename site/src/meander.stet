@@ -3,7 +3,7 @@
 import math { pi, tau }
 import random { Rng }
 import ./handwriting
-import ./line { Line }
+import ./line { Line, touches_later_reach }
 import ./point { Point }
 import ./river { Curl, River }
 
@@ -83,17 +83,9 @@ pub fn reaches_the_coast(course: Line) -> Bool {
   inland.all(point => point.x < course.end().x - 12.0)
 }
 
-// Neighbors along the course are always close, so they don't count.
 fn crowds_itself(points: [Point]) -> Bool {
-  for i, point in points {
-    var j = i + 14
-    while j < points.size {
-      room = point.distance(points[j]) - bank_gap
-      if room < 0.0 { return true }
-
-      // A link is one unit long, so it takes this many of them to come near.
-      j += room.to_int_clamped(1, points.size)
-    }
+  for i in 0..points.size {
+    if touches_later_reach(points, i, bank_gap) { return true }
   }
 
   false

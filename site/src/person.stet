@@ -15,6 +15,8 @@ pub type Person {
   pub readonly guesses: List<Guess> = [],
   pub readonly best: Int? = none,
   pub readonly sightings: List<Sighting> = [],
+  // Their guesses at scribbled rivers, by each scribble's id.
+  pub readonly visits: Map<Text, Guess> = Map(),
 }
   claim 0 <= @round <= @guesses.size <= min(@round + 1, round_count)
 
@@ -35,6 +37,15 @@ pub fn Person.answer(edit self, seed: Int, round: Int, guess: Guess, turning: In
 
   if seed != @seed or round != @round or round != @guesses.size or @is_finished() { return }
   @guesses.push(guess)
+  @note(guess, turning)
+}
+
+// Only a first guess at a scribble counts, since the pull gives its length away.
+pub fn Person.visit(edit self, id: Str, guess: Guess, turning: Int) {
+  claim if old @visits.has(id) { identical(self, old self) } else { @visits.get(id) == guess }
+
+  if @visits.has(id) { return }
+  @visits[id] = guess
   @note(guess, turning)
 }
 

@@ -1,0 +1,76 @@
+// A river that someone has drawn, and the code that carries it in a link.
+import codec
+import crc
+import math { tau }
+import ./line { Line, path_length, smoothed, spaced_evenly, touches_later_reach }
+import ./person { Name }
+import ./point { Point }
+import ./river { River, min_length }
+
+// This keeps a link under about a thousand characters.
+pub const most_ink = 3000
+
+// A scribble is kept as strides of five links, each of which heads in one of 256 directions. So no
+// code can describe a gap or a fork.
+const stride_links = 5
+type Strides = List<u8> where it.size <= most_ink / stride_links
+
+pub type Scribble { pub readonly name: Name, strides: Strides }
+
+pub type Flaw = too_short | hidden_end | doubles_back
+
+// `path` is measured in links.
+pub fn Scribble.traced(name: Name, path: [Point]) -> Scribble {
+  count = (path_length(path) / F64(stride_links)).to_int_clamped(0, most_ink / stride_links)
+  if count == 0 { return Scribble { name, strides: [] } }
+  marks = spaced_evenly(path, count)
+  Scribble { name, strides: List.filled_by(count, i => direction(marks[i + 1] - marks[i])) }
+}
+
+fn direction(step: Point) -> u8 {
+  u8.wrap((step.angle() / tau * 256.0).round().to_int_clamped(-128, 128))
+}
+
+// The pen's own path is the river's handwriting, and the same path relaxed is its course.
+pub fn Scribble.river(self) -> River fails Flaw {
+  length = @strides.size * stride_links
+  if length < min_length { fail Flaw.too_short }
+  pen = Line(List.filled_by(length, link => F64(@strides[link / stride_links]) * tau / 256.0))
+  course = Line.along(smoothed(pen.points, 30), length)
+  if doubles_back(course.points) { fail Flaw.doubles_back }
+  River.of(@name, smoothed(pen.points, 4), course) else fail Flaw.hidden_end
+}
+
+// A river may cross itself. But one that ran along on top of itself would hide some of its length,
+// and would seem to have a branch.
+fn doubles_back(points: [Point]) -> Bool {
+  var run = 0
+  for i in 0..points.size {
+    run = if touches_later_reach(points, i, 3.0) { run + 1 } else { 0 }
+    if run > 24 { return true }
+  }
+
+  false
+}
+
+// Tells this course from others, whatever it's called.
+pub fn Scribble.id(self) -> Text { crc.crc32(0, @strides).hex(8) }
+
+// The last part is a checksum, since a link that was cut short could pass for a shorter river.
+pub fn Scribble.code(self) -> Text {
+  body = "{codec.base64_url(@name)}.{codec.base64_url(@strides)}"
+  "{body}.{checksum(body)}"
+}
+
+fn checksum(body: Str) -> Text { crc.crc32(0, body).hex(8) }
+
+pub fn Scribble.read(code: Str) -> Scribble? {
+  (body, sum) = code.cut_last('.')
+  if checksum(body) != try sum { return none }
+  (name, strides) = body.cut('.')
+  name_bytes = try codec.from_base64_exact(name, codec.base64_url_safe)
+  Scribble {
+    name: try Name.of(try name_bytes.utf8()),
+    strides: try Strides.of(try codec.from_base64_exact(try strides, codec.base64_url_safe)),
+  }
+}
