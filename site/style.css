@@ -39,7 +39,7 @@ h1, h2, h3 { font-family: var(--font-heading); font-weight: 500; letter-spacing:
 
 /* The stage takes whatever room the panel under it leaves. */
 .game { position: relative; display: grid; grid-template: minmax(17rem, 1fr) auto / minmax(0, 1fr) }
-.game button.primary { min-height: 2.75rem; padding-inline: 1.25rem; font-size: 1rem }
+.game .primary { min-height: 2.75rem; padding-inline: 1.25rem; font-size: 1rem }
 
 .cartouche {
   position: absolute;

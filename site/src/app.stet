@@ -6,12 +6,18 @@ import widgets/dialog
 import ./journey_view { JourneyView }
 import ./people_view { PlayerButton }
 import ./record_view { RecordView }
+import ./scribble_view { ScribbleView }
+import ./visit_view { VisitView }
 
 const config = site.Config { base: "./" }
 
-type Screen = journey | record
+type Screen = journey | scribble | record | visit(code: Text)
 
-live screen = if router.fragment() == "record" { Screen.record } else { Screen.journey }
+live screen: Screen = match router.fragment() {
+  "scribble" => :scribble
+  "record" => :record
+  other => if other.strip_prefix("river=") is some(code) { :visit(code) } else { :journey }
+}
 
 view Page() {
   <div class="app">
@@ -19,13 +25,16 @@ view Page() {
       <h1>"Pull the River Straight"</h1>
       <nav>
         <a href="#play" aria-current={if @screen == :journey { "page" }}>"Play"</a>
+        <a href="#scribble" aria-current={if @screen == :scribble { "page" }}>"Scribble"</a>
         <a href="#record" aria-current={if @screen == :record { "page" }}>"Record"</a>
       </nav>
       <PlayerButton/>
     </header>
     match @screen {
       :journey => <JourneyView/>
+      :scribble => <ScribbleView/>
       :record => <RecordView/>
+      :visit(code) => <VisitView code={code}/>
     }
     <dialog.ConfirmDialog/>
   </div>

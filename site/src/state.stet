@@ -16,6 +16,10 @@ pub fn answer(seed: Int, round: Int, guess: Guess, turning: Int) {
   @saved.change(it => it.change_player(person => person.answer(seed, round, guess, turning)))
 }
 
+pub fn visit(id: Text, guess: Guess, turning: Int) {
+  @saved.change(it => it.change_player(person => person.visit(id, guess, turning)))
+}
+
 pub fn go_on() {
   @saved.change(it => it.change_player(person => person.go_on()))
 }

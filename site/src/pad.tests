@@ -1,0 +1,28 @@
+fn stroke(edit pad: Pad, from: F64, to: F64) {
+  pad.press(Point { x: from })
+  pad.move_to(Point { x: to })
+  pad.lift()
+}
+
+test "a second stroke carries the line on from its end, or else replaces it" {
+  var pad = Pad()
+  stroke(edit pad, 0.0, 100.0)
+  stroke(edit pad, 110.0, 200.0)
+  expect pad.path.map(point => point.x) == [0.0, 100.0, 200.0]
+  stroke(edit pad, 50.0, 90.0)
+  expect pad.path.map(point => point.x) == [50.0, 90.0]
+}
+
+test "a stray tap leaves the line as it was" {
+  var pad = Pad()
+  stroke(edit pad, 0.0, 100.0)
+  stroke(edit pad, 300.0, 305.0)
+  expect pad.path.map(point => point.x) == [0.0, 100.0]
+}
+
+test "the line stops where the ink runs out" {
+  var pad = Pad()
+  stroke(edit pad, 0.0, 4000.0)
+  stroke(edit pad, 3000.0, 3100.0)
+  expect pad.path.map(point => point.x) == [0.0, 3000.0] and pad.ink_left() == 0.0
+}

@@ -1,0 +1,149 @@
+// The screen where a river is scribbled for a friend.
+import browser
+import icons { Icon }
+import unicode
+import ./pad { Pad, reach }
+import ./paths
+import ./person { Name }
+import ./point { Point }
+import ./scribble { Flaw, Scribble, most_ink }
+
+// These outlast the screen, so that a scribble is still there after it has been tried.
+var pad = Pad()
+var typed_name = ""
+
+const usual_name = "Scribble"
+
+// The page writes "the" before a river's name itself.
+fn river_name(typed: Str) -> Name {
+  name = unicode.trim(typed)
+  Name.of(if name.lower_ascii().starts_with("the ") { name[4..].trim() } else { name })
+    else usual_name
+}
+
+fn flaw_of(scribble: Scribble) -> Flaw? {
+  _ = scribble.river() catch flaw { return flaw }
+  none
+}
+
+table advice(flaw: Flaw) -> Str {
+  :too_short    => "That's only a brook. Carry on from the ring to make it a river."
+  :hidden_end   => "A river has one source and one mouth, and both must be clear of the rest. Carry on from the ring, or draw another."
+  :doubles_back => "That runs along on top of itself, so it would seem to fork. Draw another. It may cross itself."
+}
+
+pub view ScribbleView() {
+  var held_pointer: Int? = none
+
+  // Nothing is judged while the pen is down.
+  live is_ready = @held_pointer is none and not @pad.path.is_empty()
+  live scribble = Scribble.traced(river_name(@typed_name), if @is_ready { @pad.path } else { [] })
+  live flaw = flaw_of(@scribble)
+
+  <main class="sheet">
+    <hgroup>
+      <h2>"Scribble a river for a friend"</h2>
+      <p>"Draw it in one line, from source to mouth. Tight curls hide a lot of length."</p>
+    </hgroup>
+    <div class="desk">
+      <Sheet held_pointer={edit @held_pointer}/>
+      <div class="stack">
+        <div class="ink">
+          <label>"Ink" <progress max={most_ink} value={@pad.ink_left()}></progress></label>
+          <button disabled={@pad.path.is_empty()} on.click={@pad = Pad()}>"Clear"</button>
+        </div>
+        <label>
+          "Its name"
+          <input
+            maxlength="24"
+            autocomplete="off"
+            placeholder={usual_name}
+            value={edit @typed_name}
+          />
+        </label>
+        if @flaw is none {
+          <Sharing key={@scribble.code()} code={@scribble.code()}/>
+        } else if @is_ready and @flaw is some(flaw) {
+          <p class="alert warning" role="status">{advice(flaw)}</p>
+        } else {
+          <p class="muted">"When you lift the pen, you'll get a link to send."</p>
+        }
+      </div>
+    </div>
+  </main>
+}
+
+view Sheet(edit held_pointer: Int?) {
+  var size = if Window.size().0 < 640 {
+    Point { x: 400.0, y: 400.0 }
+  } else {
+    Point { x: 660.0, y: 440.0 }
+  }
+
+  // A pen that leaves the sheet runs along its edge.
+  fn place(event: PointerEvent) -> Point {
+    scale = @size.x / event.width
+    Point {
+      x: (event.x * scale).clamp(4.0, @size.x - 4.0),
+      y: (event.y * scale).clamp(4.0, @size.y - 4.0),
+    }
+  }
+
+  fn press(event: PointerEvent) {
+    if event.button != 0 or @held_pointer is not none { return }
+    @held_pointer = event.id
+    @pad.press(place(event))
+  }
+
+  fn lift(event: PointerEvent) {
+    if @held_pointer != event.id { return }
+    @held_pointer = none
+    @pad.lift()
+  }
+
+  <svg
+    class="pad"
+    viewBox="0 0 {@size.x} {@size.y}"
+    role="img"
+    aria-label="A sheet to draw on"
+    on.pointerdown={press(event)}
+    on.pointermove={if @held_pointer == event.id { @pad.move_to(place(event)) }}
+    on.pointerup={lift(event)}
+    on.pointercancel={lift(event)}
+  >
+    if @pad.path.first() is some(source) and @pad.path.last() is some(end) {
+      <path class="line" d={paths.through(@pad.path)}/>
+      <circle class="source" cx={source.x} cy={source.y} r="4"/>
+      if @held_pointer is none {
+        <circle class="ring" cx={end.x} cy={end.y} r={reach * 0.7}/>
+      }
+    } else {
+      <text x={@size.x / 2.0} y={@size.y / 2.0}>"Draw here"</text>
+    }
+  </svg>
+}
+
+view Sharing(code: Text) {
+  var page_address = window.location.href
+  var notice = "The whole river is in the link. Nothing is uploaded."
+
+  link = "{@page_address.cut('#').0}#river={code}"
+
+  <label>"Its link" <input readonly value={link}/></label>
+  <div class="row">
+    <button
+      class="primary"
+      on.click={
+        @notice = if await Clipboard.write(link) {
+          "Copied. Send it to a friend."
+        } else {
+          "This browser wouldn't copy it, so copy it from the box."
+        }
+      }
+    >
+      <Icon name={icons.link}/>"Copy link"
+    </button>
+    <a class="button" href="#river={code}">"Try it yourself"</a>
+  </div>
+  <p class="muted" role="status">{@notice}</p>
+}

@@ -1,0 +1,87 @@
+import test_tabs { BrowserTab, css, open_blank_tab, open_tab }
+import ./reading { add_player, drawn, guess_anything, headline, measured, still_tab }
+
+with test_tabs
+
+fn draw(tab: BrowserTab, corners: [(F64, F64)]) {
+  for i, corner in corners {
+    tab.point_at(css(".pad"), corner.0, corner.1)
+    if i == 0 { tab.pointer_down() }
+  }
+
+  tab.pointer_up()
+}
+
+// It's 300 links east, 200 south and 103 west, of which 600 make whole strides.
+const hook: List<(F64, F64)> = [(100.0, 100.0), (400.0, 100.0), (400.0, 300.0), (297.0, 300.0)]
+
+test "a friend who opens the link gets the river that was drawn" {
+  tab = still_tab("/#scribble")
+  draw(tab, hook)
+  tab.type("Its name", "The Grand Détour")
+  tab.click("Copy link")
+  link = tab.value("Its link")
+  expect tab.copied() == link
+    and link.starts_with("http")
+    and tab.is_visible("Copied. Send it to a friend.")
+
+  friend = still_tab("/#{link.cut('#').1 else ""}", browser: "friend")
+  expect headline(friend) == "How long is the Grand Détour?"
+  course = drawn(friend, ".current")
+  scale = measured(course) / 600.0
+  expect ((course[course.size - 1] - course[0]) / scale).distance(Point { x: 197.0, y: 200.0 })
+    < 6.0
+  guess_anything(friend)
+  expect friend.has_text(
+    css(".caption"),
+    "The Grand Détour is 60.0 km long, which is 2.0 times its span.",
+  )
+}
+
+test "each player gets one guess at a scribble, which goes in their record" {
+  tab = still_tab("/#scribble")
+  draw(tab, hook)
+  tab.click("Try it yourself")
+  guess_anything(tab)
+  (verdict, points) = (headline(tab), tab.texts(css(".points strong")))
+  tab.click("Scribble a river")
+  tab.type("Its name", "Disguise")
+  tab.click("Try it yourself")
+  expect headline(tab) == verdict
+  add_player(tab, "Bo")
+  expect headline(tab) == "How long is the Disguise?"
+  expect tab.texts(css(".cartouche")) == ["A scribbled river · You scored {points[0]}"]
+  tab.click("Record")
+  expect tab.texts(css("tbody td:nth-child(2)")) == ["1", "0"]
+}
+
+test "a ring gets no link until it's carried on to a clear mouth" {
+  tab = still_tab("/#scribble")
+  draw(tab, [(100.0, 100.0), (200.0, 100.0), (200.0, 200.0), (100.0, 200.0)])
+  expect tab.is_visible("Copy link")
+  draw(tab, [(100.0, 200.0), (100.0, 102.0)])
+  expect tab.has_text(css(".alert"), "one source and one mouth") and not tab.is_visible("Copy link")
+  tab.click("Clear")
+  draw(tab, [(50.0, 100.0), (200.0, 100.0), (200.0, 200.0), (100.0, 200.0), (100.0, 102.0)])
+  expect tab.has_text(css(".alert"), "one source and one mouth")
+  draw(tab, [(100.0, 102.0), (100.0, 30.0)])
+  expect tab.is_visible("Copy link") and tab.count(css(".source")) == 1
+}
+
+test "a second finger draws nothing, and an interrupted stroke is kept" {
+  tab = open_blank_tab()
+  tab.add_touch_screen()
+  tab.resize(390, 800)
+  tab.visit("/#scribble")
+  tab.finger_down(css(".pad"), 40.0, 50.0)
+  tab.finger_down(css(".pad"), 40.0, 300.0, finger: 2)
+  tab.finger_move(css(".pad"), 200.0, 300.0, finger: 2)
+  tab.finger_move(css(".pad"), 340.0, 50.0)
+  tab.cancel_touch()
+  expect measured(drawn(tab, ".line")).is_near(300.0, 2.0) and tab.is_visible("Copy link")
+}
+
+test "a damaged link says so" {
+  tab = open_tab(each("/#river=", "/#river=VGVzdA.AAAA.12345678"))
+  expect tab.is_visible("This river has run dry")
+}
