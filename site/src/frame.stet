@@ -1,8 +1,9 @@
 // What the stage shows at one moment of a round. The rivers and the guess share one scale.
-import ./layout { Layout, Placed }
+import ./layout { Layout, Placed, Stage }
+import ./line { Line }
 import ./motion { eased }
 import ./playhead { Playhead }
-import ./point { Point }
+import ./point { Bounds, Point }
 import ./river { River }
 import ./score { Guess }
 
@@ -11,8 +12,8 @@ pub data Frame { scale: F64, map_scale: F64, pin: Point, streams: List<Placed> }
 
 // `layout` has the rivers' courses.
 pub fn Frame.new(rivers: [River], layout: Layout, playhead: Playhead, guess: Guess?) -> Frame {
+  shapes = rivers.map(river => shape_of(river, playhead))
   if not playhead.is_past(:loosening) {
-    shapes = rivers.map(river => motion.loosened(river, playhead.done(:loosening)))
     loose = Layout(shapes, layout.stage)
     return Frame {
       scale: loose.scale,
@@ -22,34 +23,48 @@ pub fn Frame.new(rivers: [River], layout: Layout, playhead: Playhead, guess: Gue
     }
   }
 
-  shapes = rivers.map(river => match playhead.act {
-    :pulling => motion.pulled(river, playhead.share)
-    :plucking | :settled => motion.plucked(river, playhead.done(:plucking))
-    else => river.course
-  })
-
   lifted = eased(playhead.done(:lifting))
-  scale = if guess is some(ribbon) and ribbon.kind == :ribbon {
-    // The map draws back only when the river is about to outgrow it, which keeps the suspense.
-    min(
-      layout.scale_for_ribbon(ribbon.given),
-      layout.stage.room() / max(shapes[0].bounds().right, 1.0),
-    )
-  } else {
-    longest = rivers.map(river => river.length()).max() else 1
-    layout.scale + (min(layout.scale, layout.stage.room() / F64(longest)) - layout.scale) * lifted
-  }
+  scale = scale_for(shapes, layout, guess, lifted)
+  lanes = List.filled_by(shapes.size, i => {
+    kept_in_view(layout.stage.lane(shapes.size - 1 - i), shapes[i].bounds(), scale, layout.stage)
+  })
 
   streams = List.filled_by(shapes.size, i => {
     spring = layout.zoomed(layout.lines[i].source, scale)
-    lane = layout.stage.lane(shapes.size - 1 - i)
-    Placed { shape: shapes[i], source: spring.toward(lane, lifted), scale }
+    Placed { shape: shapes[i], source: spring.toward(lanes[i], lifted), scale }
   })
 
-  Frame {
-    scale,
-    map_scale: scale,
-    pin: layout.stage.pin().toward(layout.stage.lane(0), lifted),
-    streams,
+  Frame { scale, map_scale: scale, pin: layout.stage.pin().toward(lanes[0], lifted), streams }
+}
+
+fn shape_of(river: River, playhead: Playhead) -> Line {
+  claim result.length() == river.length()
+
+  match playhead.act {
+    :writing | :loosening => motion.loosened(river, playhead.done(:loosening))
+    :guessing | :lifting => river.course
+    :pulling => motion.pulled(river, playhead.share)
+    :plucking | :settled => motion.plucked(river, playhead.done(:plucking))
+  }
+}
+
+fn scale_for(shapes: [Line], layout: Layout, guess: Guess?, lifted: F64) -> F64 {
+  room = layout.stage.room()
+  if guess is some(ribbon) and ribbon.kind == :ribbon {
+    // The map draws back only when the river is about to outgrow it, which keeps the suspense.
+    return min(layout.scale_for_ribbon(ribbon.given), room / max(shapes[0].span(), 1.0))
+  }
+
+  longest = shapes.map(shape => shape.length()).max() else 1
+  layout.scale + (min(layout.scale, room / F64(longest)) - layout.scale) * lifted
+}
+
+// A river may reach west of its source, or far to the north or south. Its lane then gives way,
+// until those bends have been drawn out.
+fn kept_in_view(lane: Point, reach: Bounds, scale: F64, stage: Stage) -> Point {
+  margin = 10.0
+  Point {
+    x: max(lane.x, margin - reach.left * scale),
+    y: max(min(lane.y, stage.height - margin - reach.bottom * scale), margin - reach.top * scale),
   }
 }

@@ -1,0 +1,46 @@
+import ./journey
+import ./playhead { Act }
+import ./score { Kind }
+import ./scribble { Scribble }
+
+fn scribbled(corners: [(F64, F64)]) -> List<River> {
+  [
+    Scribble.traced("Test", corners.map(((x, y)) => Point { x, y })).river() catch _ {
+      panic("it's flawed")
+    },
+  ]
+}
+
+fn samples() -> List<List<River>> {
+  westward = scribbled([(600.0, 0.0), (300.0, 100.0), (0.0, 0.0)])
+  southward = scribbled([(0.0, 0.0), (40.0, 200.0), (0.0, 400.0)])
+  [westward, southward] + journey.rounds(1)[..3].map(round => round.rivers())
+}
+
+test "all of each river stays on the stage while it's pulled, however bad the guess" {
+  stage = each(Stage {}, Stage { width: 360.0, height: 400.0 })
+  (kind, given) = each((Kind.ribbon, 1), (Kind.ribbon, 4000), (Kind.flag, 100))
+  for rivers in samples() {
+    layout = Layout(rivers.map(river => river.course), stage)
+    guess = Guess {
+      kind: if rivers.size == 2 { :pick } else { kind },
+      given,
+      actual: rivers[0].length(),
+    }
+
+    for act in [Act.lifting, Act.pulling, Act.settled] {
+      for tenth in 0..10 {
+        for stream in Frame(
+          rivers,
+          layout,
+          Playhead { act, share: F64(tenth) / 10.0 },
+          guess,
+        ).streams {
+          bounds = stream.bounds()
+          expect 0.0 <= bounds.left and bounds.right <= stage.width
+          expect 0.0 <= bounds.top and bounds.bottom <= stage.height
+        }
+      }
+    }
+  }
+}
