@@ -6,6 +6,7 @@
   --font-heading: "Iowan Old Style", "Palatino Linotype", Palatino, Georgia, "Liberation Serif", serif;
   --paper: light-dark(#fbf6e9, #171c21);
   --background: var(--paper);
+  --popover: var(--paper);
   --land: light-dark(#f1e6c8, #232a2b);
   --rule: light-dark(#d9cba6, #3a4346);
   --ink: light-dark(#232a45, #ece5d2);
@@ -27,7 +28,7 @@ h1, h2, h3 { font-family: var(--font-heading); font-weight: 500; letter-spacing:
   flex-wrap: wrap;
   align-items: center;
   gap: 0.25rem 1.5rem;
-  padding: 0.6rem 1.5rem;
+  padding: 0.6rem clamp(1rem, 3vw, 1.5rem);
   border-bottom: 1px solid var(--rule);
 
   h1 { margin: 0; font-size: 1.5rem; font-style: italic }
@@ -39,7 +40,7 @@ h1, h2, h3 { font-family: var(--font-heading); font-weight: 500; letter-spacing:
 
 /* The stage takes whatever room the panel under it leaves. */
 .game { position: relative; display: grid; grid-template: minmax(17rem, 1fr) auto / minmax(0, 1fr) }
-.game .primary { min-height: 2.75rem; padding-inline: 1.25rem; font-size: 1rem }
+.game .primary { min-height: 2.75rem; padding-inline: clamp(0.5rem, 8vw - 1rem, 1.25rem); font-size: clamp(0.875rem, 4vw, 1rem) }
 
 .cartouche {
   position: absolute;

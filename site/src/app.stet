@@ -24,9 +24,15 @@ view Page() {
     <header class="masthead">
       <h1>"Pull the River Straight"</h1>
       <nav>
-        <a href="#play" aria-current={if @screen == :journey { "page" }}>"Play"</a>
-        <a href="#scribble" aria-current={if @screen == :scribble { "page" }}>"Scribble"</a>
-        <a href="#record" aria-current={if @screen == :record { "page" }}>"Record"</a>
+        <a href="#play" aria-current={if @screen == :journey { "page" }}>
+          "Play"
+        </a>
+        <a href="#scribble" aria-current={if @screen == :scribble { "page" }}>
+          "Scribble"
+        </a>
+        <a href="#record" aria-current={if @screen == :record { "page" }}>
+          "Record"
+        </a>
       </nav>
       <PlayerButton/>
     </header>

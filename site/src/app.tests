@@ -1,5 +1,5 @@
 import test_tabs { css, open_blank_tab, open_tab, wait }
-import ./reading { drawn }
+import ./reading { drawn, play_rounds, still_tab }
 
 with test_tabs
 
@@ -19,4 +19,40 @@ test "someone who asks for less motion gets the river at once" {
   tab.set_reduced_motion(true)
   tab.visit("/")
   expect tab.count(css(".pen")) == 0 and drawn(tab, ".current").size > 900
+}
+
+test "every screen fits a phone, and the map keeps its size from question to verdict" {
+  set_time_limit(120s)
+  tab = still_tab()
+  play_rounds(tab, 2)
+  width = each(320, 390)
+  tab.resize(width, 720)
+  for _ in 0..2 {
+    map = tab.bounding_box(css(".stage"))
+    button = tab.bounding_box(css(".panel .primary"))
+    expect button.x + button.width < F64(width) and button.y + button.height < 720.0
+    tab.press("up")
+    tab.press("enter")
+    expect tab.bounding_box(css(".stage")) == map
+    tab.click("Next river")
+  }
+
+  for screen in ["Scribble", "Record", "Play"] {
+    tab.click(screen)
+    expect not tab.overflows_horizontally(css("html"))
+  }
+}
+
+test "the map fits a window that was resized while another screen was showing" {
+  tab = still_tab()
+  tab.click("Record")
+  tab.resize(500, 700)
+  tab.click("Play")
+  wait(100ms)
+  expect (tab.attribute(css(".board"), "viewBox") else "").starts_with("0 0 500 ")
+}
+
+test "pressing things at random never breaks the page" {
+  set_time_limit(120s)
+  still_tab().run_random_steps(60)
 }

@@ -75,3 +75,21 @@ test "the game goes on when nothing can be saved" {
   tab.press("enter")
   expect tab.has_text(css(".cartouche"), "Round 2 of 10")
 }
+
+test "a double click on the pull doesn't skip the verdict" {
+  tab = still_tab()
+  press_map(tab, Point { x: 800.0, y: 480.0 })
+  tab.double_click("Pull it straight")
+  expect tab.has_text(css(".cartouche"), "Round 1 of 10") and tab.is_visible("Next river")
+}
+
+test "a verdict outlasts damage to the logbook, and erasing that opens the round again" {
+  tab = still_tab()
+  guess_anything(tab)
+  tab.store(:local, "logbook", "")
+  expect tab.is_visible("Next river")
+  tab.store(:local, "logbook", none)
+  expect headline(tab).starts_with("How long is the")
+  guess_anything(tab)
+  expect tab.is_visible("Next river")
+}

@@ -6,3 +6,4 @@ li { display: flex; gap: 0.35rem; margin: 0 }
 
 .choice { flex: 1; justify-content: start; min-width: 0 }
 .choice[aria-pressed="true"] { background: var(--land); box-shadow: inset 3px 0 var(--ribbon) }
+h2 { font-size: 1.5rem }

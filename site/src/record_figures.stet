@@ -21,6 +21,7 @@ fn specimen(curl: Curl) -> River {
 pub view Specimens(sightings: List<Sighting>) {
   (gentle, tight) = (typical_share(sightings, :gentle), typical_share(sightings, :tight))
   width = ribbon_width(max(max(gentle else 0, tight else 0), 11_000)) + 16.0
+
   <Specimen curl={:gentle} share={gentle} width={width}/>
   <Specimen curl={:tight} share={tight} width={width}/>
 }
@@ -35,9 +36,13 @@ view Specimen(curl: Curl, share: Share?, width: F64) {
   source = Point { x: 8.0 - bounds.left * specimen_scale, y: 8.0 - bounds.top * specimen_scale }
   pin = Point { x: 8.0, y: bounds.height() * specimen_scale + 42.0 }
   full_width = F64(specimen_links) * specimen_scale
+
   <figure class="specimen-{curl.name}">
     <svg viewBox="0 0 {width} {pin.y + 22.0}" aria-hidden="true">
-      <path class="river" d={paths.through(Placed { shape: @course, source, scale: specimen_scale }.points())}/>
+      <path
+        class="river"
+        d={paths.through(Placed { shape: @course, source, scale: specimen_scale }.points())}
+      />
       if share is some(seen) { <Ribbon pin={pin} width={ribbon_width(seen)}/> }
       <path class="river straight" d={paths.through([pin, pin + Point { x: full_width }])}/>
     </svg>
@@ -54,8 +59,13 @@ view Specimen(curl: Curl, share: Share?, width: F64) {
 // What's off the chart's scale is drawn at its edge.
 const chart_degrees = 12 * 360
 
-fn chart_x(turning: Int) -> F64 { 50.0 + 440.0 * F64(turning.clamp(0, chart_degrees)) / F64(chart_degrees) }
-fn chart_y(share: Int) -> F64 { 170.0 - 140.0 * F64((share - 10_000).clamp(-7500, 7500)) / 7500.0 }
+fn chart_x(turning: Int) -> F64 {
+  50.0 + 440.0 * F64(turning.clamp(0, chart_degrees)) / F64(chart_degrees)
+}
+
+fn chart_y(share: Int) -> F64 {
+  170.0 - 140.0 * F64((share - 10_000).clamp(-7500, 7500)) / 7500.0
+}
 
 table band(curl: Curl) -> (Int, Int) {
   :gentle  => (0, winding_from)
@@ -64,7 +74,11 @@ table band(curl: Curl) -> (Int, Int) {
 }
 
 pub view Chart(sightings: List<Sighting>) {
-  <svg viewBox="0 0 500 360" role="img" aria-label="Each ribbon's length, by how far its river turns">
+  <svg
+    viewBox="0 0 500 360"
+    role="img"
+    aria-label="Each ribbon's length, by how far its river turns"
+  >
     for level in 25..=175 by 25 {
       <path class="grid" class.truth={level == 100} d="M50,{chart_y(level * 100)}H490"/>
       <text x="42" y={chart_y(level * 100) + 4.0} text-anchor="end">"{level}%"</text>
@@ -73,7 +87,9 @@ pub view Chart(sightings: List<Sighting>) {
       <text x={chart_x(circles * 360)} y="330" text-anchor="middle">"{circles}"</text>
     }
     <text x="270" y="353" text-anchor="middle">"The river's bends, added up in full circles"</text>
-    for curl in Curl.all { <Band curl={curl} share={typical_share(sightings, curl)}/> }
+    for curl in Curl.all {
+      <Band curl={curl} share={typical_share(sightings, curl)}/>
+    }
     for i, sighting in sightings key i {
       <circle class="dot" cx={chart_x(sighting.turning)} cy={chart_y(sighting.share())} r="5"/>
     }
@@ -82,9 +98,16 @@ pub view Chart(sightings: List<Sighting>) {
 
 view Band(curl: Curl, share: Share?) {
   (left, right) = (chart_x(band(curl).0), chart_x(band(curl).1))
+
   <path class="grid" d="M{left},30V310M{right},30V310"/>
   <text class="band" x={(left + right) / 2.0} y="18" text-anchor="middle">{curl.label}</text>
   if share is some(typical) {
-    <line class="typical" x1={left + 6.0} x2={right - 6.0} y1={chart_y(typical)} y2={chart_y(typical)}/>
+    <line
+      class="typical"
+      x1={left + 6.0}
+      x2={right - 6.0}
+      y1={chart_y(typical)}
+      y2={chart_y(typical)}
+    />
   }
 }

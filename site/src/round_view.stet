@@ -1,5 +1,4 @@
 // Plays one round: it runs the animation, takes the player's guess, and gives the verdict.
-import icons { Icon }
 import page
 import ./aim
 import ./board_view { Board }
@@ -7,11 +6,11 @@ import ./journey { Round }
 import ./layout { Layout, Stage }
 import ./line { max_length }
 import ./motion
-import ./pair { Pair, is_picked }
+import ./panel_view { Choices, Panel, Points, Tools }
 import ./playhead { Playhead }
 import ./point { Point }
 import ./score { Guess, Kind }
-import ./wording { Words }
+import ./wording
 
 // This outlasts a round, so that the next one starts at the right size.
 var stage = Stage {}
@@ -36,6 +35,14 @@ pub view RoundView(round: Round, answer: Guess?, on.answer: Guess, children: vie
   live layout = Layout(@rivers.map(river => river.course), @stage)
   live bends = @rivers.map(motion.bend_count).max() else 0
   live is_open = answer is none and @playhead.act == :guessing
+  live verdict = if @playhead.act == :settled { answer } else { none }
+  live words = if @verdict is some(guess) {
+    wording.verdict(round, guess)
+  } else if answer is none {
+    wording.question(round, @tool)
+  } else {
+    wording.pulling
+  }
 
   task play {
     run while @playhead.is_playing()
@@ -51,10 +58,13 @@ pub view RoundView(round: Round, answer: Guess?, on.answer: Guess, children: vie
     }
   }
 
-  task begin_pull {
-    run while answer is not none
+  // Another tab may give the answer, or take it away by erasing the logbook.
+  task follow_answer {
+    restart on answer
 
-    if not @playhead.is_past(:guessing) { @playhead = Playhead { act: :lifting } }
+    if (answer is not none) != @playhead.is_past(:guessing) {
+      @playhead = Playhead { act: if answer is none { :guessing } else { :lifting } }
+    }
   }
 
   fn skip_ahead() { @playhead = @playhead.skipped() }
@@ -82,6 +92,11 @@ pub view RoundView(round: Round, answer: Guess?, on.answer: Guess, children: vie
     @draft = aim.nudged(@draft, steps, @tool, round, @layout)
   }
 
+  fn pick(guess: Guess) {
+    skip_ahead()
+    @draft = guess
+  }
+
   fn take_up(tool: Kind) {
     if tool != @tool { (@tool, @draft) = (tool, none) }
   }
@@ -96,7 +111,8 @@ pub view RoundView(round: Round, answer: Guess?, on.answer: Guess, children: vie
     match event.key {
       "ArrowRight" | "ArrowUp" => nudge(stride)
       "ArrowLeft" | "ArrowDown" => nudge(-stride)
-      "Enter" | " " => if event.repeat {} else if @is_open { pull() } else { skip_ahead() }
+      "Enter" | " " if event.repeat => {}
+      "Enter" | " " => if @is_open { pull() } else { skip_ahead() }
       else => return
     }
 
@@ -128,68 +144,19 @@ pub view RoundView(round: Round, answer: Guess?, on.answer: Guess, children: vie
       guess={answer else @draft}
     />
   </div>
-  <section class="panel">
-    if @playhead.act == :settled and answer is some(guess) {
-      <Caption words={wording.verdict(round, guess)}/>
-      <div class="controls">
-        <p class="points"><strong>"{guess.points()}"</strong>" points"</p>
-        children()
-      </div>
-    } else if answer is not none {
-      <Caption
-        words={Words { headline: "Pulling, bend by bend…", detail: "Press the map to skip ahead." }}
-      />
-    } else {
-      <Caption words={wording.question(round, @tool)}/>
-      <div class="controls">
-        if round is :pair(pair) {
-          <Choices
-            pair={pair}
-            draft={@draft}
-            on.pick={
-              @draft = value
-              skip_ahead()
-            }
-          />
-        } else {
-          <Tools tool={@tool} on.take_up={take_up(value)} on.nudge={nudge(value)}/>
-        }
-        <button class="primary" disabled={@draft is none} on.click={pull()}>
-          if round is :pair(_) { "Pull them straight" } else { "Pull it straight" }
-        </button>
-      </div>
-    }
-  </section>
-}
-
-view Choices(pair: Pair, draft: Guess?, on.pick: Guess) {
-  <div class="segmented" role="group" aria-label="The longer river">
-    for river in pair.rivers() key river.name {
-      <button aria-pressed={is_picked(river, draft)} on.click={on.pick(pair.pick(river))}>
-        {river.name}
+  <Panel words={@words}>
+    if @verdict is some(guess) {
+      <Points guess={guess}/>
+      children()
+    } else if answer is none {
+      if round is :pair(pair) {
+        <Choices pair={pair} draft={@draft} on.pick={pick(value)}/>
+      } else {
+        <Tools tool={@tool} on.take_up={take_up(value)} on.nudge={nudge(value)}/>
+      }
+      <button class="primary" disabled={@draft is none} on.click={pull()}>
+        if round is :pair(_) { "Pull them straight" } else { "Pull it straight" }
       </button>
     }
-  </div>
-}
-
-view Tools(tool: Kind, on.take_up: Kind, on.nudge: Int) {
-  <div class="segmented" role="group" aria-label="Guess with">
-    <button aria-pressed={tool == :ribbon} on.click={on.take_up(:ribbon)}>"Ribbon"</button>
-    <button aria-pressed={tool == :flag} on.click={on.take_up(:flag)}>"Flag"</button>
-  </div>
-  <div class="nudges">
-    <button class="icon" aria-label="A little less" on.click={on.nudge(-1)}>
-      <Icon name={icons.minus}/>
-    </button>
-    <button class="icon" aria-label="A little more" on.click={on.nudge(1)}>
-      <Icon name={icons.plus}/>
-    </button>
-  </div>
-}
-
-view Caption(words: Words) {
-  <div class="caption" role="status">
-    <h2>{words.headline}</h2>
-    <p>{words.detail}</p>
-  </div>
+  </Panel>
 }

@@ -12,6 +12,13 @@ import ./scribble { Flaw, Scribble, most_ink }
 var pad = Pad()
 var typed_name = ""
 
+// The sheet's size in links is chosen once, so that turning a phone doesn't cut off the scribble.
+var size = if Window.size().0 < 640 {
+  Point { x: 400.0, y: 400.0 }
+} else {
+  Point { x: 660.0, y: 440.0 }
+}
+
 const usual_name = "Scribble"
 
 // The page writes "the" before a river's name itself.
@@ -43,7 +50,9 @@ pub view ScribbleView() {
   <main class="sheet">
     <hgroup>
       <h2>"Scribble a river for a friend"</h2>
-      <p>"Draw it in one line, from source to mouth. Tight curls hide a lot of length."</p>
+      <p>
+        "Draw it in one line, from source to mouth. If you lift the pen, you can carry on from the ring at its end."
+      </p>
     </hgroup>
     <div class="desk">
       <Sheet held_pointer={edit @held_pointer}/>
@@ -74,12 +83,6 @@ pub view ScribbleView() {
 }
 
 view Sheet(edit held_pointer: Int?) {
-  var size = if Window.size().0 < 640 {
-    Point { x: 400.0, y: 400.0 }
-  } else {
-    Point { x: 660.0, y: 440.0 }
-  }
-
   // A pen that leaves the sheet runs along its edge.
   fn place(event: PointerEvent) -> Point {
     scale = @size.x / event.width
@@ -103,6 +106,7 @@ view Sheet(edit held_pointer: Int?) {
 
   <svg
     class="pad"
+    style.max-width="{80.0 * @size.x / @size.y}dvh"
     viewBox="0 0 {@size.x} {@size.y}"
     role="img"
     aria-label="A sheet to draw on"

@@ -5,6 +5,11 @@ import ./score { Guess, Kind }
 
 pub data Words { headline: Text, detail: Text }
 
+pub const pulling = Words {
+  headline: "Pulling, bend by bend…",
+  detail: "Press the map to skip ahead.",
+}
+
 pub fn km(links: F64) -> Text { "{(links / 10.0).to_fixed(1)} km" }
 
 pub fn question(round: Round, tool: Kind) -> Words {

@@ -1,0 +1,29 @@
+/* The panel keeps its height whatever it says, so that the map doesn't shift. */
+.panel {
+  display: flex;
+  align-items: center;
+  justify-content: space-between;
+  gap: 0.5rem 2rem;
+  min-height: 7rem;
+  padding: 0.5rem 1.5rem;
+  border-top: 1px solid var(--rule);
+}
+
+.caption h2 { margin: 0; font-size: 1.75rem; line-height: 1.2 }
+.caption p { margin: 0.2rem 0 0; color: var(--faint-ink) }
+
+.controls { display: flex; flex: none; align-items: center; gap: 1rem }
+.nudges { display: flex; gap: 0.25rem }
+.points { margin: 0; color: var(--faint-ink) }
+.points strong { font: 2.5rem/1 var(--font-heading); color: var(--ribbon) }
+
+@media (width < 56rem) {
+  .panel { flex-direction: column; align-items: stretch; min-height: 11.5rem; padding: 0.75rem 1rem }
+  .caption h2 { font-size: 1.35rem }
+  .controls { justify-content: space-between; gap: 0.5rem }
+}
+
+@media (width < 24rem) {
+  .panel { min-height: 12.5rem; padding-inline: 0.5rem }
+  .controls { gap: 0.25rem }
+}
