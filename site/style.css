@@ -39,7 +39,7 @@ h1, h2, h3 { font-family: var(--font-heading); font-weight: 500; letter-spacing:
 }
 
 /* The stage takes whatever room the panel under it leaves. */
-.game { position: relative; display: grid; grid-template: minmax(17rem, 1fr) auto / minmax(0, 1fr) }
+.game { position: relative; display: grid; grid-template: minmax(12rem, 1fr) auto / minmax(0, 1fr) }
 .game .primary { min-height: 2.75rem; padding-inline: clamp(0.5rem, 8vw - 1rem, 1.25rem); font-size: clamp(0.875rem, 4vw, 1rem) }
 
 .cartouche {

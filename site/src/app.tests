@@ -25,12 +25,12 @@ test "every screen fits a phone, and the map keeps its size from question to ver
   set_time_limit(120s)
   tab = still_tab()
   play_rounds(tab, 2)
-  width = each(320, 390)
-  tab.resize(width, 720)
+  (width, height) = each((320, 640), (390, 720), (800, 380))
+  tab.resize(width, height)
   for _ in 0..2 {
     map = tab.bounding_box(css(".stage"))
     button = tab.bounding_box(css(".panel .primary"))
-    expect button.x + button.width < F64(width) and button.y + button.height < 720.0
+    expect button.x + button.width < F64(width) and button.y + button.height < F64(height)
     tab.press("up")
     tab.press("enter")
     expect tab.bounding_box(css(".stage")) == map

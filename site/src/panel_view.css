@@ -27,3 +27,10 @@
   .panel { min-height: 12.5rem; padding-inline: 0.5rem }
   .controls { gap: 0.25rem }
 }
+
+/* A phone on its side has no height to spare. */
+@media (height < 32rem) and (width >= 38rem) {
+  .panel { flex-direction: row; align-items: center; gap: 1rem; min-height: 5.5rem; padding: 0 1rem }
+  .caption h2 { font-size: 1.1rem }
+  .caption p { font-size: 0.8rem; line-height: 1.25 }
+}
