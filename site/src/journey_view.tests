@@ -93,3 +93,31 @@ test "a verdict outlasts damage to the logbook, and erasing that opens the round
   guess_anything(tab)
   expect tab.is_visible("Next river")
 }
+
+test "a journey that's short of the best says so, and says how each guess came out" {
+  guesses = [
+    `{"kind":"ribbon","given":1100,"actual":1000}`,
+    `{"kind":"flag","given":400,"actual":1000}`,
+    `{"kind":"pick","given":850,"actual":1000}`,
+    `{"kind":"pick","given":1000,"actual":1000}`,
+    `{"kind":"ribbon","given":1000,"actual":1000}`,
+  ].join(",")
+
+  tab = open_tab("/#record")
+  tab.store(
+    :local,
+    "logbook",
+    `{"people":[{"name":"A","seed":1,"round":10,"best":900,"guesses":[`
+      + "{guesses},{guesses}"
+      + `]}]}`,
+  )
+  tab.click("Play")
+  expect tab.is_visible("820 points out of 1000") and tab.is_visible("Your best is 900.")
+  expect tab.texts(css(".log span"))[..5] == [
+    "10% too long",
+    "20% short of halfway",
+    "Picked the shorter",
+    "Picked the longer",
+    "Spot on!",
+  ]
+}

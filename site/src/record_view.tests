@@ -77,3 +77,16 @@ test "one journey's ribbons are enough for a record, as its words promise" {
   expect tab.count(css(".dot")) == 5
   expect tab.has_text(css("hgroup"), "for 2 tightly curled rivers with those for 2 gentle ones")
 }
+
+test "a player whom curls fool the other way is told so, and their medians are marked" {
+  tab = open_record()
+  tab.click("Playing as Ada")
+  tab.click(css(".choice", text: "Bo"))
+  expect tab.texts(css("h2")) == ["Tight curls lengthen a river by 10% in Bo's mind"]
+  expect tab.count(css(".typical")) == 2
+  for (line, dot) in [(1, 1), (2, 3)] {
+    median = css(".typical:nth-of-type({line})")
+    level = tab.attribute(css(".dot:nth-of-type({dot})"), "cy")
+    expect tab.attribute(median, "y1") == level and tab.attribute(median, "y2") == level
+  }
+}

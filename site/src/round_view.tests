@@ -16,6 +16,7 @@ test "the verdict agrees with the river and the ribbon as they were drawn" {
   expect headline(tab) == "{percent}% {if ratio < 1.0 { "short" } else { "too long" }}"
   expect tab.texts(css(".points strong")) == ["{max(0, 100 - 2 * percent)}"]
   expect tab.has_text(css(".caption"), "is {links / 10}.{links % 10} km long")
+  expect tab.has_text(css(".river-name"), ", {links / 10}.{links % 10} km")
   expect tab.texts(css(".of-guess"))
     == ["Your ribbon, {(ratio * F64(links) / 10.0).to_fixed(1)} km"]
 }
@@ -131,6 +132,11 @@ test "a flag stays on its place in the river, and is judged against the true mid
   expect flag_foot(tab) == moved_to(straight[link])
   expect tab.is_visible("Your flag, {link / 10}.{link % 10} km")
   expect tab.is_visible("Halfway, {(F64(course.size - 1) / 20.0).to_fixed(1)} km")
+  expect tab.has_text(
+    css(".caption"),
+    "halfway is {(F64(course.size - 1) / 20.0).to_fixed(1)} km from",
+  )
+  expect ribbon_pixels(tab).is_near(straight[link].x - straight[0].x, 0.02)
   stake = number((tab.attribute(css(".stake"), "d") else "").cut(',').0.replace("M", ""))
   expect stake.is_near((straight[0].x + straight[straight.size - 1].x) / 2.0, 0.02)
 }
@@ -171,6 +177,7 @@ test "a pair is judged by the lengths that were drawn, and both are pulled from 
   expect headline(tab)
     == "{if picked == longer { "Yes" } else { "No" }}, the {names[longer]} is longer"
   expect tab.texts(css(".points strong")) == ["{100 - 2 * percent}"]
+  expect tab.has_text(css(".caption"), "Your pick was {percent}% short") == (picked != longer)
   expect tab.has_text(css(".caption"), "wider river was the shorter")
     == (span(two[longer]) < span(two[1 - longer]))
 

@@ -1,5 +1,5 @@
 import test_tabs { BrowserTab, css, open_blank_tab, open_tab }
-import ./reading { add_player, drawn, guess_anything, headline, measured, still_tab }
+import ./reading { add_player, drawn, guess_anything, headline, measured, number, still_tab }
 
 with test_tabs
 
@@ -18,6 +18,7 @@ const hook: List<(F64, F64)> = [(100.0, 100.0), (400.0, 100.0), (400.0, 300.0), 
 test "a friend who opens the link gets the river that was drawn" {
   tab = still_tab("/#scribble")
   draw(tab, hook)
+  expect number(tab.value(css("progress"))).is_near(3000.0 - 603.0, 4.0)
   tab.type("Its name", "The Grand Détour")
   tab.click("Copy link")
   link = tab.value("Its link")
@@ -53,6 +54,9 @@ test "each player gets one guess at a scribble, which goes in their record" {
   expect tab.texts(css(".cartouche")) == ["A scribbled river · You scored {points[0]}"]
   tab.click("Record")
   expect tab.texts(css("tbody td:nth-child(2)")) == ["1", "0"]
+  tab.click("Playing as Bo")
+  tab.click(css(".choice", text: "You"))
+  expect tab.has_text(css("hgroup"), "So far there are 1 and 0.")
 }
 
 test "a ring gets no link until it's carried on to a clear mouth" {
