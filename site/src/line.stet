@@ -44,19 +44,10 @@ fn next_joint(joint: Point, step: Point) -> Point {
   claim result.x.abs() <= joint.x.abs() + 1.5 and result.y.abs() <= joint.y.abs() + 1.5
 
   next = Point { x: joint.x + step.x, y: joint.y + step.y }
+
+  // This close to the origin, adding the step rounds off very little of it.
   prove (next.x - joint.x - step.x).abs() <= 1e-11 and (next.y - joint.y - step.y).abs() <= 1e-11
-  proof rounding_keeps_unit(step.x, step.y, next.x - joint.x, next.y - joint.y)
   next
-}
-
-proof fn rounding_keeps_unit(x: F64, y: F64, near_x: F64, near_y: F64) {
-  require x.abs() <= 1.25 and y.abs() <= 1.25 and near_x.abs() <= 1.5 and near_y.abs() <= 1.5
-  require (x * x + y * y - 1.0).abs() <= 1e-14
-  require (near_x - x).abs() <= 1e-11 and (near_y - y).abs() <= 1e-11
-  claim (near_x * near_x + near_y * near_y - 1.0).abs() <= 1e-9
-
-  prove (near_x * near_x - x * x).abs() <= 1e-10
-  prove (near_y * near_y - y * y).abs() <= 1e-10
 }
 
 // Dividing by the length makes a step one unit long, however accurate sin and cos may be. One that

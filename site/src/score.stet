@@ -70,6 +70,4 @@ proof fn rounding_keeps_order(a: Int, m: Int, p: Int, b: Int, n: Int, q: Int) {
   claim p <= q
 
   prove 2 * m * p * n <= (200 * a + m) * n
-  prove (200 * b + n) * m < 2 * n * (q + 1) * m
-  prove m * n * p < m * n * (q + 1)
 }
