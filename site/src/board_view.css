@@ -1,6 +1,6 @@
 .layer { position: absolute; inset: 0; width: 100%; height: 100%; pointer-events: none }
 
-/* The current never stops moving, so it has a layer of its own, and the land isn't painted again. */
+/* The current moves at every frame, so it has a layer of its own, and the land isn't painted again. */
 .board { will-change: transform }
 
 .ruled {

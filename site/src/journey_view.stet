@@ -21,8 +21,7 @@ pub view JourneyView() {
         answer={player.guesses.get(player.round)}
         on.answer={state.answer(player.seed, player.round, value, round.rivers()[0].turning())}
       >
-        // This takes the place of the button that pulls, so it ignores the rest of a double click.
-        <button class="primary" autofocus on.click={if event.click_count < 2 { state.go_on() }}>
+        <button class="primary" autofocus on.click={state.go_on()}>
           if player.round + 1 < round_count { "Next river" } else { "See how you did" }
         </button>
       </RoundView>

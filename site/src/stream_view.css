@@ -15,8 +15,9 @@
   stroke-dasharray: 7 41 3 23 11 67 4 44;
 }
 
+/* The water comes to rest after a minute, so that a page that's left open doesn't keep painting. */
 @media (prefers-reduced-motion: no-preference) {
-  .current { animation: flow 7s linear infinite }
+  .current { animation: flow 7s linear 9 }
 }
 
 @keyframes flow { to { stroke-dashoffset: -200 } }
