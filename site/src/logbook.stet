@@ -34,7 +34,7 @@ pub fn Logbook.join(edit self, name: Name, seed: Int) {
 pub fn Logbook.can_rename(self, name: Str) -> Bool { (@find(name) else @current) == @current }
 
 pub fn Logbook.rename(edit self, name: Name) {
-  if @can_rename(name) { @people[@current].name = name }
+  if @can_rename(name) { @people[@current].rename(name) }
 }
 
 // Removing the last person leaves a fresh logbook.

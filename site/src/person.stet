@@ -9,7 +9,7 @@ pub type Name = Text where 1 <= it.char_count() <= 24, "A name has 1 to 24 chara
 // `round` counts from 0, and is `round_count` once the journey is over. The round has a guess while
 // its verdict is showing.
 pub type Person {
-  pub name: Name,
+  pub readonly name: Name,
   pub readonly seed: Int,
   pub readonly round: Int = 0,
   pub readonly guesses: List<Guess> = [],
@@ -19,10 +19,25 @@ pub type Person {
   pub readonly visits: Map<Text, Guess> = Map(),
 }
   claim 0 <= @round <= @guesses.size <= min(@round + 1, round_count)
+  claim every method { keeps_guesses(old self, self) }
 
 pub Person is Json
 
+// A guess is final. One at a scribble is kept for good, and one in a journey is kept with its
+// river until that journey is over.
+pub spec fn keeps_guesses(was: Person, now: Person) -> Bool {
+  (every id, guess in was.visits { now.visits.get(id) == guess })
+    and (was.round == round_count
+      or now.seed == was.seed and now.round >= was.round and begins_with(now.guesses, was.guesses))
+}
+
+spec fn begins_with<T: Equal>(whole: [T], start: [T]) -> Bool {
+  start.size <= whole.size and every i, item in start { whole[i] == item }
+}
+
 pub fn Person.new(name: Name, seed: Int) -> Person { Person { name, seed } }
+
+pub fn Person.rename(edit self, name: Name) { @name = name }
 
 pub fn Person.is_finished(self) -> Bool { @round == round_count }
 
@@ -43,6 +58,7 @@ pub fn Person.answer(edit self, seed: Int, round: Int, guess: Guess, turning: In
 // Only a first guess at a scribble counts, since the pull gives its length away.
 pub fn Person.visit(edit self, id: Str, guess: Guess, turning: Int) {
   claim if old @visits.has(id) { identical(self, old self) } else { @visits.get(id) == guess }
+  claim every other, _ in @visits { other == id or (old @visits).has(other) }
 
   if @visits.has(id) { return }
   @visits[id] = guess
@@ -65,7 +81,11 @@ pub fn Person.go_on(edit self) {
 }
 
 pub fn Person.set_out(edit self, seed: Int) {
-  claim identical(@sightings, old @sightings) and @best == old @best
+  claim if old @round == round_count {
+    identical(self, Person { ..old self, seed, round: 0, guesses: [] })
+  } else {
+    identical(self, old self)
+  }
 
   if @is_finished() { self = Person { ..self, seed, round: 0, guesses: [] } }
 }

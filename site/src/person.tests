@@ -31,3 +31,16 @@ test "a worse journey leaves the best alone, and flags stay out of the record" {
   expect person.seed == 6 and person.total() == 600 and person.best == 800
   expect person.sightings.size == 10
 }
+
+test "a guess at a scribble outlasts other scribbles and later journeys" {
+  (exact, flag) = (Guess { ..tenth_short, given: 1000 }, Guess { ..tenth_short, kind: :flag })
+  var person = Person("Ada", 5)
+  person.visit("first", tenth_short, 700)
+  person.visit("second", flag, 700)
+  travel(edit person, flag)
+  person.set_out(6)
+  person.rename("Bo")
+  for id in ["first", "second"] { person.visit(id, exact, 700) }
+  expect person.visits.get("first") == tenth_short and person.visits.get("second") == flag
+  expect person.visits.size == 2 and person.sightings.size == 1
+}

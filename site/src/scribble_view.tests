@@ -1,5 +1,7 @@
 import test_tabs { BrowserTab, css, open_blank_tab, open_tab }
-import ./reading { add_player, drawn, guess_anything, headline, measured, number, still_tab }
+import ./reading {
+  add_player, drawn, guess_anything, headline, measured, number, play_rounds, still_tab,
+}
 
 with test_tabs
 
@@ -57,6 +59,29 @@ test "each player gets one guess at a scribble, which goes in their record" {
   tab.click("Playing as Bo")
   tab.click(css(".choice", text: "You"))
   expect tab.has_text(css("hgroup"), "So far there are 1 and 0.")
+}
+
+test "a guess at a scribble is still final after another scribble, a new journey and a reload" {
+  set_time_limit(120s)
+  tab = still_tab()
+  var played = List<(Text, Text)>()
+  for corners in [hook[..], hook[..2]] {
+    tab.click("Scribble")
+    draw(tab, corners)
+    address = "/#{tab.value("Its link").cut('#').1 else ""}"
+    tab.click("Try it yourself")
+    guess_anything(tab)
+    played.push((address, headline(tab)))
+  }
+
+  tab.click("Play")
+  play_rounds(tab, 10)
+  tab.click("Set out again")
+  tab.reload()
+  for (address, verdict) in played {
+    tab.visit(address)
+    expect headline(tab) == verdict and tab.is_visible("Scribble a river")
+  }
 }
 
 test "a ring gets no link until it's carried on to a clear mouth" {
