@@ -44,3 +44,16 @@ test "a guess at a scribble outlasts other scribbles and later journeys" {
   expect person.visits.get("first") == tenth_short and person.visits.get("second") == flag
   expect person.visits.size == 2 and person.sightings.size == 1
 }
+
+test "a better journey becomes the best only once its last verdict has been seen" {
+  var person = Person("Ada", 5)
+  travel(edit person, tenth_short)
+  person.set_out(6)
+  for round in 0..round_count {
+    person.answer(6, round, Guess { ..tenth_short, given: 1000 - 10 * round }, 700)
+    expect person.best == 800
+    person.go_on()
+  }
+
+  expect person.total() == 910 and person.best == 910
+}
