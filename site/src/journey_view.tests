@@ -56,6 +56,18 @@ test "two tabs on one round end with the one answer" {
   expect headline(first) == "Which river is longer?"
 }
 
+test "a tab that missed the answer can't replace it" {
+  tab = still_tab()
+  tab.store(:local, "logbook", `{"people":[{"name":"A","seed":1}]}`)
+  guess_anything(tab)
+  (verdict, answered) = (headline(tab), tab.stored(:local, "logbook"))
+  tab.store(:local, "logbook", `{"people":[{"name":"A","seed":1}]}`)
+  tab.store(:local, "logbook", answered, is_heard: false)
+  press_map(tab, Point { x: 300.0, y: 480.0 })
+  tab.click("Pull it straight")
+  expect headline(tab) == verdict and tab.stored(:local, "logbook") == answered
+}
+
 test "the game goes on when the logbook is damaged" {
   tab = still_tab()
   tab.store(

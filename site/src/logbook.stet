@@ -1,10 +1,24 @@
 // The people who play in this browser, and whose turn it is.
 import json { Json }
 import unicode
-import ./person { Name, Person }
+import ./person { Name, Person, begins_with, keeps_guesses, records_once }
+import ./score { Guess }
 
 pub type Logbook { pub readonly people: List<Person>, current: Int = 0 }
   claim 0 <= @current < @people.size
+  // Nothing but removing a player takes back a guess of theirs, or a ribbon from their record.
+  claim every pub method except [remove] {
+    @people.size >= old @people.size and every i, was in old @people {
+      keeps_guesses(was, @people[i]) and begins_with(@people[i].sightings, was.sightings)
+    }
+  }
+  // Nothing but a guess adds to a record.
+  claim every pub method except [answer, visit, remove] {
+    every i, person in @people {
+      person.sightings.size
+        == if i < old @people.size { (old @people)[i].sightings.size } else { 0 }
+    }
+  }
 
 pub Logbook is Json
 
@@ -12,10 +26,58 @@ pub fn Logbook.new(seed: Int) -> Logbook { Logbook { people: [Person("You", seed
 
 pub fn Logbook.player(self) -> read Person { @people[@current] }
 
-pub fn Logbook.change_player(edit self, change: fn(edit Person)) {
-  claim every i, person in old @people { i == @current or identical(@people[i], person) }
+// Each move comes with the name of whoever made it. If another tab has given someone else the turn
+// since then, the move is dropped, so that it doesn't become theirs.
+pub fn Logbook.answer(edit self, name: Str, seed: Int, round: Int, guess: Guess, turning: Int) {
+  spec was = old @people[@current]
+  claim only_moves(name, old self, self)
+  claim if was.name == name
+      and was.seed == seed
+      and was.round == round == was.guesses.size
+      and not was.is_finished() {
+    @player().guesses == was.guesses + [guess] and records_once(was, @player(), guess, turning)
+  } else {
+    identical(@player(), was)
+  }
 
-  change(edit @people[@current])
+  @change_player(name, person => person.answer(seed, round, guess, turning))
+}
+
+pub fn Logbook.visit(edit self, name: Str, id: Str, guess: Guess, turning: Int) {
+  spec was = old @people[@current]
+  claim only_moves(name, old self, self)
+  claim if was.name == name and not was.visits.has(id) {
+    @player().visits.get(id) == guess and records_once(was, @player(), guess, turning)
+  } else {
+    identical(@player(), was)
+  }
+
+  @change_player(name, person => person.visit(id, guess, turning))
+}
+
+pub fn Logbook.go_on(edit self, name: Str) {
+  claim only_moves(name, old self, self)
+
+  @change_player(name, person => person.go_on())
+}
+
+pub fn Logbook.set_out(edit self, name: Str, seed: Int) {
+  claim only_moves(name, old self, self)
+
+  @change_player(name, person => person.set_out(seed))
+}
+
+// Nobody changes unless they have this name and it's their turn, and the turn stays where it was.
+spec fn only_moves(name: Str, was: Logbook, now: Logbook) -> Bool {
+  now.current == was.current
+    and now.people.size == was.people.size
+    and every i, person in was.people {
+      (i == was.current and person.name == name) or identical(now.people[i], person)
+    }
+}
+
+fn Logbook.change_player(edit self, name: Str, change: fn(edit Person)) {
+  if @player().name == name { change(edit @people[@current]) }
 }
 
 // Names that differ only in their capitals belong to the same person.
@@ -39,6 +101,11 @@ pub fn Logbook.rename(edit self, name: Name) {
 
 // Removing the last person leaves a fresh logbook.
 pub fn Logbook.remove(edit self, name: Str, seed: Int) {
+  claim every person in old @people {
+    unicode.lower(person.name) == unicode.lower(name)
+      or any kept in @people { identical(kept, person) }
+  }
+
   index = @find(name) else return
   if @people.size == 1 {
     self = Logbook(seed)

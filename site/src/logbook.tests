@@ -1,3 +1,5 @@
+import ./score { Kind }
+
 fn names(book: Logbook) -> List<Text> { book.people.map(person => person.name) }
 
 fn three() -> Logbook {
@@ -32,4 +34,71 @@ test "there's always someone to play" {
   var book = three()
   for name in ["Bo", "You", "Éva", "Éva"] { book.remove(name, 9) }
   expect book == Logbook(9)
+}
+
+// Each of two tabs acts on the logbook as it last saw it, which may be long out of date.
+type Tab = left | right
+type Who = you | ann
+type Scrawl = loop_the_loop | zigzag
+type Move = answer(Kind) | visit(Scrawl, Kind) | go_on | set_out | join(Who) | refresh | hurry
+
+// Every guess that has counted, in order. `place` names a scribble, or a journey's round.
+data Entry { name: Text, place: Text, guess: Guess }
+
+fn Entry.is_at(self, name: Str, place: Str) -> Bool { @name == name and @place == place }
+
+test "with two tabs, each player's first guess at a river counts once" (moves: List<(Tab, Move)>) {
+  var book = Logbook(0), seen = [Logbook(0), Logbook(0)], entries = List<Entry>()
+  for step, (tab, move) in moves {
+    shown = copy seen[Int(tab)].player()
+    is_their_turn = shown.name == book.player().name
+    var tried: Entry? = none
+    match move {
+      :answer(kind) => {
+        guess = Guess { kind, given: 1 + step % 999, actual: 1000 }
+        place = "{shown.seed}/{shown.round}"
+        if not shown.is_finished() { tried = Entry { name: shown.name, place, guess } }
+        book.answer(shown.name, shown.seed, shown.round, guess, 700)
+      }
+      :visit(scrawl, kind) => {
+        guess = Guess { kind, given: 1 + step % 999, actual: 1000 }
+        tried = Entry { name: shown.name, place: scrawl.name, guess }
+        book.visit(shown.name, scrawl.name, guess, 700)
+      }
+      :go_on => book.go_on(shown.name)
+      :set_out => book.set_out(shown.name, step + 1)
+      :join(who) => book.join(if who == :you { "you" } else { "Ann" }, step + 1)
+      :refresh => {}
+      // Single moves would seldom get to the end of a journey.
+      :hurry => for _ in 0..6 {
+        now = copy book.player()
+        guess = Guess { kind: :ribbon, given: 900 + now.round, actual: 1000 }
+        if now.guesses.size == now.round < 10 {
+          entries.push(Entry { name: now.name, place: "{now.seed}/{now.round}", guess })
+        }
+
+        book.answer(now.name, now.seed, now.round, guess, 700)
+        book.go_on(now.name)
+      }
+    }
+
+    if is_their_turn and tried is some(entry) {
+      if not entries.any(other => other.is_at(entry.name, entry.place)) { entries.push(entry) }
+    }
+
+    seen[Int(tab)] = book
+    for person in book.people { expect_entries(person, entries) }
+  }
+}
+
+fn expect_entries(person: Person, entries: [Entry]) {
+  own = entries.filter(entry => entry.name == person.name)
+  ribbons = own.filter(entry => entry.guess.kind == :ribbon)
+  journey = own.filter(entry => entry.place.starts_with("{person.seed}/"))
+  expect person.sightings.map(seen => seen.given) == ribbons.map(entry => entry.guess.given)
+  expect person.guesses == journey.map(entry => entry.guess)
+  for scrawl in Scrawl.all {
+    expect person.visits.get(scrawl.name)
+      == own.first_where(entry => entry.place == scrawl.name).map(entry => entry.guess)
+  }
 }

@@ -34,12 +34,12 @@ pub spec fn keeps_guesses(was: Person, now: Person) -> Bool {
       or now.seed == was.seed and now.round >= was.round and begins_with(now.guesses, was.guesses))
 }
 
-spec fn begins_with<T: Equal>(whole: [T], start: [T]) -> Bool {
+pub spec fn begins_with<T: Equal>(whole: [T], start: [T]) -> Bool {
   start.size <= whole.size and every i, item in start { whole[i] == item }
 }
 
 // The record gains one sighting for a ribbon, and none for a flag or a pick.
-spec fn records_once(was: Person, now: Person, guess: Guess, turning: Int) -> Bool {
+pub spec fn records_once(was: Person, now: Person, guess: Guess, turning: Int) -> Bool {
   if guess.kind == :ribbon {
     now.sightings
       == was.sightings + [Sighting { turning, given: guess.given, actual: guess.actual }]

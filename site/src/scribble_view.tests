@@ -84,6 +84,21 @@ test "a guess at a scribble is still final after another scribble, a new journey
   }
 }
 
+test "a tab that missed a change of player doesn't put its ribbon in the new player's record" {
+  tab = still_tab("/#scribble")
+  add_player(tab, "Bo")
+  bos_turn = tab.stored(:local, "logbook")
+  tab.click("Playing as Bo")
+  tab.click("You")
+  draw(tab, hook)
+  tab.click("Try it yourself")
+  tab.store(:local, "logbook", bos_turn, is_heard: false)
+  guess_anything(tab)
+  expect tab.is_visible("Playing as Bo") and headline(tab) == "How long is the Scribble?"
+  tab.click("Record")
+  expect tab.texts(css("tbody td:nth-child(2)")) == ["0", "0"]
+}
+
 test "a ring gets no link until it's carried on to a clear mouth" {
   tab = still_tab("/#scribble")
   draw(tab, [(100.0, 100.0), (200.0, 100.0), (200.0, 200.0), (100.0, 200.0)])

@@ -13,20 +13,23 @@ pub live book = @saved.value
 pub live player = @book.player()
 
 pub fn answer(seed: Int, round: Int, guess: Guess, turning: Int) {
-  @saved.change(it => it.change_player(person => person.answer(seed, round, guess, turning)))
+  name = copy @player.name
+  @saved.change(it => it.answer(name, seed, round, guess, turning))
 }
 
 pub fn visit(id: Text, guess: Guess, turning: Int) {
-  @saved.change(it => it.change_player(person => person.visit(id, guess, turning)))
+  name = copy @player.name
+  @saved.change(it => it.visit(name, id, guess, turning))
 }
 
 pub fn go_on() {
-  @saved.change(it => it.change_player(person => person.go_on()))
+  name = copy @player.name
+  @saved.change(it => it.go_on(name))
 }
 
 pub fn set_out() {
-  seed = new_seed()
-  @saved.change(it => it.change_player(person => person.set_out(seed)))
+  (name, seed) = (copy @player.name, new_seed())
+  @saved.change(it => it.set_out(name, seed))
 }
 
 pub fn choose(name: Text) { @saved.change(it => it.choose(name)) }
