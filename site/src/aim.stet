@@ -9,7 +9,24 @@ import ./score { Guess, Kind }
 // One press of an arrow moves a guess by a kilometer.
 const links_per_step = 10
 
+// Whether a guess will be scored against the true length of the round's river, or of the longer of
+// its two. A flag has to stand on the river, and a pick has to be one of the two. Only claims use
+// this.
+pub fn is_about(guess: Guess, round: Round) -> Bool {
+  match round {
+    :single(river, _) => guess.actual == river.course.points.size - 1
+      and (guess.kind == :ribbon or guess.kind == :flag and guess.given <= guess.actual)
+    :pair(pair) => {
+      (a, b) = (pair.wide.course.points.size - 1, pair.narrow.course.points.size - 1)
+      guess.kind == :pick and guess.actual == max(a, b) and (guess.given == a or guess.given == b)
+    }
+  }
+}
+
 pub fn pointed_at(pointer: Point, tool: Kind, round: Round, layout: Layout) -> Guess {
+  claim is_about(result, round)
+  claim if round is :single(_, _) { (result.kind == :flag) == (tool == :flag) }
+
   match round {
     :single(river, _) if tool == :flag => flag(nearest_link(layout.lines[0], pointer), river)
     :single(river, _) => ribbon(layout.ribbon_ending_at(pointer.x), river)
@@ -23,6 +40,13 @@ pub fn pointed_at(pointer: Point, tool: Kind, round: Round, layout: Layout) -> G
 // A flag that hasn't been planted sets out from the source. In a pair, a step up picks the northern
 // river.
 pub fn nudged(draft: Guess?, steps: Int, tool: Kind, round: Round, layout: Layout) -> Guess {
+  claim is_about(result, round)
+  claim if round is :single(_, _) { (result.kind == :flag) == (tool == :flag) }
+  claim if round is :single(river, _) and draft is some(was) {
+    limit = if tool == :flag { river.length() } else { 4000 }
+    result.given == max(1, min(was.given + 10 * steps, limit))
+  }
+
   links = steps * links_per_step
   match round {
     :single(river, _) if tool == :flag => flag((draft?.given else 0) + links, river)
@@ -40,6 +64,9 @@ fn flag(links: Int, river: River) -> Guess {
 }
 
 fn nearest_link(line: Placed, pointer: Point) -> Int {
+  claim 0 <= result <= line.shape.length()
+  claim every link in 0..=line.shape.length() { not is_nearer(line, link, result, pointer) }
+
   var nearest = 0
   for link in 1..=line.shape.length() {
     if line.at(link).squared_distance(pointer) < line.at(nearest).squared_distance(pointer) {
@@ -48,4 +75,10 @@ fn nearest_link(line: Placed, pointer: Point) -> Int {
   }
 
   nearest
+}
+
+spec fn is_nearer(line: Placed, link: Int, other: Int, pointer: Point) -> Bool {
+  require 0 <= link < line.shape.points.size and 0 <= other < line.shape.points.size
+
+  line.at(link).squared_distance(pointer) < line.at(other).squared_distance(pointer)
 }

@@ -17,11 +17,15 @@ pub fn Pair.is_deceptive(self) -> Bool { @wide.length() < @narrow.length() }
 
 // The rivers from north to south.
 pub fn Pair.rivers(self) -> List<River> {
+  claim identical(result, [@wide, @narrow]) or identical(result, [@narrow, @wide])
+
   if @is_wide_first { [@wide, @narrow] } else { [@narrow, @wide] }
 }
 
 // The guess that `picked` is the longer of the two.
 pub fn Pair.pick(self, picked: River) -> Guess {
+  claim result.kind == :pick and result.given == picked.length()
+  claim result.actual == max(@wide.length(), @narrow.length())
   claim if picked.length() == @wide.length() { (result.points() == 100) == not @is_deceptive() }
   claim if picked.length() == @narrow.length() { (result.points() == 100) == @is_deceptive() }
 

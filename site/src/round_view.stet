@@ -44,6 +44,9 @@ pub view RoundView(round: Round, answer: Guess?, on.answer: Guess, children: vie
     wording.pulling
   }
 
+  // Whichever control made the guess, it's about the rivers that are showing.
+  tested claim if @draft is some(guess) { aim.is_about(guess, round) and guess.kind == @tool }
+
   task play {
     run while @playhead.is_playing()
 
