@@ -25,7 +25,7 @@ pub view Board(rivers: List<River>, layout: Layout, playhead: Playhead, tool: Ki
   <div class="layer mist" style.opacity="{0.4 * playhead.done(:lifting)}"></div>
   <svg class="layer board" viewBox="0 0 {stage.width} {stage.height}" aria-hidden="true">
     if tool == :flag and playhead.is_past(:lifting) and guess is some(flag) {
-      <Ribbon pin={@frame.pin} width={F64(flag.given) * @frame.scale}/>
+      <Ribbon pin={@frame.pin} width={@frame.ribbon_width(flag.given)}/>
     } else if tool == :ribbon and playhead.is_past(:loosening) {
       <Stretched layout={layout} frame={@frame} playhead={playhead} guess={guess}/>
     }
@@ -72,17 +72,17 @@ view Name(river: River, stream: Placed, layout: Layout, playhead: Playhead) {
 }
 
 view Stretched(layout: Layout, frame: Frame, playhead: Playhead, guess: Guess?) {
-  (pin, scale) = (frame.pin, frame.scale)
-  links = F64(guess?.given else layout.slack_ribbon())
-  end = pin + Point { x: links * scale }
+  links = guess?.given else layout.slack_ribbon()
+  width = frame.ribbon_width(links)
+  end = frame.pin + Point { x: width }
 
-  <Ribbon pin={pin} width={links * scale}/>
+  <Ribbon pin={frame.pin} width={width}/>
   if playhead.act == :guessing {
     <Grip at={end} is_untouched={guess is none}/>
   } else {
     <Label
       at={end + Point { y: 39.0 }}
-      words="Your ribbon, {km(links)}"
+      words="Your ribbon, {km(F64(links))}"
       stage={layout.stage}
       tone="of-guess"
     />

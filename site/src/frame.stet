@@ -1,6 +1,6 @@
 // What the stage shows at one moment of a round. The rivers and the guess share one scale.
 import ./layout { Layout, Placed, Stage }
-import ./line { Line }
+import ./line { Length, Line, lies_straight }
 import ./motion { eased }
 import ./playhead { Playhead }
 import ./point { Bounds, Point }
@@ -8,10 +8,35 @@ import ./river { River }
 import ./score { Guess }
 
 // The map keeps its own scale while the handwriting loosens over it.
-pub data Frame { scale: F64, map_scale: F64, pin: Point, streams: List<Placed> }
+pub type Frame {
+  pub readonly scale: F64,
+  pub readonly map_scale: F64,
+  pub readonly pin: Point,
+  pub readonly streams: List<Placed>,
+}
+  claim every stream in @streams { identical(stream.scale, @scale) }
+
+// How many pixels wide a ribbon of this length is.
+pub fn Frame.ribbon_width(self, links: Length) -> F64 {
+  claim every stream in @streams { identical(result, F64(links) * stream.scale) }
+
+  F64(links) * @scale
+}
 
 // `layout` has the rivers' courses.
 pub fn Frame.new(rivers: [River], layout: Layout, playhead: Playhead, guess: Guess?) -> Frame {
+  claim result.streams.size == rivers.size
+  claim every i, river in rivers { result.streams[i].shape.length() == river.length() }
+
+  // The player guesses at the river's own course, and is given the verdict on a straight line.
+  claim if playhead.act == :guessing {
+    every i, river in rivers { identical(result.streams[i].shape, river.course) }
+  }
+
+  claim if playhead.act == :settled {
+    every stream in result.streams { lies_straight(stream.shape.points) }
+  }
+
   shapes = rivers.map(river => shape_of(river, playhead))
   if not playhead.is_past(:loosening) {
     loose = Layout(shapes, layout.stage)

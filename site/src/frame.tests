@@ -44,3 +44,32 @@ test "all of each river stays on the stage while it's pulled, however bad the gu
     }
   }
 }
+
+fn measured(points: [Point]) -> F64 {
+  var total = 0.0
+  for i in 1..points.size {
+    total += (points[i].x - points[i - 1].x).hypot(points[i].y - points[i - 1].y)
+  }
+
+  total
+}
+
+// The proof that a line is drawn to scale takes the scale's range as given, and would allow 0.
+test "in every act a river measures as long as a true ribbon, and it's pulled from the pin" {
+  stage = each(Stage { width: 3800.0, height: 2000.0 }, Stage { width: 320.0, height: 200.0 })
+  (kind, given) = each((Kind.ribbon, 1), (Kind.ribbon, 4000), (Kind.flag, 100))
+  for rivers in samples() {
+    layout = Layout(rivers.map(river => river.course), stage)
+    guess = Guess { kind: if rivers.size == 2 { :pick } else { kind }, given, actual: 1000 }
+    for act in Act.all {
+      playhead = Playhead { act, share: 0.4 }
+      frame = Frame(rivers, layout, playhead, guess)
+      expect 0.01 < frame.scale < 100.0
+      for i, river in rivers {
+        expect measured(frame.streams[i].points()).is_near(frame.ribbon_width(river.length()), 1e-6)
+      }
+
+      if playhead.is_past(:lifting) { expect frame.streams[0].source.distance(frame.pin) < 1e-6 }
+    }
+  }
+}

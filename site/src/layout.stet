@@ -26,14 +26,66 @@ pub data Placed { shape: Line, source: Point, scale: F64 }
 
 pub fn Placed.at(self, link: Int) -> Point { @source + @shape.points[link] * @scale }
 pub fn Placed.mouth(self) -> Point { @at(@shape.length()) }
-pub fn Placed.points(self) -> List<Point> { @shape.points.map(point => @source + point * @scale) }
+
+pub fn Placed.points(self) -> List<Point> {
+  claim result.size == @shape.length() + 1
+  claim every link, point in result { identical(point, @at(link)) }
+
+  @shape.points.map(point => @source + point * @scale)
+}
+
 pub fn Placed.bounds(self) -> Bounds { Bounds.around(@points()) }
+
+// Each link is drawn as long as the scale says, on a stage of any likely size. These are squares,
+// in pixels.
+pub proof fn drawn_to_scale(line: Placed, link: Int) {
+  require 0 <= link < line.shape.length()
+  require line.source.x.abs() <= 1e6 and line.source.y.abs() <= 1e6 and 0.0 <= line.scale <= 100.0
+
+  spec (from, to) = (line.at(link), line.at(link + 1))
+  spec (across, down) = (to.x - from.x, to.y - from.y)
+  claim (across * across + down * down - line.scale * line.scale).abs() <= 1e-4
+
+  scaled_link(line.shape.points[link], line.shape.points[link + 1], line.source, line.scale)
+}
+
+proof fn scaled_link(a: Point, b: Point, source: Point, scale: F64) {
+  require a.x.abs() <= 1e4 and a.y.abs() <= 1e4 and b.x.abs() <= 1e4 and b.y.abs() <= 1e4
+  require ((b.x - a.x) * (b.x - a.x) + (b.y - a.y) * (b.y - a.y) - 1.0).abs() <= 1e-9
+  require source.x.abs() <= 1e6 and source.y.abs() <= 1e6 and 0.0 <= scale <= 100.0
+
+  spec across = (source.x + b.x * scale) - (source.x + a.x * scale)
+  spec down = (source.y + b.y * scale) - (source.y + a.y * scale)
+  claim (across * across + down * down - scale * scale).abs() <= 1e-4
+
+  prove (b.x - a.x).abs() <= 1.25 and (b.y - a.y).abs() <= 1.25
+  prove (across - (b.x - a.x) * scale).abs() <= 1e-8
+  prove (down - (b.y - a.y) * scale).abs() <= 1e-8
+  scaled_step(b.x - a.x, b.y - a.y, across, down, scale)
+}
+
+proof fn scaled_step(x: F64, y: F64, across: F64, down: F64, scale: F64) {
+  require x.abs() <= 1.25 and y.abs() <= 1.25 and (x * x + y * y - 1.0).abs() <= 1e-9
+  require 0.0 <= scale <= 100.0
+  require (across - x * scale).abs() <= 1e-8 and (down - y * scale).abs() <= 1e-8
+  claim (across * across + down * down - scale * scale).abs() <= 1e-4
+
+  prove across.abs() <= 126.0 and down.abs() <= 126.0
+  prove (across * across - x * x * (scale * scale)).abs() <= 1e-5
+  prove (down * down - y * y * (scale * scale)).abs() <= 1e-5
+  prove (x * x * (scale * scale) + y * y * (scale * scale) - scale * scale).abs() <= 2e-5
+}
 
 // Lines that are stacked from north to south, with their eastern edges level, and drawn as large as
 // fits. They share one scale, so that they can be compared.
 pub data Layout { stage: Stage, center: Point, scale: F64, lines: List<Placed> }
 
 pub fn Layout.new(shapes: [Line], stage: Stage) -> Layout {
+  claim result.lines.size == shapes.size
+  claim every i, shape in shapes {
+    identical(result.lines[i].shape, shape) and identical(result.lines[i].scale, result.scale)
+  }
+
   boxes = shapes.map(shape => shape.bounds())
   is_alone = shapes.size == 1
   gaps = F64(shapes.size - 1) * stack_gap

@@ -13,10 +13,32 @@ pub type Line { pub readonly headings: List<F64>, pub readonly points: List<Poin
   claim 1 <= @headings.size <= max_length
   claim @points.size == @headings.size + 1
   claim every i in 0..@headings.size { is_link(@points[i], @points[i + 1]) }
+  claim every i, point in @points { is_within_reach(point, i) }
+  // A line that has been pulled straight reaches exactly as far as it's long.
+  claim if @headings.all(heading => heading == 0.0) { lies_straight(@points) }
 
 // Whether two points are one unit apart, allowing for rounding.
 spec fn is_link(a: Point, b: Point) -> Bool {
+  opaque
+
   ((b.x - a.x) * (b.x - a.x) + (b.y - a.y) * (b.y - a.y) - 1.0).abs() <= 1e-9
+}
+
+// A loose bound, which is enough to keep rounding small.
+spec fn is_within_reach(point: Point, links: Size) -> Bool {
+  opaque
+
+  point.x.abs() <= 2.0 * F64(links) and point.y.abs() <= 2.0 * F64(links)
+}
+
+pub spec fn lies_straight(points: [Point]) -> Bool {
+  every i, point in points { is_due_east(point, i) }
+}
+
+spec fn is_due_east(point: Point, links: Size) -> Bool {
+  opaque
+
+  point.x == F64(links) and point.y == 0.0
 }
 
 // Each heading is in radians, clockwise from east.
@@ -27,20 +49,35 @@ pub fn Line.new(take headings: List<F64>) -> Line {
   var points: List<Point> = [Point {}]
   for done, heading in headings {
     invariant points.size == done + 1
-    invariant points[done].x.abs() <= 2.0 * F64(done) and points[done].y.abs() <= 2.0 * F64(done)
+    invariant every i, point in points { is_within_reach(point, i) }
+    invariant if headings[..done].all(earlier => earlier == 0.0) { lies_straight(points) }
     invariant every i in 0..done { is_link(points[i], points[i + 1]) }
 
-    points.push(next_joint(points[done], unit_step(heading.cos(), heading.sin())))
+    points.push(next_joint(points[done], done, heading))
   }
 
   Line { headings, points }
 }
 
-fn next_joint(joint: Point, step: Point) -> Point {
+// `joint` is at the end of `done` links.
+fn next_joint(joint: Point, done: Size, heading: F64) -> Point {
+  proved require done < max_length and is_within_reach(joint, done)
+  claim is_link(joint, result)
+  claim is_within_reach(result, done + 1)
+  claim if heading == 0.0 and is_due_east(joint, done) { is_due_east(result, done + 1) }
+
+  (x, y) = (heading.cos(), heading.sin())
+  prove if heading == 0.0 { x == 1.0 and y == 0.0 }
+  prove F64(done) + 1.0 == F64(done + 1)
+  stepped(joint, unit_step(x, y))
+}
+
+fn stepped(joint: Point, step: Point) -> Point {
   proved require joint.x.abs() <= 1e4 and joint.y.abs() <= 1e4
   proved require step.x.abs() <= 1.25 and step.y.abs() <= 1.25
   proved require (step.x * step.x + step.y * step.y - 1.0).abs() <= 1e-14
   claim is_link(joint, result)
+  claim if step.x == 1.0 and step.y == 0.0 { result.x == joint.x + 1.0 and result.y == joint.y }
   claim result.x.abs() <= joint.x.abs() + 1.5 and result.y.abs() <= joint.y.abs() + 1.5
 
   next = Point { x: joint.x + step.x, y: joint.y + step.y }
@@ -55,6 +92,7 @@ fn next_joint(joint: Point, step: Point) -> Point {
 fn unit_step(x: F64, y: F64) -> Point {
   claim (result.x * result.x + result.y * result.y - 1.0).abs() <= 1e-14
   claim result.x.abs() <= 1.25 and result.y.abs() <= 1.25
+  claim if x == 1.0 and y == 0.0 { result.x == 1.0 and result.y == 0.0 }
 
   if not (x.abs() <= 1.0 and y.abs() <= 1.0) { return Point { x: 1.0 } }
   length = (x * x + y * y).sqrt()
