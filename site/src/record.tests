@@ -21,3 +21,17 @@ test "there's no figure until there are two ribbons of each kind" {
   expect shortening([gentle(900), gentle(900), tight(900)]) is none
   expect shortening([gentle(900), tight(900), tight(900)]) is none
 }
+
+test "a steady eye isn't blamed for ribbons that were rounded to whole links" {
+  // Each is the nearest ribbon to a third of its river.
+  sightings = [(700, 300, 901), (700, 301, 904), (3000, 303, 908), (3000, 306, 917)].map(
+    ((turning, given, actual)) => Sighting { turning, given, actual }
+  )
+  expect Set.of(sightings.map(sighting => sighting.share())).size >= 2
+  expect shortening(sightings) == 0
+}
+
+test "the figure is rounded to the nearest percent, either way" {
+  (given, figure) = each((1493, 0), (1492, 1), (1507, 0), (1508, -1), (1, 100), (4000, -167))
+  expect shortening([gentle(1000), gentle(1000), tight(given), tight(given)]) == figure
+}

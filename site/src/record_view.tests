@@ -90,3 +90,11 @@ test "a player whom curls fool the other way is told so, and their medians are m
     expect tab.attribute(median, "y1") == level and tab.attribute(median, "y2") == level
   }
 }
+
+test "a player who sees both kinds alike is told that curls make no difference" {
+  tab = open_tab("/#record")
+  tab.store(:local, "logbook", two_people.replace("1100", "1004"))
+  tab.click("Playing as Ada")
+  tab.click(css(".choice", text: "Bo"))
+  expect tab.texts(css("h2")) == ["Tight curls make no difference in Bo's mind"]
+}
