@@ -21,6 +21,11 @@ pub fn Stage.lane(self, number: Int) -> Point {
 // The width that a straight line may take up.
 pub fn Stage.room(self) -> F64 { @width - 2.0 * @pin().x }
 
+// A river is this wide at its mouth, where it's widest, and has a bank on either side.
+pub fn water_width(scale: F64) -> F64 { (6.5 * scale).clamp(3.0, 11.0) }
+
+pub const bank_width = 0.9
+
 // A line as it's drawn, with its first point at `source`.
 pub data Placed { shape: Line, source: Point, scale: F64 }
 

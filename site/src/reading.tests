@@ -7,7 +7,7 @@ pub fn number(text: Str?) -> F64 { (text else "").to_float() else panic("that is
 // The points of a path that's made of straight pieces.
 pub fn drawn(tab: BrowserTab, selector: Str) -> List<Point> {
   path = tab.attribute(css(selector), "d") else ""
-  path.replace("M", "").words().list().map(pair => {
+  path.replace("M", "").replace("Z", "").words().list().map(pair => {
     (x, y) = pair.cut(',')
     Point { x: number(x), y: number(y) }
   })

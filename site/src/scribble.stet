@@ -2,6 +2,7 @@
 import codec
 import crc
 import math { tau }
+import ./banks { gap_for, has_merged_reaches, seems_to_fork }
 import ./line { Line, path_length, smoothed, spaced_evenly, touches_later_reach }
 import ./person { Name }
 import ./point { Point }
@@ -33,11 +34,17 @@ fn direction(step: Point) -> u8 {
 
 // The pen's own path is the river's handwriting, and the same path relaxed is its course.
 pub fn Scribble.river(self) -> River fails Flaw {
+  claim if succeeds { result.length() == 5 * @strides.size }
+  claim if succeeds { not seems_to_fork(result.course, gap_for(result.course)) }
+
   length = @strides.size * stride_links
   if length < min_length { fail Flaw.too_short }
   pen = Line(List.filled_by(length, link => F64(@strides[link / stride_links]) * tau / 256.0))
   course = Line.along(smoothed(pen.points, 30), length)
-  if doubles_back(course.points) { fail Flaw.doubles_back }
+  if doubles_back(course.points) or has_merged_reaches(course, gap_for(course)) {
+    fail Flaw.doubles_back
+  }
+
   River.of(@name, smoothed(pen.points, 4), course) else fail Flaw.hidden_end
 }
 

@@ -24,6 +24,68 @@ test "a dot, a ring and a fork are each refused" {
     .river() fails Flaw.doubles_back
 }
 
+test "a hairpin whose two reaches would merge into one band of water is refused" {
+  apart = F64(each(0..=8))
+  expect hairpin(apart).river() fails Flaw.doubles_back
+}
+
+test "a hairpin with land between its reaches is a river" {
+  apart = F64(each(12, 16, 30))
+  expect hairpin(apart).river() succeeds
+}
+
+fn hairpin(apart: F64) -> Scribble {
+  y = 200.0 + apart
+  traced([(100.0, 200.0), (500.0, 200.0), (500.0, y), (300.0, y), (300.0, 350.0)])
+}
+
+test "a short spur is refused too, whichever way it points" {
+  (turn, depth) = (F64(each(0..12)) * 0.55, each(25.0, 32.0, 60.0))
+  corners = [(0.0, 0.0), (200.0 + depth, 0.0), (200.0, 0.0), (200.0, 100.0)]
+  expect traced(corners.map(((x, y)) => turned(x, y, turn))).river() fails Flaw.doubles_back
+}
+
+fn turned(x: F64, y: F64, angle: F64) -> (F64, F64) {
+  (x * angle.cos() - y * angle.sin(), x * angle.sin() + y * angle.cos())
+}
+
+test "two reaches that flow side by side the same way are refused, unless there's land between" {
+  (y, is_river) = each((4.0, false), (7.0, false), (20.0, true))
+  scribble = traced([
+    (0.0, 0.0),
+    (300.0, 0.0),
+    (300.0, 100.0),
+    (100.0, 100.0),
+    (100.0, y),
+    (200.0, y),
+    (200.0, 60.0),
+  ])
+  if is_river {
+    expect scribble.river() succeeds
+  } else {
+    expect scribble.river() fails Flaw.doubles_back
+  }
+}
+
+// Six loops, which are 80 links apart.
+fn cursive(radius: F64) -> Scribble {
+  traced(List.filled_by(241, i => {
+    angle = tau * F64(i) / 40.0
+    (2.0 * F64(i) + radius * angle.sin(), radius * angle.cos())
+  }))
+}
+
+test "cursive loops are a river, unless they're so thin that water would fill them" {
+  expect cursive(30.0).river() succeeds
+  expect cursive(50.0).river() succeeds
+  expect cursive(20.0).river() fails Flaw.doubles_back
+}
+
+test "a sharp corner and a slanting crossing aren't taken for forks" {
+  expect traced([(0.0, 0.0), (300.0, 0.0), (40.0, 150.0)]).river() succeeds
+  expect traced([(0.0, 0.0), (300.0, 0.0), (300.0, 80.0), (40.0, -100.0)]).river() succeeds
+}
+
 test "a code reads back as its scribble" (scribble: Scribble) {
   expect Scribble.read(scribble.code()) == scribble
 }

@@ -36,7 +36,7 @@ fn flaw_of(scribble: Scribble) -> Flaw? {
 table advice(flaw: Flaw) -> Str {
   :too_short    => "That's only a brook. Carry on from the ring to make it a river."
   :hidden_end   => "A river has one source and one mouth, and both must be clear of the rest. Carry on from the ring, or draw another."
-  :doubles_back => "That runs along on top of itself, so it would seem to fork. Draw another. It may cross itself."
+  :doubles_back => "That runs along too close to itself, so it would seem to fork. Draw another, with more room between its bends. It may cross itself."
 }
 
 pub view ScribbleView() {

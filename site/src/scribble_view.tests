@@ -1,4 +1,5 @@
-import test_tabs { BrowserTab, css, open_blank_tab, open_tab }
+import test_tabs { BrowserTab, css, open_blank_tab, open_tab, wait }
+import ./banks { smallest_stage }
 import ./reading {
   add_player, drawn, guess_anything, headline, measured, number, play_rounds, still_tab,
 }
@@ -110,6 +111,45 @@ test "a ring gets no link until it's carried on to a clear mouth" {
   expect tab.has_text(css(".alert"), "one source and one mouth")
   draw(tab, [(100.0, 102.0), (100.0, 30.0)])
   expect tab.is_visible("Copy link") and tab.count(css(".source")) == 1
+}
+
+test "a hairpin that would be drawn as a T with three ends gets no link" {
+  tab = still_tab("/#scribble")
+  draw(tab, [(100.0, 200.0), (500.0, 200.0), (500.0, 204.0), (300.0, 204.0), (300.0, 350.0)])
+  expect tab.has_text(css(".alert"), "would seem to fork") and not tab.is_visible("Copy link")
+}
+
+// Its two reaches are level, and the second is `apart` links south of the first.
+fn hairpin(apart: Int, tail: F64) -> Scribble {
+  y = F64(apart)
+  corners = [(0.0, 0.0), (400.0, 0.0), (400.0, y), (200.0, y), (200.0, tail)]
+  Scribble.traced("Pin", corners.map(((east, south)) => Point { x: east, y: south }))
+}
+
+test "the narrowest hairpin that gets a link has land between its reaches, even on a small phone" {
+  set_time_limit(120s)
+  tail = each(150.0, 430.0)
+  narrowest =
+    List.filled_by(30, apart => hairpin(apart, tail)).first_where(pin => flaw_of(pin) is none)
+  code = (narrowest else panic("none gets a link")).code()
+  tab = still_tab("/#river={code}")
+  for (width, height) in [(320, 640), (800, 380), (1280, 760)] {
+    tab.resize(width, height)
+    wait(100ms)
+    stage = tab.bounding_box(css(".stage"))
+    expect stage.width >= smallest_stage.width and stage.height >= smallest_stage.height
+
+    // The outline goes down one side of the river and back up the other.
+    outline = drawn(tab, ".water")
+    upper = max(outline[300].y, outline[outline.size - 301].y)
+    lower = min(outline[510].y, outline[outline.size - 511].y)
+    expect lower - upper > number(tab.attribute(css(".water"), "stroke-width")) > 0.0
+  }
+}
+
+test "a link that would seem to fork doesn't play, wherever it was made" {
+  tab = open_tab("/#river={hairpin(4, 150.0).code()}")
+  expect tab.is_visible("This river has run dry") and tab.has_text(css("hgroup"), "seem to fork")
 }
 
 test "a second finger draws nothing, and an interrupted stroke is kept" {

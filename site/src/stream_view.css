@@ -1,7 +1,6 @@
 .water {
   fill: color-mix(in oklab, var(--water) var(--wetness), var(--ink));
   stroke: color-mix(in oklab, var(--deep-water) var(--wetness), var(--ink));
-  stroke-width: 1.8;
   stroke-linejoin: round;
   paint-order: stroke;
 }

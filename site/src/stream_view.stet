@@ -1,5 +1,5 @@
 // Draws a river, as ink or as water or as anything between.
-import ./layout { Placed }
+import ./layout { Placed, bank_width, water_width }
 import ./paths
 
 // `written` is how much of the line the pen has drawn, and `wetness` how far it has turned to
@@ -7,11 +7,15 @@ import ./paths
 pub view Stream(index: Int, stream: Placed, written: F64, wetness: F64) {
   count = (F64(stream.shape.points.size) * written).to_int_clamped(1, stream.shape.points.size)
   points = stream.points()[..count].list()
-  widest = (6.5 * stream.scale).clamp(3.0, 11.0)
+  widest = water_width(stream.scale)
   (start_width, end_width) = (2.0 + (widest * 0.4 - 2.0) * wetness, 2.0 + (widest - 2.0) * wetness)
 
   <g class="stream-{index}" style.--wetness="{wetness * 100.0}%">
-    <path class="water" d={paths.band(points, start_width, end_width)}/>
+    <path
+      class="water"
+      d={paths.band(points, start_width, end_width)}
+      stroke-width={2.0 * bank_width}
+    />
     <path class="current" d={paths.through(points)} opacity={wetness}/>
     <circle class="source" cx={stream.source.x} cy={stream.source.y} r={4.5 * wetness}/>
     if written < 1.0 {

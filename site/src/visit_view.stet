@@ -29,7 +29,9 @@ pub view VisitView(code: Text) {
     <main class="sheet">
       <hgroup>
         <h2>"This river has run dry"</h2>
-        <p>"Its link is damaged, or was cut short on the way. Ask your friend to send it again."</p>
+        <p>
+          "Its link is damaged or cut short, or its river would seem to fork. Ask your friend to send it again, or to draw another."
+        </p>
       </hgroup>
       <div class="row"><a class="button primary" href="#play">"Play another river"</a></div>
     </main>

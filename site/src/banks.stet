@@ -1,0 +1,85 @@
+// Whether a river's banks keep its reaches apart. A line can't fork, but water has a width, so two
+// reaches that run side by side are drawn as one, with a branch where they part.
+import ./layout { Layout, Stage, bank_width, water_width }
+import ./line { Line }
+import ./point { Point }
+
+// The water is widest, for the size of its river, on the smallest map. This is as narrow as an
+// upright phone's, and as low as that of one on its side.
+pub const smallest_stage = Stage { width: 320.0, height: 236.0 }
+
+// Reaches are compared at every fifth joint.
+const pace = 5
+
+pub type Gap = Int where 1 <= it <= 1000
+
+// How many links apart two reaches have to be for land to show between them on that map.
+pub fn gap_for(course: Line) -> Gap {
+  scale = Layout([course], smallest_stage).scale
+  ((water_width(scale) + 2.0 * bank_width) / scale).ceil().to_int_clamped(1, 1000)
+}
+
+spec fn is_within(a: Point, b: Point, gap: Gap) -> Bool {
+  (b.x - a.x) * (b.x - a.x) + (b.y - a.y) * (b.y - a.y) < F64(gap) * F64(gap)
+}
+
+// Whether two boats that set out from different places can stay within `gap` of each other for four
+// times that distance. One goes downstream, and the other goes either way. If they pass, they've
+// found a hairpin, whose tip would look like a third end. Reaches that cross, or meet in a corner,
+// at more than about 30 degrees part in time.
+pub spec fn seems_to_fork(course: Line, gap: Gap) -> Bool {
+  (last, paces) = (course.length() / 5, (4 * gap + 4) / 5)
+  any one in 0..=last {
+    any other in one + paces..=last {
+      keep_abreast(course.points, one, other, -1, paces, gap)
+        or keep_abreast(course.points, one, other, 1, paces, gap)
+    }
+  }
+}
+
+spec fn keep_abreast(
+  points: [Point],
+  one: Int,
+  other: Int,
+  way: Int,
+  paces: Int,
+  gap: Gap,
+) -> Bool {
+  opaque
+
+  every gone in 0..=paces {
+    (here, there) = (5 * (one + gone), 5 * (other + way * gone))
+    0 <= here < points.size
+      and 0 <= there < points.size
+      and is_within(points[here], points[there], gap)
+  }
+}
+
+pub fn has_merged_reaches(course: Line, gap: Gap) -> Bool {
+  claim result == seems_to_fork(course, gap)
+
+  (last, paces) = (course.length() / pace, (4 * gap).ceil_div(pace))
+  for one in 0..=last {
+    for other in one + paces..=last {
+      if run_together(course.points, one, other, -1, paces, gap) { return true }
+      if run_together(course.points, one, other, 1, paces, gap) { return true }
+    }
+  }
+
+  false
+}
+
+fn run_together(points: [Point], one: Size, other: Size, way: Int, paces: Size, gap: Gap) -> Bool {
+  require way == 1 or way == -1
+  claim result == keep_abreast(points, one, other, way, paces, gap)
+
+  for gone in 0..=paces {
+    here = points.get(pace * (one + gone)) else return false
+    there = points.get(pace * (other + way * gone)) else return false
+    if not are_close(here, there, gap) { return false }
+  }
+
+  true
+}
+
+fn are_close(a: Point, b: Point, gap: Gap) -> Bool { a.squared_distance(b) < F64(gap) * F64(gap) }
