@@ -2,7 +2,7 @@
 import codec
 import crc
 import math { tau }
-import ./banks { gap_for, has_merged_reaches, seems_to_fork }
+import ./banks { gap_for, has_hidden_end, has_merged_reaches, seems_to_fork, shows_both_ends }
 import ./line { Line, path_length, smoothed, spaced_evenly, touches_later_reach }
 import ./person { Name }
 import ./point { Point }
@@ -36,15 +36,15 @@ fn direction(step: Point) -> u8 {
 pub fn Scribble.river(self) -> River fails Flaw {
   claim if succeeds { result.length() == 5 * @strides.size }
   claim if succeeds { not seems_to_fork(result.course, gap_for(result.course)) }
+  claim if succeeds { shows_both_ends(result.course, gap_for(result.course)) }
 
   length = @strides.size * stride_links
   if length < min_length { fail Flaw.too_short }
   pen = Line(List.filled_by(length, link => F64(@strides[link / stride_links]) * tau / 256.0))
   course = Line.along(smoothed(pen.points, 30), length)
-  if doubles_back(course.points) or has_merged_reaches(course, gap_for(course)) {
-    fail Flaw.doubles_back
-  }
-
+  gap = gap_for(course)
+  if doubles_back(course.points) or has_merged_reaches(course, gap) { fail Flaw.doubles_back }
+  if has_hidden_end(course, gap) { fail Flaw.hidden_end }
   River.of(@name, smoothed(pen.points, 4), course) else fail Flaw.hidden_end
 }
 

@@ -67,6 +67,24 @@ test "two reaches that flow side by side the same way are refused, unless there'
   }
 }
 
+test "an end that the water would join to the river's side is refused, source and mouth alike" {
+  (clearance, is_river) = each((7.0, false), (12.0, false), (24.0, true))
+  corners: List<(F64, F64)> = [
+    (0.0, 0.0),
+    (600.0, 0.0),
+    (600.0, 400.0),
+    (300.0, 400.0),
+    (300.0, clearance),
+  ]
+  for scribble in [traced(corners), traced(corners.reversed())] {
+    if is_river {
+      expect scribble.river() succeeds
+    } else {
+      expect scribble.river() fails Flaw.hidden_end
+    }
+  }
+}
+
 // Six loops, which are 80 links apart.
 fn cursive(radius: F64) -> Scribble {
   traced(List.filled_by(241, i => {
