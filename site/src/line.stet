@@ -114,7 +114,15 @@ pub fn Line.end(self) -> Point { @points[@headings.size] }
 pub fn Line.bounds(self) -> Bounds { Bounds.around(@points) }
 
 // How far the line reaches from west to east.
-pub fn Line.span(self) -> F64 { @bounds().width() }
+pub fn Line.span(self) -> F64 {
+  claim any west in @points {
+    any east in @points {
+      result == east.x - west.x and @points.all(point => west.x <= point.x <= east.x)
+    }
+  }
+
+  @bounds().width()
+}
 
 // The sum of all its turns, left and right alike, in degrees.
 pub fn Line.turning(self) -> F64 {

@@ -20,6 +20,10 @@ pub fn Point.toward(self, other: Point, share: F64) -> Point { self + (other - s
 pub data Bounds { left: F64, top: F64, right: F64, bottom: F64 }
 
 pub fn Bounds.around(points: [Point]) -> Bounds {
+  claim if points.size > 0 and points.all(point => point.x.is_finite()) {
+    reaches_across(points, result.left, result.right)
+  }
+
   first = points.first() else Point {}
   var bounds = Bounds { left: first.x, top: first.y, right: first.x, bottom: first.y }
   for point in points {
@@ -30,6 +34,13 @@ pub fn Bounds.around(points: [Point]) -> Bounds {
   }
 
   bounds
+}
+
+// Whether these are the x of the westernmost of the points, and of the easternmost.
+pub spec fn reaches_across(points: [Point], west: F64, east: F64) -> Bool {
+  points.all(point => west <= point.x <= east)
+    and points.any(point => point.x == west)
+    and points.any(point => point.x == east)
 }
 
 pub fn Bounds.width(self) -> F64 { @right - @left }
