@@ -7,9 +7,24 @@ import ./journey_view { JourneyView }
 import ./people_view { PlayerButton }
 import ./record_view { RecordView }
 import ./scribble_view { ScribbleView }
+import ./state
 import ./visit_view { VisitView }
 
 const config = site.Config { base: "./" }
+
+// No screen removes a player without asking, or writes to the browser's storage by itself.
+claim before state.remove(_) { dialog.confirm returned true }
+
+claim never uses Storage.set except [
+  state.answer,
+  state.visit,
+  state.go_on,
+  state.set_out,
+  state.choose,
+  state.rename,
+  state.join,
+  state.remove,
+]
 
 type Screen = journey | scribble | record | visit(code: Text)
 
