@@ -47,6 +47,13 @@ spec fn keep_abreast(
 ) -> Bool {
   opaque
 
+  // The boats have to be close as they set out.
+  claim if result and paces >= 0 {
+    0 <= 5 * one < points.size
+      and 0 <= 5 * other < points.size
+      and is_within(points[5 * one], points[5 * other], gap)
+  }
+
   every gone in 0..=paces {
     (here, there) = (5 * (one + gone), 5 * (other + way * gone))
     0 <= here < points.size
@@ -61,6 +68,8 @@ pub fn has_merged_reaches(course: Line, gap: Gap) -> Bool {
   (last, paces) = (course.length() / pace, (4 * gap).ceil_div(pace))
   for one in 0..=last {
     for other in one + paces..=last {
+      // Nearly all pairs of places are far apart, and this is the quick way to pass over them.
+      if not are_close(course.points[pace * one], course.points[pace * other], gap) { continue }
       if run_together(course.points, one, other, -1, paces, gap) { return true }
       if run_together(course.points, one, other, 1, paces, gap) { return true }
     }
