@@ -1,6 +1,7 @@
 import test_tabs { css, open_tab }
 import ./point { Point }
-import ./reading { drawn, guess_anything, headline, number, press_map, still_tab }
+import ./record { Sighting }
+import ./reading { drawn, guess_anything, headline, number, press_map, saved_sightings, still_tab }
 
 with test_tabs
 
@@ -23,6 +24,25 @@ test "a whole journey adds up, is listed at the end, and leads on to another" {
   tab.click("Set out again")
   expect tab.texts(css(".cartouche")) == ["Round 1 of 10 · 0 points"]
   expect headline(tab) != "How long is the {names[0]}?"
+}
+
+test "a ribbon is recorded with the length and the turning of the river that was shown" {
+  tab = still_tab()
+  tab.store(:local, "logbook", `{"people":[{"name":"A","seed":1}]}`)
+  var expected = List<Sighting>()
+  for round in journey.rounds(1)[..2] {
+    press_map(tab, Point { x: 800.0, y: 480.0 })
+    expected.push(Sighting {
+      turning: round.rivers()[0].turning(),
+      given: number(tab.attribute("Your guess", "aria-valuenow")).to_int_clamped(1, 4000),
+      actual: drawn(tab, ".current").size - 1,
+    })
+
+    tab.press("enter")
+    tab.click("Next river")
+  }
+
+  expect saved_sightings(tab) == expected
 }
 
 test "a reload gives no second try, and comes back to the same river" {

@@ -1,6 +1,9 @@
 // Helpers for page tests, which measure what's drawn without asking the page's own rules.
+import json
 import test_tabs { BrowserTab, css, open_blank_tab }
+import ./logbook { Logbook }
 import ./point { Point }
+import ./record { Sighting }
 
 pub fn number(text: Str?) -> F64 { (text else "").to_float() else panic("that isn't a number") }
 
@@ -59,4 +62,9 @@ pub fn add_player(tab: BrowserTab, name: Str) {
   tab.click(css(".player"))
   tab.type(css("dialog input"), name)
   tab.click("Add player")
+}
+
+pub fn saved_sightings(tab: BrowserTab) -> List<Sighting> {
+  book = json.try_decode<Logbook>(tab.stored(:local, "logbook") else "") else panic("none is saved")
+  book.player().sightings
 }

@@ -1,7 +1,8 @@
 import test_tabs { BrowserTab, css, open_blank_tab, open_tab, wait }
 import ./banks { smallest_stage }
 import ./reading {
-  add_player, drawn, guess_anything, headline, measured, number, play_rounds, still_tab,
+  add_player, drawn, guess_anything, headline, measured, number, play_rounds, saved_sightings,
+  still_tab,
 }
 
 with test_tabs
@@ -48,6 +49,10 @@ test "each player gets one guess at a scribble, which goes in their record" {
   tab.click("Try it yourself")
   guess_anything(tab)
   (verdict, points) = (headline(tab), tab.texts(css(".points strong")))
+  [seen] = saved_sightings(tab) else panic("it should have one ribbon")
+
+  // The hook turns through two right angles.
+  expect seen.actual == 600 and (seen.turning - 180).abs() <= 5
   tab.click("Scribble a river")
   tab.type("Its name", "Disguise")
   tab.click("Try it yourself")
