@@ -49,8 +49,14 @@ pub fn Line.new(take headings: List<F64>) -> Line {
   var points: List<Point> = [Point {}]
   for done, heading in headings {
     invariant points.size == done + 1
+
+    // Each joint is near enough to the origin for the next to be placed accurately.
     invariant every i, point in points { is_within_reach(point, i) }
+
+    // The line is straight for as long as its headings are.
     invariant if headings[..done].all(earlier => earlier == 0.0) { lies_straight(points) }
+
+    // Every link so far is one unit long.
     invariant every i in 0..done { is_link(points[i], points[i + 1]) }
 
     points.push(next_joint(points[done], done, heading))

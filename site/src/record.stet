@@ -124,8 +124,6 @@ pub proof fn a_steady_effect_is_reported(
 
   if typical_share(sightings, :gentle) is some(from)
       and typical_share(sightings, :tight) is some(to) {
-    prove from >= gentle and to <= tight
-    prove drop <= 100
     prove 100 * to <= (100 - drop) * from
   }
 }
@@ -138,13 +136,7 @@ pub proof fn a_steady_eye_is_never_blamed(sightings: [Sighting], eye: Int) {
   require every seen in sightings { seen.given >= 300 and is_nearest_ribbon(seen, eye) }
   claim (shortening(sightings) else 0) == 0
 
-  prove every seen in sightings { is_close(seen.share(), eye) } by { rounding_is_slight(seen, eye) }
-
-  if typical_share(sightings, :gentle) is some(from)
-      and typical_share(sightings, :tight) is some(to) {
-    prove is_close(from, eye) and is_close(to, eye)
-    prove 200 * (from - to).abs() < from
-  }
+  prove every seen in sightings { is_close(seen.share(), eye) }
 }
 
 spec fn is_nearest_ribbon(seen: Sighting, eye: Int) -> Bool {

@@ -11,9 +11,6 @@ proof fn scaled_link(a: Point, b: Point, source: Point, scale: F64) {
   spec down = (source.y + b.y * scale) - (source.y + a.y * scale)
   claim (across * across + down * down - scale * scale).abs() <= 1e-4
 
-  prove (b.x - a.x).abs() <= 1.25 and (b.y - a.y).abs() <= 1.25
-  prove (across - (b.x - a.x) * scale).abs() <= 1e-8
-  prove (down - (b.y - a.y) * scale).abs() <= 1e-8
   scaled_step(b.x - a.x, b.y - a.y, across, down, scale)
 }
 
@@ -24,8 +21,6 @@ proof fn scaled_step(x: F64, y: F64, across: F64, down: F64, scale: F64) {
   require (across - x * scale).abs() <= 1e-8 and (down - y * scale).abs() <= 1e-8
   claim (across * across + down * down - scale * scale).abs() <= 1e-4
 
-  prove across.abs() <= 126.0 and down.abs() <= 126.0
   prove (across * across - x * x * (scale * scale)).abs() <= 1e-5
   prove (down * down - y * y * (scale * scale)).abs() <= 1e-5
-  prove (x * x * (scale * scale) + y * y * (scale * scale) - scale * scale).abs() <= 2e-5
 }
