@@ -26,7 +26,7 @@ spec fn is_within(a: Point, b: Point, gap: Gap) -> Bool {
 // Whether two boats that set out from different places can stay within `gap` of each other for four
 // times that distance. One goes downstream, and the other goes either way. If they pass, they've
 // found a hairpin, whose tip would look like a third end. Reaches that cross, or meet in a corner,
-// at more than about 30 degrees part in time.
+// at more than about 25 degrees part in time.
 pub spec fn seems_to_fork(course: Line, gap: Gap) -> Bool {
   (last, paces) = (course.length() / 5, (4 * gap + 4) / 5)
   any one in 0..=last {
