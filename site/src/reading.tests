@@ -2,8 +2,10 @@
 import json
 import test_tabs { BrowserTab, css, open_blank_tab }
 import ./logbook { Logbook }
+import ./person { Name }
 import ./point { Point }
 import ./record { Sighting }
+import ./score { Guess }
 
 pub fn number(text: Str?) -> F64 { (text else "").to_float() else panic("that isn't a number") }
 
@@ -67,4 +69,17 @@ pub fn add_player(tab: BrowserTab, name: Str) {
 pub fn saved_sightings(tab: BrowserTab) -> List<Sighting> {
   book = json.try_decode<Logbook>(tab.stored(:local, "logbook") else "") else panic("none is saved")
   book.player().sightings
+}
+
+// A logbook in which this many others have each scored 80 on a scribble that's new to the player.
+pub fn logbook_after_visits(id: Str, others: Int) -> Text {
+  var book = Logbook(1)
+  for other in 1..=others {
+    name = Name.of("Player {other}") else panic("that's too long a name")
+    book.join(name, other)
+    book.visit(name, id, Guess { kind: :ribbon, given: 900, actual: 1000 }, 0)
+  }
+
+  book.choose("You")
+  json.encode(book)
 }

@@ -1,8 +1,8 @@
 import test_tabs { BrowserTab, css, open_blank_tab, open_tab, wait }
 import ./banks { smallest_stage }
 import ./reading {
-  add_player, drawn, guess_anything, headline, measured, number, play_rounds, saved_sightings,
-  still_tab,
+  add_player, drawn, guess_anything, headline, logbook_after_visits, measured, number, play_rounds,
+  saved_sightings, still_tab,
 }
 
 with test_tabs
@@ -173,4 +173,14 @@ test "a second finger draws nothing, and an interrupted stroke is kept" {
 test "a damaged link says so" {
   tab = open_tab(each("/#river=", "/#river=VGVzdA.AAAA.12345678"))
   expect tab.is_visible("This river has run dry")
+}
+
+test "the other players' scores don't hide the source of the river that's to be guessed" {
+  scribble = hairpin(30, 400.0)
+  tab = still_tab("/#river={scribble.code()}")
+  tab.store(:local, "logbook", logbook_after_visits(scribble.id(), 6))
+  tab.resize(360, 640)
+  wait(100ms)
+  expect tab.has_text(css(".cartouche"), "Player 6 scored 80")
+  expect not tab.bounding_box(css(".cartouche")).overlaps(tab.bounding_box(css(".source")))
 }
