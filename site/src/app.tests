@@ -1,5 +1,7 @@
 import test_tabs { css, open_blank_tab, open_tab, wait }
-import ./reading { drawn, play_rounds, still_tab }
+import ./point { Point }
+import ./reading { drawn, logbook_after_visits, play_rounds, still_tab }
+import ./scribble { Scribble }
 
 with test_tabs
 
@@ -55,4 +57,20 @@ test "the map fits a window that was resized while another screen was showing" {
 test "pressing things at random never breaks the page" {
   set_time_limit(120s)
   still_tab().run_random_steps(60)
+}
+
+test "nothing lies over the map, on any screen and however many people play" {
+  set_time_limit(120s)
+  scribble = Scribble.traced("Test", [Point {}, Point { x: 300.0 }])
+  tab = still_tab(each("/", "/#river={scribble.code()}"))
+  tab.store(:local, "logbook", logbook_after_visits(scribble.id(), 12))
+  for (width, height) in [(320, 640), (667, 330), (1280, 760)] {
+    tab.resize(width, height)
+    map = tab.bounding_box(css(".stage"))
+    for other in tab.bounding_boxes(css(".masthead, .game > :not(.stage)")) {
+      expect not other.overlaps(map)
+    }
+
+    expect not tab.overflows_horizontally(css("html"))
+  }
 }
