@@ -39,24 +39,24 @@ h1, h2, h3 { font-family: var(--font-heading); font-weight: 500; letter-spacing:
 }
 
 /* The stage takes whatever room the panel under it leaves. */
-.game { position: relative; display: grid; grid-template: minmax(12rem, 1fr) auto / minmax(0, 1fr) }
+.game { display: grid; grid-template: minmax(12rem, 1fr) auto auto / minmax(0, 1fr) }
 .game .primary { min-height: 2.75rem; padding-inline: clamp(0.5rem, 8vw - 1rem, 1.25rem); font-size: clamp(0.875rem, 4vw, 1rem) }
 
+/* This has a row of its own under the map, so that it never hides a river. */
 .cartouche {
-  position: absolute;
-  inset: 0.75rem auto auto 1.5rem;
+  grid-row: 2;
   display: flex;
   align-items: center;
   gap: 0.75rem;
   margin: 0;
-  padding: 0.3rem 0.75rem;
-  border: 1px solid var(--rule);
-  border-radius: 4px;
-  background: var(--paper);
+  padding: 0.35rem 1.5rem 0;
+  border-top: 1px solid var(--rule);
+  color: var(--faint-ink);
   font-size: 0.875rem;
-  pointer-events: none;
+  line-height: 1.2;
 
-  @media (width < 40rem) { inset: 0.5rem auto auto 1rem }
+  @media (width < 56rem) { padding-inline: 1rem }
+  @media (width < 24rem) { padding-inline: 0.5rem }
 }
 
 /* A screen that's read from top to bottom. */

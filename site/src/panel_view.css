@@ -4,9 +4,8 @@
   align-items: center;
   justify-content: space-between;
   gap: 0.5rem 2rem;
-  min-height: 7rem;
-  padding: 0.5rem 1.5rem;
-  border-top: 1px solid var(--rule);
+  min-height: 6.5rem;
+  padding: 0 1.5rem 0.5rem;
 }
 
 .caption h2 { margin: 0; font-size: 1.75rem; line-height: 1.2 }
@@ -18,19 +17,19 @@
 .points strong { font: 2.5rem/1 var(--font-heading); color: var(--ribbon) }
 
 @media (width < 56rem) {
-  .panel { flex-direction: column; align-items: stretch; min-height: 11.5rem; padding: 0.75rem 1rem }
+  .panel { flex-direction: column; align-items: stretch; min-height: 11rem; padding: 0.25rem 1rem 0.75rem }
   .caption h2 { font-size: 1.35rem }
   .controls { justify-content: space-between; gap: 0.5rem }
 }
 
 @media (width < 24rem) {
-  .panel { min-height: 12.5rem; padding-inline: 0.5rem }
+  .panel { min-height: 12rem; padding-inline: 0.5rem }
   .controls { gap: 0.25rem }
 }
 
 /* A phone on its side has no height to spare. */
 @media (height < 32rem) and (width >= 38rem) {
-  .panel { flex-direction: row; align-items: center; gap: 1rem; min-height: 5.5rem; padding: 0 1rem }
+  .panel { flex-direction: row; align-items: center; gap: 1rem; min-height: 4rem; padding: 0 1rem }
   .caption h2 { font-size: 1.1rem }
   .caption p { font-size: 0.8rem; line-height: 1.25 }
 }
