@@ -83,3 +83,14 @@ pub fn logbook_after_visits(id: Str, others: Int) -> Text {
   book.choose("You")
   json.encode(book)
 }
+
+// A logbook whose player has got this many rounds into a journey.
+pub fn logbook_at(seed: Int, round: Int) -> Text {
+  var book = Logbook(seed)
+  for played in 0..round {
+    book.answer("You", seed, played, Guess { kind: :flag, given: 500, actual: 1000 }, 0)
+    book.go_on("You")
+  }
+
+  json.encode(book)
+}

@@ -1,7 +1,8 @@
 import test_tabs { BrowserTab, css, open_blank_tab, open_tab, wait }
 import ./point { Bounds }
 import ./reading {
-  drawn, headline, measured, number, play_rounds, press_map, ribbon_pixels, river_pixels, still_tab,
+  drawn, headline, logbook_at, measured, number, play_rounds, press_map, ribbon_pixels,
+  river_pixels, still_tab,
 }
 
 with test_tabs
@@ -195,4 +196,25 @@ test "a river of a pair can be picked by its name or with the arrows" {
   expect drawn(tab, ".picked") == drawn(tab, ".stream-1 .current")
   tab.press_in("Your guess", "up")
   expect tab.attribute("Your guess", "aria-valuetext") == names[0]
+}
+
+test "on a phone, there's land between the tightest bends of a pair" {
+  tab = still_tab()
+  tab.store(:local, "logbook", logbook_at(148, 8))
+  (width, height) = each((390, 720), (667, 330))
+  tab.resize(width, height)
+  wait(100ms)
+  for stream in [".stream-0", ".stream-1"] {
+    (course, outline) = (drawn(tab, "{stream} .current"), drawn(tab, "{stream} .water"))
+    banks = number(tab.attribute(css("{stream} .water"), "stroke-width"))
+
+    // The outline goes down one side of the river and back up the other.
+    widths =
+      List.filled_by(course.size, i => outline[i].distance(outline[outline.size - 1 - i]) + banks)
+    for one in 0..course.size by 4 {
+      for other in one + 60..course.size by 4 {
+        expect course[one].distance(course[other]) > (widths[one] + widths[other]) / 2.0
+      }
+    }
+  }
 }
