@@ -23,8 +23,15 @@ pub fn Stage.lane(self, number: Int) -> Point {
 // The width that a straight line may take up.
 pub fn Stage.room(self) -> F64 { @width - 2.0 * @pin().x }
 
+// Reaches that are this many links apart have land between them, however small the map is.
+pub const clearance = 8
+
 // A river is this wide at its mouth, where it's widest, and has a bank on either side.
-pub fn water_width(scale: F64) -> F64 { (6.5 * scale).clamp(3.0, 11.0) }
+pub fn water_width(scale: F64) -> F64 {
+  claim if 0.001 <= scale <= 1e6 { result + 2.0 * bank_width < F64(clearance) * scale }
+
+  (6.5 * scale).clamp(3.0, 11.0)
+}
 
 pub const bank_width = 0.9
 

@@ -3,14 +3,12 @@
 import math { pi, tau }
 import random { Rng }
 import ./handwriting
+import ./layout { clearance }
 import ./line { Line, touches_later_reach }
 import ./point { Point }
 import ./river { Curl, River }
 
 pub type MadeLength = Int where 900 <= it <= 1800
-
-// Two reaches of a made-up river stay at least this many links apart.
-const bank_gap = 8.0
 
 // The swing is how far the heading strays from the valley's, in degrees.
 data Habit { fewest_bends: Int, most_bends: Int, least_swing: F64, most_swing: F64 }
@@ -83,9 +81,10 @@ pub fn reaches_the_coast(course: Line) -> Bool {
   inland.all(point => point.x < course.end().x - 12.0)
 }
 
+// A change to this check would change the rivers of journeys that are under way.
 fn crowds_itself(points: [Point]) -> Bool {
   for i in 0..points.size {
-    if touches_later_reach(points, i, bank_gap) { return true }
+    if touches_later_reach(points, i, F64(clearance)) { return true }
   }
 
   false

@@ -34,6 +34,14 @@ test "a made-up river flows east to the sea, and never crosses itself" {
   expect not crosses_itself(river.course.points)
 }
 
+test "the reaches of a made-up river keep clear of each other" {
+  var rng = random.new(each(0..6))
+  points = make_river(:tight, 900, edit rng).course.points
+  for i, point in points {
+    expect points[min(i + 14, points.size)..].all(later => point.distance(later) >= F64(clearance))
+  }
+}
+
 test "a seed always gives the same river" {
   var first = random.new(7), second = random.new(7)
   expect make_river(:tight, 900, edit first) == make_river(:tight, 900, edit second)
