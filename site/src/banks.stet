@@ -1,6 +1,6 @@
 // Whether a river's banks keep its reaches apart. A line can't fork, but water has a width, so two
 // reaches that run side by side are drawn as one, with a branch where they part.
-import ./layout { Layout, Stage, bank_width, water_width }
+import ./layout { Layout, Stage, full_width, least_clearance }
 import ./line { Line }
 import ./point { Point }
 
@@ -16,7 +16,21 @@ pub type Gap = Int where 1 <= it <= 1000
 // How many links apart two reaches have to be for land to show between them on that map.
 pub fn gap_for(course: Line) -> Gap {
   scale = Layout([course], smallest_stage).scale
-  ((water_width(scale) + 2.0 * bank_width) / scale).ceil().to_int_clamped(1, 1000)
+  (full_width(scale) / scale).ceil().to_int_clamped(1, 1000)
+}
+
+// How near the course comes to itself where it has doubled back, in links. A scribble that crosses
+// itself gets the least that a made-up river can have.
+pub fn clearance_of(course: Line) -> F64 {
+  var nearest = F64(course.length())
+  for one in 0..course.points.size by 2 {
+    for other in one + 2..course.points.size by 2 {
+      apart = course.points[one].distance(course.points[other])
+      if 1.5 * apart < F64(other - one) { nearest = min(nearest, apart) }
+    }
+  }
+
+  max(nearest, F64(least_clearance))
 }
 
 spec fn is_within(a: Point, b: Point, gap: Gap) -> Bool {

@@ -14,3 +14,22 @@ test "a larger river needs more room between its reaches" {
   expect gap_for(Line(List.filled(200, 0.0))) == 8
   expect gap_for(Line.along([Point {}, Point { y: 1.0 }], 440)) == 18
 }
+
+// Reaches that are under three widths apart along the river are just the two sides of one bend.
+test "a made-up river's water never touches itself, however far the map draws back" {
+  var rng = random.new(each(0..6))
+  course = make_river(each(Curl.winding, Curl.tight), 900, edit rng).course
+  clearance = clearance_of(course)
+  for scale in [0.05, 0.3, 1.0] {
+    width = layout.river_width(scale, clearance) / scale
+    for i, point in course.points {
+      beyond = (F64(i) + 3.0 * width).to_int_clamped(0, course.points.size)
+      expect course.points[beyond..].all(later => point.distance(later) > width)
+    }
+  }
+}
+
+test "a river that has room is drawn at its full width" {
+  clearance = clearance_of(Line(List.filled_by(900, link => (F64(link) / 60.0).sin())))
+  expect layout.river_width(0.1, clearance) == full_width(0.1)
+}

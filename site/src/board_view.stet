@@ -1,4 +1,5 @@
 // Draws one frame of a round: the paper, the map, the rivers and the guess.
+import ./banks { clearance_of }
 import ./frame { Frame }
 import ./land_view { Land }
 import ./layout { Layout, Placed, Stage }
@@ -15,12 +16,16 @@ import ./wording { km }
 pub view Board(rivers: List<River>, layout: Layout, playhead: Playhead, tool: Kind, guess: Guess?) {
   live frame = Frame(rivers, layout, playhead, guess)
 
+  // The rivers of a pair are drawn alike, so both are as narrow as the curlier needs.
+  live clearance =
+    rivers.map(river => clearance_of(river.course)).min() else panic("a round has a river")
+
   stage = layout.stage
   loosened = playhead.done(:loosening)
 
   <div class="layer ruled"></div>
   <div class="layer" style.opacity="{eased(loosened * 2.0 - 1.0)}">
-    <Land layout={layout} scale={@frame.map_scale}/>
+    <Land layout={layout} scale={@frame.map_scale} clearance={@clearance}/>
   </div>
   <div class="layer mist" style.opacity="{0.4 * playhead.done(:lifting)}"></div>
   <svg class="layer board" viewBox="0 0 {stage.width} {stage.height}" aria-hidden="true">
@@ -34,6 +39,7 @@ pub view Board(rivers: List<River>, layout: Layout, playhead: Playhead, tool: Ki
       <Stream
         index={i}
         stream={stream}
+        clearance={@clearance}
         written={min(playhead.done(:writing) * 1.15, 1.0)}
         wetness={eased(loosened)}
       />

@@ -4,7 +4,7 @@ path { stroke-linecap: round; stroke-linejoin: round }
 .valley { fill: none; stroke: light-dark(#a9c07a, #4d7355); opacity: 0.2 }
 
 /* The bed is hidden by the water until the river is lifted out of it. */
-.bed { fill: none; stroke: light-dark(#a08a58, #7d8572); stroke-width: 2.5; stroke-dasharray: 5 5 }
+.bed { fill: none; stroke: light-dark(#a08a58, #7d8572); stroke-dasharray: 5 5 }
 
 .peaks { fill: var(--land); stroke: light-dark(#ab966a, #66706a); stroke-width: 1.2 }
 .shadows { fill: light-dark(#d3c094, #3d4645) }

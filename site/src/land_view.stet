@@ -1,21 +1,22 @@
 // Draws the map that lies under the rivers.
-import ./layout { Layout }
+import ./layout { Layout, Water, river_width }
 import ./paths
 import ./point { Point }
 import ./scenery { Scenery }
 
 // The map is drawn at `scale`, and shrinks toward the layout's center.
-pub view Land(layout: Layout, scale: F64) {
+pub view Land(layout: Layout, scale: F64, clearance: F64) {
   live scenery = Scenery(layout)
   live courses = layout.lines.map(line => paths.through(line.points())).join("")
 
   zoom = scale / layout.scale
+  water = Water(river_width(layout.scale, clearance))
 
   <svg viewBox="0 0 {layout.stage.width} {layout.stage.height}" aria-hidden="true">
     <g transform="translate({paths.spot(layout.center * (1.0 - zoom))}) scale({zoom})">
       <path class="valley" d={@courses} stroke-width="92"/>
       <path class="valley" d={@courses} stroke-width="44"/>
-      <path class="bed" d={@courses}/>
+      <path class="bed" d={@courses} stroke-width={min(water.at_source + water.banks, 2.5)}/>
       <path class="peaks" d={@scenery.peaks}/>
       <path class="shadows" d={@scenery.shadows}/>
       <path class="crowns" d={@scenery.crowns}/>

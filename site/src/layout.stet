@@ -23,17 +23,26 @@ pub fn Stage.lane(self, number: Int) -> Point {
 // The width that a straight line may take up.
 pub fn Stage.room(self) -> F64 { @width - 2.0 * @pin().x }
 
-// Reaches that are this many links apart have land between them, however small the map is.
-pub const clearance = 8
+// The reaches of a made-up river are always at least this many links apart.
+pub const least_clearance = 8
 
-// A river is this wide at its mouth, where it's widest, and has a bank on either side.
-pub fn water_width(scale: F64) -> F64 {
-  claim if 0.001 <= scale <= 1e6 { result + 2.0 * bank_width < F64(clearance) * scale }
+// How wide a river is at its mouth, where it's widest, with both of its banks.
+pub fn full_width(scale: F64) -> F64 { (6.5 * scale).clamp(3.0, 11.0) + 1.8 }
 
-  (6.5 * scale).clamp(3.0, 11.0)
+// The same, but narrowed if need be for reaches that come within `clearance` links of each other.
+pub fn river_width(scale: F64, clearance: F64) -> F64 {
+  claim if 0.001 <= scale <= 1e6 and 1.0 <= clearance <= 1e6 { result < clearance * scale }
+
+  min(full_width(scale), 0.9 * (clearance * scale))
 }
 
-pub const bank_width = 0.9
+// How a river's width is shared out. The water widens from the source to the mouth.
+pub data Water { at_source: F64, at_mouth: F64, banks: F64 }
+
+pub fn Water.new(width: F64) -> Water {
+  banks = min(0.4 * width, 1.8)
+  Water { at_source: 0.4 * (width - banks), at_mouth: width - banks, banks }
+}
 
 // A line as it's drawn, with its first point at `source`.
 pub data Placed { shape: Line, source: Point, scale: F64 }

@@ -9,7 +9,6 @@
 .current {
   fill: none;
   stroke: #fff9;
-  stroke-width: 1.2;
   stroke-linecap: round;
   stroke-dasharray: 7 41 3 23 11 67 4 44;
 }

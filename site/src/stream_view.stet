@@ -1,22 +1,28 @@
 // Draws a river, as ink or as water or as anything between.
-import ./layout { Placed, bank_width, water_width }
+import ./layout { Placed, Water, river_width }
 import ./paths
 
 // `written` is how much of the line the pen has drawn, and `wetness` how far it has turned to
 // water.
-pub view Stream(index: Int, stream: Placed, written: F64, wetness: F64) {
+pub view Stream(index: Int, stream: Placed, clearance: F64, written: F64, wetness: F64) {
   count = (F64(stream.shape.points.size) * written).to_int_clamped(1, stream.shape.points.size)
   points = stream.points()[..count].list()
-  widest = water_width(stream.scale)
-  (start_width, end_width) = (2.0 + (widest * 0.4 - 2.0) * wetness, 2.0 + (widest - 2.0) * wetness)
+  water = Water(river_width(stream.scale, clearance))
+  start_width = wetted(2.0, water.at_source, wetness)
+  end_width = wetted(2.0, water.at_mouth, wetness)
 
   <g class="stream-{index}" style.--wetness="{wetness * 100.0}%">
     <path
       class="water"
       d={paths.band(points, start_width, end_width)}
-      stroke-width={2.0 * bank_width}
+      stroke-width={wetted(1.8, water.banks, wetness)}
     />
-    <path class="current" d={paths.through(points)} opacity={wetness}/>
+    <path
+      class="current"
+      d={paths.through(points)}
+      opacity={wetness}
+      stroke-width={min(start_width, 1.2)}
+    />
     <circle class="source" cx={stream.source.x} cy={stream.source.y} r={4.5 * wetness}/>
     if written < 1.0 {
       tip = points[count - 1]
@@ -26,4 +32,8 @@ pub view Stream(index: Int, stream: Placed, written: F64, wetness: F64) {
       </g>
     }
   </g>
+}
+
+fn wetted(as_ink: F64, as_water: F64, wetness: F64) -> F64 {
+  as_ink + (as_water - as_ink) * wetness
 }
