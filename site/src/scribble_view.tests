@@ -184,3 +184,12 @@ test "the other players' scores don't hide the source of the river that's to be 
   expect tab.has_text(css(".cartouche"), "Player 6 scored 80")
   expect not tab.bounding_box(css(".cartouche")).overlaps(tab.bounding_box(css(".source")))
 }
+
+test "carrying on from the back of the ring adds no hidden length" {
+  tab = still_tab("/#scribble")
+  draw(tab, [(50.0, 100.0), (300.0, 100.0)])
+  draw(tab, [(286.0, 100.0), (288.0, 100.0), (295.0, 100.0), (310.0, 100.0), (502.0, 100.0)])
+  tab.click("Try it yourself")
+  guess_anything(tab)
+  expect tab.has_text(css(".caption"), "is 45.0 km long")
+}
