@@ -26,3 +26,17 @@ test "the line stops where the ink runs out" {
   stroke(edit pad, 3000.0, 3100.0)
   expect pad.path.map(point => point.x) == [0.0, 3000.0] and pad.ink_left() == 0.0
 }
+
+test "a line that's carried on eastward never turns back, wherever the pen comes down" {
+  offset = Point.at_angle(F64(each(0..12)) * 0.52) * each(0.0, 3.0, 12.0, 21.9)
+  var pad = Pad()
+  stroke(edit pad, 0.0, 100.0)
+  start = Point { x: 100.0 } + offset
+  pad.press(start)
+
+  // A hand trembles as it sets the pen down.
+  for east in -2..=60 { pad.move_to(start + Point { x: F64(east) }) }
+  pad.lift()
+  xs = pad.path.map(point => point.x)
+  expect xs == xs.sorted() and xs[0] == 0.0 and xs[xs.size - 1] > start.x + 58.0
+}
