@@ -3,8 +3,15 @@ import ./line { path_length }
 import ./point { Point }
 import ./scribble { most_ink }
 
-// `replaced` is the line that was there before this stroke began.
-pub type Pad { pub readonly path: List<Point> = [], replaced: List<Point> = [] }
+// `replaced` is the line that was there before this stroke began. The pen leaves no ink until it's
+// `slack` away from the line's end.
+pub type Pad {
+  pub readonly path: List<Point> = [],
+  replaced: List<Point> = [],
+  slack: F64 = least_step,
+}
+
+const least_step = 1.5
 
 // A press this near to the line's end carries it on, and a stroke that's shorter than this is a
 // slip.
@@ -15,15 +22,23 @@ pub fn Pad.new() -> Pad { Pad {} }
 pub fn Pad.ink_left(self) -> F64 { max(0.0, F64(most_ink) - path_length(@path)) }
 
 pub fn Pad.press(edit self, place: Point) {
-  if @path.last() is some(end) and end.distance(place) <= reach { return }
+  if @path.last() is some(end) and end.distance(place) <= reach {
+    // The pen may have come down behind the end, and a line back to it would be a hidden fold.
+    @slack = end.distance(place) + 4.0
+    return
+  }
+
   @replaced = replace(edit @path, [place])
+  @slack = least_step
 }
 
 // The line stops where the ink runs out.
 pub fn Pad.move_to(edit self, place: Point) {
   end = copy @path.last() else return
   (distance, ink) = (end.distance(place), @ink_left())
-  if distance >= 1.5 and ink >= 0.01 { @path.push(end.toward(place, min(1.0, ink / distance))) }
+  if distance < @slack or ink < 0.01 { return }
+  @path.push(end.toward(place, min(1.0, ink / distance)))
+  @slack = least_step
 }
 
 // A stray tap doesn't cost the line that it would have replaced.
