@@ -45,6 +45,12 @@ test "a short spur is refused too, whichever way it points" {
   expect traced(corners.map(((x, y)) => turned(x, y, turn))).river() fails Flaw.doubles_back
 }
 
+test "a stub on a scribble that fills the sheet is refused" {
+  expect traced([
+    (0.0, 0.0), (0.0, 430.0), (300.0, 430.0), (300.0, 396.0), (300.0, 430.0), (600.0, 430.0),
+  ]).river() fails Flaw.doubles_back
+}
+
 fn turned(x: F64, y: F64, angle: F64) -> (F64, F64) {
   (x * angle.cos() - y * angle.sin(), x * angle.sin() + y * angle.cos())
 }
