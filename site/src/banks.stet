@@ -8,6 +8,9 @@ import ./point { Point }
 // upright phone's, and as low as that of one on its side.
 pub const smallest_stage = Stage { width: 320.0, height: 236.0 }
 
+// On a large map, a small river's water is only about this many links wide.
+pub const finest_gap = 3
+
 // Reaches are compared at every fifth joint.
 const pace = 5
 

@@ -2,7 +2,10 @@
 import codec
 import crc
 import math { tau }
-import ./banks { gap_for, has_hidden_end, has_merged_reaches, seems_to_fork, shows_both_ends }
+import ./banks {
+  finest_gap, gap_for, has_hidden_end, has_merged_reaches, seems_to_fork, shows_both_ends,
+}
+import ./layout { least_clearance }
 import ./line { Line, path_length, smoothed, spaced_evenly, touches_later_reach }
 import ./person { Name }
 import ./point { Point }
@@ -36,6 +39,8 @@ fn direction(step: Point) -> u8 {
 pub fn Scribble.river(self) -> River fails Flaw {
   claim if succeeds { result.length() == 5 * @strides.size }
   claim if succeeds { not seems_to_fork(result.course, gap_for(result.course)) }
+  claim if succeeds { not seems_to_fork(result.course, least_clearance) }
+  claim if succeeds { not seems_to_fork(result.course, finest_gap) }
   claim if succeeds { shows_both_ends(result.course, gap_for(result.course)) }
 
   length = @strides.size * stride_links
