@@ -49,6 +49,12 @@ pub fn Scribble.river(self) -> River fails Flaw {
   course = Line.along(smoothed(pen.points, 30), length)
   gap = gap_for(course)
   if doubles_back(course.points) or has_merged_reaches(course, gap) { fail Flaw.doubles_back }
+
+  // A stub that's lost in wide water stands out in narrow water.
+  if has_merged_reaches(course, least_clearance) or has_merged_reaches(course, finest_gap) {
+    fail Flaw.doubles_back
+  }
+
   if has_hidden_end(course, gap) { fail Flaw.hidden_end }
   River.of(@name, smoothed(pen.points, 4), course) else fail Flaw.hidden_end
 }

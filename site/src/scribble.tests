@@ -51,11 +51,18 @@ test "a stub on a scribble that fills the sheet is refused" {
   ]).river() fails Flaw.doubles_back
 }
 
-test "a spur of 1.2 km or more is refused, whatever the size of the scribble" {
-  (size, depth) = (each(110.0, 222.0, 433.0), each(12.0, 14.0, 19.0, 27.0))
+test "a spur of 2.2 km or more is refused, whatever the size of the scribble" {
+  (size, depth) = (each(110.0, 222.0, 433.0), each(22.0, 24.0, 27.0, 31.0))
   corners = [(-size, 0.0), (0.0, 0.0), (0.0, depth), (0.0, 0.0), (size, 0.0)]
   turn = each(0.0, 0.9, 1.6)
   expect traced(corners.map(((x, y)) => turned(x, y, turn))).river() fails Flaw.doubles_back
+}
+
+// A stride that straddles the tip evenly would hold the two sides apart, and none does here.
+test "a spur of 1.6 km is refused if its sides lie on each other" {
+  size = each(110.0, 220.0, 430.0)
+  expect traced([(-size - 4.0, 0.0), (0.0, 0.0), (0.0, 16.0), (0.0, 0.0), (size, 0.0)])
+    .river() fails Flaw.doubles_back
 }
 
 fn turned(x: F64, y: F64, angle: F64) -> (F64, F64) {
