@@ -218,3 +218,13 @@ test "on a phone, there's land between the tightest bends of a pair" {
     }
   }
 }
+
+test "a flag at the mouth doesn't tell a screen reader the river's length" {
+  tab = still_tab()
+  links = drawn(tab, ".current").size - 1
+  tab.click("Flag")
+  press_map(tab, Point { x: 1270.0, y: 300.0 })
+  tab.press("shift+right")
+  expect tab.attribute("Your guess", "aria-valuetext") != "{links / 10}.{links % 10} km"
+  expect tab.attribute("Your guess", "aria-valuenow") != "{links}"
+}
