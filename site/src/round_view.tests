@@ -4,6 +4,7 @@ import ./reading {
   drawn, headline, logbook_at, measured, number, play_rounds, press_map, ribbon_pixels,
   river_pixels, still_tab,
 }
+import ./scribble { Scribble }
 
 with test_tabs
 
@@ -227,4 +228,43 @@ test "a flag at the mouth doesn't tell a screen reader the river's length" {
   tab.press("shift+right")
   expect tab.attribute("Your guess", "aria-valuetext") != "{links / 10}.{links % 10} km"
   expect tab.attribute("Your guess", "aria-valuenow") != "{links}"
+}
+
+// All that the page says in words, to someone who reads it or hears it.
+fn told(tab: BrowserTab) -> List<Text?> {
+  slider =
+    ["min", "max", "now", "text"].map(part => tab.attribute("Your guess", "aria-value{part}"))
+  slider + [tab.texts(css("main")).join("")]
+}
+
+test "until the pull, the page says the same of two rivers that differ only in their length" {
+  set_time_limit(120s)
+  var heard = List<List<List<Text?>>>()
+  for size in [150.0, 400.0] {
+    corners = [Point {}, Point { x: size }, Point { x: size, y: size }]
+    tab = still_tab("/#river={Scribble.traced("Test", corners).code()}")
+    var said = [told(tab)].list()
+    tab.click("Flag")
+    course = drawn(tab, ".current")
+    for quarter in [0, 1, 3, 4] {
+      press_map(tab, course[(course.size - 1) * quarter / 4])
+      said.push(told(tab))
+    }
+
+    heard.push(said)
+  }
+
+  expect heard[0] == heard[1]
+}
+
+test "until the pull, a pick's value is the same whatever the pair" {
+  key = each("up", "down")
+  values = [1, 2].map(seed => {
+    tab = still_tab()
+    tab.store(:local, "logbook", logbook_at(seed, 2))
+    tab.press_in("Your guess", key)
+    told(tab)[..3].list()
+  })
+
+  expect values[0] == values[1]
 }
