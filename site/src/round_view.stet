@@ -4,7 +4,6 @@ import ./aim
 import ./board_view { Board }
 import ./journey { Round }
 import ./layout { Layout, Stage }
-import ./line { max_length }
 import ./motion
 import ./panel_view { Choices, Panel, Points, Tools }
 import ./playhead { Playhead }
@@ -36,6 +35,7 @@ pub view RoundView(round: Round, answer: Guess?, on.answer: Guess, children: vie
   live bends = @rivers.map(motion.bend_count).max() else 0
   live is_open = answer is none and @playhead.act == :guessing
   live verdict = if @playhead.act == :settled { answer } else { none }
+  live reading = wording.reading(round, @draft)
   live words = if @verdict is some(guess) {
     wording.verdict(round, guess)
   } else if answer is none {
@@ -128,9 +128,9 @@ pub view RoundView(round: Round, answer: Guess?, on.answer: Guess, children: vie
     role="slider"
     aria-label="Your guess"
     aria-valuemin="0"
-    aria-valuemax={max_length}
-    aria-valuenow={@draft?.given else 0}
-    aria-valuetext={wording.draft(round, @draft)}
+    aria-valuemax={@reading.most}
+    aria-valuenow={@reading.value}
+    aria-valuetext={@reading.words}
     tabindex="0"
     autofocus={@playhead.act != :settled}
     on.pointerdown={press(event)}

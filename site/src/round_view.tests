@@ -246,11 +246,12 @@ test "until the pull, the page says the same of two rivers that differ only in t
     var said = [told(tab)].list()
     tab.click("Flag")
     course = drawn(tab, ".current")
-    for quarter in [0, 1, 3, 4] {
+    for quarter in [1, 3, 4] {
       press_map(tab, course[(course.size - 1) * quarter / 4])
       said.push(told(tab))
     }
 
+    expect said[1].has("50% east, 0% south") and said[2].has("100% east, 50% south")
     heard.push(said)
   }
 

@@ -1,6 +1,8 @@
 // What the page says about a round.
 import ./journey { Round }
+import ./line { Line, max_length }
 import ./pair { Pair, is_picked }
+import ./point { Point }
 import ./score { Guess, Kind }
 
 pub data Words { headline: Text, detail: Text }
@@ -29,13 +31,30 @@ pub fn question(round: Round, tool: Kind) -> Words {
   }
 }
 
-// The guess that's being made, for someone who uses a screen reader.
-pub fn draft(round: Round, guess: Guess?) -> Text {
-  if round.rivers().first_where(river => is_picked(river, guess)) is some(river) {
-    return river.name
-  }
+// The guess that's being made, as a slider for someone who uses a screen reader.
+pub data Reading { value: Int, most: Int, words: Text }
 
-  if guess is some(made) { km(F64(made.given)) } else { "None yet" }
+// It tells no more than the map shows. So only a ribbon is given as a length, since a flag's or a
+// pick's would be a measure of the river.
+pub fn reading(round: Round, draft: Guess?) -> Reading {
+  guess = draft else return Reading { value: 0, most: max_length, words: "None yet" }
+  match round {
+    :single(river, _) if guess.kind == :flag => flag_reading(river.course, guess.given)
+    :single(_, _) => Reading { value: guess.given, most: max_length, words: km(F64(guess.given)) }
+    :pair(pair) => {
+      from_north = if is_picked(pair.rivers()[0], guess) { 0 } else { 1 }
+      Reading { value: 1 - from_north, most: 1, words: pair.rivers()[from_north].name }
+    }
+  }
+}
+
+// Where the flag stands, in a square that just holds the river.
+fn flag_reading(course: Line, link: Int) -> Reading {
+  bounds = course.bounds()
+  corner = Point { x: bounds.left, y: bounds.top }
+  place = (course.points[link] - corner) * (100.0 / max(bounds.width(), bounds.height()))
+  (east, south) = (place.x.round().to_int_clamped(0, 100), place.y.round().to_int_clamped(0, 100))
+  Reading { value: east, most: 100, words: "{east}% east, {south}% south" }
 }
 
 pub fn verdict(round: Round, guess: Guess) -> Words {
