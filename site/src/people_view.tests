@@ -46,3 +46,17 @@ test "removing a player asks first" {
   tab.click("Close")
   expect names(tab) == ["You"] and tab.is_visible("Playing as You")
 }
+
+test "Rename me doesn't rename a player whom another tab has given the turn" {
+  tab = open_tab("/#record")
+  add_player(tab, "Bo")
+  bos_turn = tab.stored(:local, "logbook")
+  tab.click("Playing as Bo")
+  tab.click(css(".choice", text: "You"))
+  tab.store(:local, "logbook", bos_turn, is_heard: false)
+  tab.click("Playing as You")
+  tab.type(css("dialog input"), "Ada")
+  tab.click("Rename me")
+  tab.click("Close")
+  expect names(tab) == ["You", "Bo"]
+}
