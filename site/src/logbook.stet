@@ -12,6 +12,10 @@ pub type Logbook { pub readonly people: List<Person>, current: Int = 0 }
       keeps_guesses(was, @people[i]) and begins_with(@people[i].sightings, was.sightings)
     }
   }
+  // A method that changes a player has to be listed here, and to claim `only_moves` itself.
+  claim every pub method except [answer, visit, go_on, set_out, rename, remove] {
+    @people.size >= old @people.size and every i, was in old @people { identical(@people[i], was) }
+  }
   // Nothing but a guess adds to a record.
   claim every pub method except [answer, visit, remove] {
     every i, person in @people {
@@ -95,8 +99,10 @@ pub fn Logbook.join(edit self, name: Name, seed: Int) {
 
 pub fn Logbook.can_rename(self, name: Str) -> Bool { (@find(name) else @current) == @current }
 
-pub fn Logbook.rename(edit self, name: Name) {
-  if @can_rename(name) { @people[@current].rename(name) }
+pub fn Logbook.rename(edit self, name: Str, new_name: Name) {
+  claim only_moves(name, old self, self)
+
+  if @can_rename(new_name) { @people[@current].rename(new_name) }
 }
 
 // Removing the last person leaves a fresh logbook.

@@ -17,9 +17,9 @@ test "joining under a name that's here already takes that person's turn" {
 
 test "nobody can take another's name, but they can respell their own" {
   var book = three()
-  book.rename("YOU")
+  book.rename("Bo", "YOU")
   expect book.player().name == "Bo"
-  book.rename("BO")
+  book.rename("Bo", "BO")
   expect names(book) == ["You", "Éva", "BO"]
 }
 

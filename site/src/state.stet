@@ -33,7 +33,11 @@ pub fn set_out() {
 }
 
 pub fn choose(name: Text) { @saved.change(it => it.choose(name)) }
-pub fn rename(name: Name) { @saved.change(it => it.rename(name)) }
+
+pub fn rename(new_name: Name) {
+  name = copy @player.name
+  @saved.change(it => it.rename(name, new_name))
+}
 
 pub fn join(name: Name) {
   seed = new_seed()
