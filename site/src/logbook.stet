@@ -102,7 +102,7 @@ pub fn Logbook.can_rename(self, name: Str) -> Bool { (@find(name) else @current)
 pub fn Logbook.rename(edit self, name: Str, new_name: Name) {
   claim only_moves(name, old self, self)
 
-  if @can_rename(new_name) { @people[@current].rename(new_name) }
+  if @can_rename(new_name) { @change_player(name, person => person.rename(new_name)) }
 }
 
 // Removing the last person leaves a fresh logbook.
