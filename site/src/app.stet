@@ -4,6 +4,7 @@ import router
 import site
 import widgets/dialog
 import ./journey_view { JourneyView }
+import ./logbook { Logbook }
 import ./people_view { PlayerButton }
 import ./record_view { RecordView }
 import ./scribble_view { ScribbleView }
@@ -14,6 +15,7 @@ const config = site.Config { base: "./" }
 
 // No screen removes a player without asking, or writes to the browser's storage by itself.
 claim before state.remove(_) { dialog.confirm returned true }
+claim before Logbook.remove(_, _, _) { dialog.confirm returned true }
 
 claim never uses Storage.set except [
   state.answer,
