@@ -1,3 +1,5 @@
+import random
+
 fn traced(corners: [(F64, F64)]) -> Scribble {
   Scribble.traced("Test", corners.map(((x, y)) => Point { x, y }))
 }
@@ -147,4 +149,25 @@ test "a course keeps its id under another name" {
   path = [Point {}, Point { x: 300.0 }]
   expect Scribble.traced("One", path).id() == Scribble.traced("Two", path).id()
   expect Scribble.traced("One", path).id() != traced([(0.0, 0.0), (0.0, 300.0)]).id()
+}
+
+// Long level reaches that are joined by half circles, as a hand would draw them. The pen strays by
+// up to `tremor` links, and is reported in whole pixels of a phone.
+fn switchback(turns: Int, tremor: F64, seed: Int) -> River fails Flaw {
+  var rng = random.new(seed), pen = Point {}, heading = 0.1, path = List<Point>()
+  for step in 0..140 * turns + 110 {
+    if step % 140 >= 110 {
+      heading += (if step / 140 % 2 == 0 { tau } else { -tau }) / 60.0
+    }
+
+    pen = pen + Point.at_angle(heading) * 4.0
+    (x, y) = (pen.x + tremor * rng.float(), pen.y + tremor * rng.float())
+    path.push(Point { x: (x / 1.15).round() * 1.15, y: (y / 1.15).round() * 1.15 })
+  }
+
+  Scribble.traced("Test", path).river()
+}
+
+test "a scribble with four bends goes in the record as gentle, though the hand shook" {
+  expect switchback(4, 2.0, 1).curl() == :gentle
 }
