@@ -171,3 +171,14 @@ fn switchback(turns: Int, tremor: F64, seed: Int) -> River fails Flaw {
 test "a scribble with four bends goes in the record as gentle, though the hand shook" {
   expect switchback(4, 2.0, 1).curl() == :gentle
 }
+
+test "a scribble's turning is that of its bends, however the hand shook" {
+  (turns, tremor) = (each(0, 1, 4), each(0.0, 1.0, 2.0))
+  expect (switchback(turns, tremor, each(1, 2)).turning() - 180 * turns).abs() <= 20 * turns + 20
+}
+
+// Each of the ten waves swings 60 degrees one way and 60 back.
+test "a scribble's small bends still count" {
+  waves = Line(List.filled_by(800, link => 30.0.to_radians() * (tau * F64(link) / 80.0).cos()))
+  expect (Scribble.traced("Test", waves.points).river().turning() - 1200).abs() <= 120
+}
