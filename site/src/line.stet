@@ -130,14 +130,22 @@ pub fn Line.span(self) -> F64 {
   @bounds().width()
 }
 
-// The sum of all its turns, left and right alike, in degrees.
-pub fn Line.turning(self) -> F64 {
-  var total = 0.0
+// The sum of all its bends, left and right alike, in degrees. A turn back of less than `wobble`
+// degrees doesn't start a new bend.
+pub fn Line.turning(self, wobble: F64 = 0.0) -> F64 {
+  // `bend` is how far the present bend has got, and `since` is the turn since it got there.
+  var total = 0.0, bend = 0.0, since = 0.0
   for i in 1..@headings.size {
-    total += shortest_turn(@headings[i] - @headings[i - 1]).abs()
+    since += shortest_turn(@headings[i] - @headings[i - 1])
+    if since * bend >= 0.0 {
+      (bend, since) = (bend + since, 0.0)
+    } else if since.abs() >= wobble.to_radians() {
+      total += bend.abs()
+      (bend, since) = (since, 0.0)
+    }
   }
 
-  total.to_degrees()
+  (total + bend.abs()).to_degrees()
 }
 
 // The same direction as `angle`, but no more than half a turn either way.

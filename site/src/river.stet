@@ -9,7 +9,13 @@ pub const min_length = 200
 const end_links = 16
 const end_gap = 6.0
 
-pub type River { pub readonly name: Text, pub readonly ink: Line, pub readonly course: Line }
+// `wobble` is how many degrees the course may waver without meaning to bend.
+pub type River {
+  pub readonly name: Text,
+  pub readonly ink: Line,
+  pub readonly course: Line,
+  wobble: F64,
+}
   claim @ink.length() == @course.length() and @course.length() >= min_length
   claim every i in end_links..@course.points.size { are_apart(@course.start(), @course.points[i]) }
   claim every i in 0..@course.points.size - end_links {
@@ -19,7 +25,7 @@ pub type River { pub readonly name: Text, pub readonly ink: Line, pub readonly c
 fn are_apart(a: Point, b: Point) -> Bool { a.squared_distance(b) >= end_gap * end_gap }
 
 // This is none if the course is too short, or if one of its ends isn't clear of the rest of it.
-pub fn River.of(name: Str, pen_path: [Point], take course: Line) -> River? {
+pub fn River.of(name: Str, pen_path: [Point], take course: Line, wobble: F64 = 0.0) -> River? {
   require pen_path.size > 0
   claim if result is some(river) { identical(river.course, course) }
 
@@ -27,14 +33,16 @@ pub fn River.of(name: Str, pen_path: [Point], take course: Line) -> River? {
   (points, source, mouth) = (course.points[..], course.start(), course.end())
   if not points[end_links..].all(point => are_apart(source, point)) { return none }
   if not points[..points.size - end_links].all(point => are_apart(mouth, point)) { return none }
-  River { name, ink: Line.along(pen_path, course.length()), course }
+  River { name, ink: Line.along(pen_path, course.length()), course, wobble }
 }
 
 pub fn River.length(self) -> Length { @course.length() }
 pub fn River.span(self) -> F64 { @course.span() }
 
 // How far the river turns in all, in whole degrees. That doesn't depend on its size.
-pub fn River.turning(self) -> Int { @course.turning().round().to_int_clamped(0, 1_000_000) }
+pub fn River.turning(self) -> Int {
+  @course.turning(wobble: @wobble).round().to_int_clamped(0, 1_000_000)
+}
 
 // A river that turns more, in the same length, has tighter curls.
 pub table Curl | label: Str {

@@ -19,6 +19,9 @@ pub const most_ink = 3000
 const stride_links = 5
 type Strides = List<u8> where it.size <= most_ink / stride_links
 
+// A hand shakes, and a pointer moves by whole pixels. This many degrees of that aren't a bend.
+const hand_wobble = 20.0
+
 pub type Scribble { pub readonly name: Name, strides: Strides }
 
 pub type Flaw = too_short | hidden_end | doubles_back
@@ -56,7 +59,7 @@ pub fn Scribble.river(self) -> River fails Flaw {
   }
 
   if has_hidden_end(course, gap) { fail Flaw.hidden_end }
-  River.of(@name, smoothed(pen.points, 4), course) else fail Flaw.hidden_end
+  River.of(@name, smoothed(pen.points, 4), course, wobble: hand_wobble) else fail Flaw.hidden_end
 }
 
 // A river may cross itself. But one that ran along on top of itself would hide some of its length,
