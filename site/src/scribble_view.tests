@@ -193,3 +193,22 @@ test "carrying on from the back of the ring adds no hidden length" {
   guess_anything(tab)
   expect tab.has_text(css(".caption"), "is 45.0 km long")
 }
+
+test "a scribble isn't lost for good by missing the ring" {
+  tab = still_tab("/#scribble")
+  draw(tab, hook)
+  link = tab.value("Its link")
+  draw(tab, [(270.0, 300.0), (200.0, 300.0)])
+  expect tab.has_text(css(".alert"), "only a brook")
+  tab.click("Undo")
+  expect tab.value("Its link") == link
+}
+
+test "a scribble and its name outlast a reload" {
+  tab = still_tab("/#scribble")
+  draw(tab, hook)
+  tab.type("Its name", "Hook")
+  link = tab.value("Its link")
+  tab.reload()
+  expect tab.value("Its link") == link
+}
