@@ -212,3 +212,34 @@ test "a scribble and its name outlast a reload" {
   tab.reload()
   expect tab.value("Its link") == link
 }
+
+type Change = start_over | carry_on | clear | draw_in_another_tab
+
+test "whatever changes the sheet can be undone, and what's on it outlasts the tab" {
+  set_time_limit(120s)
+  tab = still_tab("/#scribble")
+  draw(tab, hook)
+  line = drawn(tab, ".line")
+  stray = [(50.0, 50.0), (600.0, 50.0)]
+  for change in Change.all {
+    match change {
+      :start_over => draw(tab, stray)
+      :carry_on => draw(tab, [(297.0, 300.0), (400.0, 300.0)])
+      :clear => tab.click("Clear")
+      :draw_in_another_tab => draw(still_tab("/#scribble"), stray)
+    }
+
+    expect tab.count(css(".line")) == 0 or drawn(tab, ".line") != line
+    wait(1s)
+    tab.click("Undo")
+    expect drawn(tab, ".line") == line
+  }
+
+  // The line would run off the narrow sheet that a small window starts with.
+  sheet = tab.attribute(css(".pad"), "viewBox")
+  tab.close()
+  later = open_blank_tab()
+  later.resize(390, 800)
+  later.visit("/#scribble")
+  expect drawn(later, ".line") == line and later.attribute(css(".pad"), "viewBox") == sheet
+}
