@@ -3,6 +3,7 @@
 import router
 import site
 import widgets/dialog
+import ./desk
 import ./journey_view { JourneyView }
 import ./logbook { Logbook }
 import ./people_view { PlayerButton }
@@ -26,6 +27,10 @@ claim never uses Storage.set except [
   state.rename,
   state.join,
   state.remove,
+  desk.lift,
+  desk.clear,
+  desk.undo,
+  desk.set_name,
 ]
 
 type Screen = journey | scribble | record | visit(code: Text)

@@ -3,11 +3,11 @@ import ./line { path_length }
 import ./point { Point }
 import ./scribble { most_ink }
 
-// `replaced` is the line that was there before this stroke began. The pen leaves no ink until it's
-// `slack` away from the line's end.
+// `earlier` has the lines that Undo brings back, with the latest last. The pen leaves no ink until
+// it's `slack` away from the line's end.
 pub type Pad {
   pub readonly path: List<Point> = [],
-  replaced: List<Point> = [],
+  earlier: List<List<Point>> = [],
   slack: F64 = least_step,
 }
 
@@ -17,7 +17,7 @@ const least_step = 1.5
 // slip.
 pub const reach = 22.0
 
-pub fn Pad.new() -> Pad { Pad {} }
+pub fn Pad.new(take path: List<Point> = []) -> Pad { Pad { path } }
 
 pub fn Pad.ink_left(self) -> F64 { max(0.0, F64(most_ink) - path_length(@path)) }
 
@@ -25,10 +25,14 @@ pub fn Pad.press(edit self, place: Point) {
   if @path.last() is some(end) and end.distance(place) <= reach {
     // The pen may have come down behind the end, and a line back to it would be a hidden fold.
     @slack = end.distance(place) + 4.0
-    return
+    @earlier.push(@path)
+  } else {
+    @start_from([place])
   }
+}
 
-  @replaced = replace(edit @path, [place])
+pub fn Pad.start_from(edit self, take path: List<Point>) {
+  @earlier.push(replace(edit @path, path))
   @slack = least_step
 }
 
@@ -43,6 +47,13 @@ pub fn Pad.move_to(edit self, place: Point) {
 
 // A stray tap doesn't cost the line that it would have replaced.
 pub fn Pad.lift(edit self) {
-  earlier = replace(edit @replaced, [])
-  if path_length(@path) < reach { @path = earlier }
+  if path_length(@path) < reach or @earlier.last() == @path { @path = @earlier.pop() else [] }
+}
+
+pub fn Pad.can_undo(self) -> Bool { @earlier.any(line => not line.is_empty()) }
+
+// This passes over an empty sheet, so it never leaves someone with nothing.
+pub fn Pad.undo(edit self) {
+  @earlier.retain(line => not line.is_empty())
+  @path = @earlier.pop() else return
 }

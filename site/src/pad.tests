@@ -40,3 +40,20 @@ test "a line that's carried on eastward never turns back, wherever the pen comes
   xs = pad.path.map(point => point.x)
   expect xs == xs.sorted() and xs[0] == 0.0 and xs[xs.size - 1] > start.x + 58.0
 }
+
+test "Undo goes back a stroke at a time, passing over taps and empty sheets" {
+  var pad = Pad()
+  stroke(edit pad, 0.0, 100.0)
+  expect not pad.can_undo()
+  stroke(edit pad, 100.0, 200.0)
+  stroke(edit pad, 200.0, 200.0)
+  pad.start_from([])
+  stroke(edit pad, 400.0, 500.0)
+  stroke(edit pad, 50.0, 50.0)
+  for end in [200.0, 100.0, 100.0] {
+    pad.undo()
+    expect pad.path.last() == Point { x: end }
+  }
+
+  expect not pad.can_undo()
+}

@@ -1,7 +1,9 @@
 // Places in the plane, and the boxes around them. The y axis points down, as it does in SVG.
+import json { Json }
 
 pub data Point { x: F64 = 0.0, y: F64 = 0.0 }
 pub Point is vector
+pub Point is Json
 
 // The point that's one unit from the origin, in a direction that's given in radians from east.
 pub fn Point.at_angle(angle: F64) -> Point { Point { x: angle.cos(), y: angle.sin() } }

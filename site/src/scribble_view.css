@@ -20,5 +20,5 @@
 .ring { fill: none; stroke: var(--ribbon); stroke-width: 1.5; stroke-dasharray: 4 3 }
 text { font: italic 26px var(--font-heading); fill: var(--faint-ink); text-anchor: middle }
 
-.ink { display: grid; grid-template-columns: 1fr auto; gap: 1rem; align-items: center }
+.ink { display: grid; grid-template-columns: minmax(0, 1fr) auto auto; gap: 0.5rem; align-items: center }
 progress { width: 100% }

@@ -2,22 +2,12 @@
 import browser
 import icons { Icon }
 import unicode
-import ./pad { Pad, reach }
+import ./desk
+import ./pad { reach }
 import ./paths
 import ./person { Name }
 import ./point { Point }
 import ./scribble { Flaw, Scribble, most_ink }
-
-// These outlast the screen, so that a scribble is still there after it has been tried.
-var pad = Pad()
-var typed_name = ""
-
-// The sheet's size in links is chosen once, so that turning a phone doesn't cut off the scribble.
-var size = if Window.size().0 < 640 {
-  Point { x: 400.0, y: 400.0 }
-} else {
-  Point { x: 660.0, y: 440.0 }
-}
 
 const usual_name = "Scribble"
 
@@ -43,8 +33,9 @@ pub view ScribbleView() {
   var held_pointer: Int? = none
 
   // Nothing is judged while the pen is down.
-  live is_ready = @held_pointer is none and not @pad.path.is_empty()
-  live scribble = Scribble.traced(river_name(@typed_name), if @is_ready { @pad.path } else { [] })
+  live is_ready = @held_pointer is none and not desk.pad.path.is_empty()
+  live scribble =
+    Scribble.traced(river_name(desk.typed_name), if @is_ready { desk.pad.path } else { [] })
   live flaw = flaw_of(@scribble)
 
   <main class="sheet">
@@ -58,8 +49,9 @@ pub view ScribbleView() {
       <Sheet held_pointer={edit @held_pointer}/>
       <div class="stack">
         <div class="ink">
-          <label>"Ink" <progress max={most_ink} value={@pad.ink_left()}></progress></label>
-          <button disabled={@pad.path.is_empty()} on.click={@pad = Pad()}>"Clear"</button>
+          <label>"Ink" <progress max={most_ink} value={desk.pad.ink_left()}></progress></label>
+          <button disabled={not desk.pad.can_undo()} on.click={desk.undo()}>"Undo"</button>
+          <button disabled={desk.pad.path.is_empty()} on.click={desk.clear()}>"Clear"</button>
         </div>
         <label>
           "Its name"
@@ -67,7 +59,8 @@ pub view ScribbleView() {
             maxlength="24"
             autocomplete="off"
             placeholder={usual_name}
-            value={edit @typed_name}
+            value={desk.typed_name}
+            on.input={desk.set_name(value)}
           />
         </label>
         if @flaw is none {
@@ -85,44 +78,44 @@ pub view ScribbleView() {
 view Sheet(edit held_pointer: Int?) {
   // A pen that leaves the sheet runs along its edge.
   fn place(event: PointerEvent) -> Point {
-    scale = @size.x / event.width
+    scale = desk.size.x / event.width
     Point {
-      x: (event.x * scale).clamp(4.0, @size.x - 4.0),
-      y: (event.y * scale).clamp(4.0, @size.y - 4.0),
+      x: (event.x * scale).clamp(4.0, desk.size.x - 4.0),
+      y: (event.y * scale).clamp(4.0, desk.size.y - 4.0),
     }
   }
 
   fn press(event: PointerEvent) {
     if event.button != 0 or @held_pointer is not none { return }
     @held_pointer = event.id
-    @pad.press(place(event))
+    desk.press(place(event))
   }
 
   fn lift(event: PointerEvent) {
     if @held_pointer != event.id { return }
     @held_pointer = none
-    @pad.lift()
+    desk.lift()
   }
 
   <svg
     class="pad"
-    style.max-width="{80.0 * @size.x / @size.y}dvh"
-    viewBox="0 0 {@size.x} {@size.y}"
+    style.max-width="{80.0 * desk.size.x / desk.size.y}dvh"
+    viewBox="0 0 {desk.size.x} {desk.size.y}"
     role="img"
     aria-label="A sheet to draw on"
     on.pointerdown={press(event)}
-    on.pointermove={if @held_pointer == event.id { @pad.move_to(place(event)) }}
+    on.pointermove={if @held_pointer == event.id { desk.move_to(place(event)) }}
     on.pointerup={lift(event)}
     on.pointercancel={lift(event)}
   >
-    if @pad.path.first() is some(source) and @pad.path.last() is some(end) {
-      <path class="line" d={paths.through(@pad.path)}/>
+    if desk.pad.path.first() is some(source) and desk.pad.path.last() is some(end) {
+      <path class="line" d={paths.through(desk.pad.path)}/>
       <circle class="source" cx={source.x} cy={source.y} r="4"/>
       if @held_pointer is none {
         <circle class="ring" cx={end.x} cy={end.y} r={reach * 0.7}/>
       }
     } else {
-      <text x={@size.x / 2.0} y={@size.y / 2.0}>"Draw here"</text>
+      <text x={desk.size.x / 2.0} y={desk.size.y / 2.0}>"Draw here"</text>
     }
   </svg>
 }

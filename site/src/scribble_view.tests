@@ -243,3 +243,11 @@ test "whatever changes the sheet can be undone, and what's on it outlasts the ta
   later.visit("/#scribble")
   expect drawn(later, ".line") == line and later.attribute(css(".pad"), "viewBox") == sheet
 }
+
+test "a tab that was on another screen has the newest scribble" {
+  first = still_tab()
+  second = still_tab("/#scribble")
+  draw(second, hook)
+  first.click("Scribble")
+  expect first.value("Its link") == second.value("Its link")
+}

@@ -1,0 +1,57 @@
+// The scribble that's being drawn, which is kept in this browser and is the same in every tab.
+import json { Json }
+import storage
+import ./pad { Pad }
+import ./point { Point }
+
+data Draft { path: List<Point> = [], is_narrow: Bool = false, name: Text = "" }
+Draft is Json
+
+live saved = storage.slot("scribble", Draft {}, on.outside_change: take_up_saved())
+
+pub var pad = Pad(@saved.value.path)
+pub live typed_name = @saved.value.name
+
+// A line stays on the sheet that it was drawn on, so that turning a phone doesn't cut it off.
+var is_narrow = if @saved.value.path.is_empty() {
+  Window.size().0 < 640
+} else {
+  @saved.value.is_narrow
+}
+
+// The sheet's size in links.
+pub live size = if @is_narrow { Point { x: 400.0, y: 400.0 } } else { Point { x: 660.0, y: 440.0 } }
+
+pub fn press(place: Point) { @pad.press(place) }
+pub fn move_to(place: Point) { @pad.move_to(place) }
+
+pub fn lift() {
+  @pad.lift()
+  save(@typed_name)
+}
+
+pub fn clear() {
+  @pad.start_from([])
+  save(@typed_name)
+}
+
+pub fn undo() {
+  @pad.undo()
+  save(@typed_name)
+}
+
+pub fn set_name(name: Str) { save(name) }
+
+fn save(name: Str) {
+  @saved.set(Draft { path: @pad.path, is_narrow: @is_narrow, name })
+}
+
+// Undo brings back the line that this replaces.
+fn take_up_saved() {
+  draft = @saved.value
+  if draft.path == @pad.path { return }
+  @pad.start_from(draft.path)
+
+  // The wide sheet has room for the lines of both.
+  if not draft.path.is_empty() and not draft.is_narrow { @is_narrow = false }
+}
