@@ -251,3 +251,23 @@ test "a tab that was on another screen has the newest scribble" {
   first.click("Scribble")
   expect first.value("Its link") == second.value("Its link")
 }
+
+test "a river can be scribbled with the arrow keys" {
+  set_time_limit(120s)
+  tab = still_tab("/#scribble")
+  tab.focus(css(".pad"))
+  for (key, times) in [("up", 16), ("right", 6), ("up", 10), ("left", 6), ("up", 3)] {
+    for _ in 0..times { tab.press(key) }
+  }
+
+  // It goes east, turns a right angle to the south, and turns back to the east.
+  line = drawn(tab, ".line")
+  expect line.size == 42 and measured(line).is_near(410.0, 0.2)
+  for (step, east, south) in [(10, 10.0, 0.0), (25, 0.0, 10.0), (40, 10.0, 0.0)] {
+    expect (line[step + 1] - line[step]).distance(Point { x: east, y: south }) < 0.02
+  }
+
+  tab.press_in("Undo", "enter")
+  tab.reload()
+  expect drawn(tab, ".line") == line[..41] and tab.is_visible("Copy link")
+}
