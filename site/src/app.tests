@@ -74,3 +74,14 @@ test "nothing lies over the map, on any screen and however many people play" {
     expect not tab.overflows_horizontally(css("html"))
   }
 }
+
+test "whatever is drawn on with the pointer can be reached by Tab, and hears the arrows" {
+  (address, surface) = each(("/", ".stage"), ("/#scribble", ".pad"))
+  tab = still_tab(address)
+  tab.focus("Record")
+  for _ in 0..2 { tab.press("tab") }
+  expect tab.is_focused(css(surface))
+  before = tab.screen()
+  tab.press("right")
+  expect tab.screen() != before
+}
