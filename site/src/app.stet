@@ -28,6 +28,7 @@ claim never uses Storage.set except [
   state.join,
   state.remove,
   desk.lift,
+  desk.steer,
   desk.clear,
   desk.undo,
   desk.set_name,

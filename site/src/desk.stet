@@ -22,11 +22,23 @@ var is_narrow = if @saved.value.path.is_empty() {
 // The sheet's size in links.
 pub live size = if @is_narrow { Point { x: 400.0, y: 400.0 } } else { Point { x: 660.0, y: 440.0 } }
 
-pub fn press(place: Point) { @pad.press(place) }
-pub fn move_to(place: Point) { @pad.move_to(place) }
+// A pen that leaves the sheet runs along its edge.
+fn on_sheet(place: Point) -> Point {
+  Point { x: place.x.clamp(4.0, @size.x - 4.0), y: place.y.clamp(4.0, @size.y - 4.0) }
+}
+
+pub fn press(place: Point) { @pad.press(on_sheet(place)) }
+pub fn move_to(place: Point) { @pad.move_to(on_sheet(place)) }
 
 pub fn lift() {
   @pad.lift()
+  save(@typed_name)
+}
+
+// Draws with the keys. A new line sets out from the west.
+pub fn steer(degrees: F64) {
+  if @pad.path.is_empty() { @pad.start_from([Point { x: 30.0, y: @size.y / 2.0 }]) }
+  @pad.step_to(on_sheet(@pad.ahead(degrees) else panic("the line has begun")))
   save(@typed_name)
 }
 

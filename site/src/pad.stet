@@ -57,3 +57,19 @@ pub fn Pad.undo(edit self) {
   @earlier.retain(line => not line.is_empty())
   @path = @earlier.pop() else return
 }
+
+// Where the line gets to if it turns by `degrees` to the right, and goes on for a kilometer. A line
+// that's a single point heads east.
+pub fn Pad.ahead(self, degrees: F64) -> Point? {
+  end = try @path.last()
+  heading = if @path.size > 1 { (end - @path[@path.size - 2]).angle() } else { 0.0 }
+  end + Point.at_angle(heading + degrees.to_radians()) * 10.0
+}
+
+// A whole stroke, from the line's end to `place`.
+pub fn Pad.step_to(edit self, place: Point) {
+  before = copy @path
+  @slack = least_step
+  @move_to(place)
+  if @path.size > before.size { @earlier.push(before) }
+}

@@ -42,7 +42,7 @@ pub view ScribbleView() {
     <hgroup>
       <h2>"Scribble a river for a friend"</h2>
       <p>
-        "Draw it in one line, from source to mouth. If you lift the pen, you can carry on from the ring at its end."
+        "Draw it in one line, from source to mouth. If you lift the pen, you can carry on from the ring at its end. With a keyboard, ↑ draws straight on, and ← and → steer, more sharply with Shift."
       </p>
     </hgroup>
     <div class="desk">
@@ -76,13 +76,8 @@ pub view ScribbleView() {
 }
 
 view Sheet(edit held_pointer: Int?) {
-  // A pen that leaves the sheet runs along its edge.
   fn place(event: PointerEvent) -> Point {
-    scale = desk.size.x / event.width
-    Point {
-      x: (event.x * scale).clamp(4.0, desk.size.x - 4.0),
-      y: (event.y * scale).clamp(4.0, desk.size.y - 4.0),
-    }
+    Point { x: event.x, y: event.y } * (desk.size.x / event.width)
   }
 
   fn press(event: PointerEvent) {
@@ -97,16 +92,31 @@ view Sheet(edit held_pointer: Int?) {
     desk.lift()
   }
 
+  fn hear_key(event: KeyEvent) {
+    if event.ctrl or event.alt or event.meta or @held_pointer is not none { return }
+    turn = if event.shift { 45.0 } else { 15.0 }
+    match event.key {
+      "ArrowUp" => desk.steer(0.0)
+      "ArrowLeft" => desk.steer(-turn)
+      "ArrowRight" => desk.steer(turn)
+      else => return
+    }
+
+    event.prevent_default()
+  }
+
   <svg
     class="pad"
     style.max-width="{80.0 * desk.size.x / desk.size.y}dvh"
     viewBox="0 0 {desk.size.x} {desk.size.y}"
-    role="img"
+    role="application"
     aria-label="A sheet to draw on"
+    tabindex="0"
     on.pointerdown={press(event)}
     on.pointermove={if @held_pointer == event.id { desk.move_to(place(event)) }}
     on.pointerup={lift(event)}
     on.pointercancel={lift(event)}
+    on.keydown={hear_key(event)}
   >
     if desk.pad.path.first() is some(source) and desk.pad.path.last() is some(end) {
       <path class="line" d={paths.through(desk.pad.path)}/>
