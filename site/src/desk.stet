@@ -32,30 +32,40 @@ pub fn move_to(place: Point) { @pad.move_to(on_sheet(place)) }
 
 pub fn lift() {
   @pad.lift()
-  save(@typed_name)
+  save()
 }
 
 // Draws with the keys. A new line sets out from the west.
 pub fn steer(degrees: F64) {
   if @pad.path.is_empty() { @pad.start_from([Point { x: 30.0, y: @size.y / 2.0 }]) }
   @pad.step_to(on_sheet(@pad.ahead(degrees) else panic("the line has begun")))
-  save(@typed_name)
+  save()
 }
 
 pub fn clear() {
   @pad.start_from([])
-  save(@typed_name)
+  save()
 }
 
 pub fn undo() {
   @pad.undo()
-  save(@typed_name)
+  save()
 }
 
-pub fn set_name(name: Str) { save(name) }
+pub fn set_name(name: Text) {
+  @saved.change(it => it.name = copy name)
+  take_up_saved()
+}
 
-fn save(name: Str) {
-  @saved.set(Draft { path: @pad.path, is_narrow: @is_narrow, name })
+// If this replaces a line that another tab saved unheard, Undo brings that back.
+fn save() {
+  (known, path, is_on_narrow) = (copy @saved.value.path, copy @pad.path, @is_narrow)
+  replaced = @saved.change(it => {
+    it.is_narrow = is_on_narrow
+    replace(edit it.path, path)
+  })
+
+  if replaced != known { @pad.remember(replaced) }
 }
 
 // Undo brings back the line that this replaces.

@@ -50,6 +50,8 @@ pub fn Pad.lift(edit self) {
   if path_length(@path) < reach or @earlier.last() == @path { @path = @earlier.pop() else [] }
 }
 
+pub fn Pad.remember(edit self, take line: List<Point>) { @earlier.push(line) }
+
 pub fn Pad.can_undo(self) -> Bool { @earlier.any(line => not line.is_empty()) }
 
 // This passes over an empty sheet, so it never leaves someone with nothing.

@@ -271,3 +271,32 @@ test "a river can be scribbled with the arrow keys" {
   tab.reload()
   expect drawn(tab, ".line") == line[..41] and tab.is_visible("Copy link")
 }
+
+test "a tab that missed a scribble doesn't lose it by saving its own" {
+  tab = still_tab("/#scribble")
+  draw(tab, hook)
+  (line, saved) = (drawn(tab, ".line"), tab.stored(:local, "scribble"))
+  tab.click("Clear")
+  tab.reload()
+  tab.store(:local, "scribble", saved, is_heard: false)
+  if each(true, false) {
+    tab.type("Its name", "Hook")
+  } else {
+    draw(tab, [(50.0, 50.0), (600.0, 50.0)])
+    tab.click("Undo")
+  }
+
+  tab.reload()
+  expect drawn(tab, ".line") == line
+}
+
+test "a scribble can be drawn, named and undone when nothing can be saved" {
+  tab = still_tab("/#scribble")
+  draw(tab, hook[..2])
+  tab.set_storage_full(true)
+  draw(tab, hook[1..3])
+  draw(tab, hook[2..])
+  tab.type("Its name", "Hook")
+  tab.click("Undo")
+  expect measured(drawn(tab, ".line")).is_near(500.0, 2.0) and tab.value("Its name") == "Hook"
+}
