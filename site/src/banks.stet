@@ -16,7 +16,8 @@ const pace = 5
 
 pub type Gap = Int where 1 <= it <= 1000
 
-// How many links apart two reaches have to be for land to show between them on that map.
+// How many links apart two reaches have to be for land to show between them on that map, with the
+// water at its full width.
 pub fn gap_for(course: Line) -> Gap {
   scale = Layout([course], smallest_stage).scale
   (full_width(scale) / scale).ceil().to_int_clamped(1, 1000)
