@@ -1,5 +1,6 @@
 import test_tabs { BrowserTab, css, open_blank_tab, open_tab, wait }
 import ./banks { smallest_stage }
+import ./doodles { zigzag }
 import ./reading {
   add_player, drawn, guess_anything, headline, logbook_after_visits, measured, number, play_rounds,
   saved_sightings, still_tab,
@@ -14,6 +15,12 @@ fn draw(tab: BrowserTab, corners: [(F64, F64)]) {
   }
 
   tab.pointer_up()
+}
+
+// The sheet isn't drawn at just one pixel to a link.
+fn draw_exactly(tab: BrowserTab, path: [Point]) {
+  pixels = tab.bounding_box(css(".pad")).width / 660.0
+  draw(tab, path.map(point => (point.x * pixels, point.y * pixels)))
 }
 
 // It's 300 links east, 200 south and 103 west, of which 600 make whole strides.
@@ -149,6 +156,23 @@ test "the narrowest hairpin that gets a link has land between its reaches, even 
     upper = max(outline[300].y, outline[outline.size - 301].y)
     lower = min(outline[510].y, outline[outline.size - 511].y)
     expect lower - upper > number(tab.attribute(css(".water"), "stroke-width")) > 0.0
+  }
+}
+
+test "a plain zigzag gets a link, and has land between its sides on a small phone" {
+  tab = still_tab("/#scribble")
+  draw_exactly(tab, zigzag(5.0))
+  tab.click("Try it yourself")
+  tab.resize(320, 568)
+  wait(100ms)
+  (course, outline) = (drawn(tab, ".current"), drawn(tab, ".water"))
+  banks = number(tab.attribute(css(".water"), "stroke-width"))
+  widest = outline[course.size - 1].distance(outline[course.size]) + banks
+
+  // The sides have parted 3 km from each corner.
+  for corner in 1..10 {
+    link = (course.size - 1) * corner / 10
+    expect course[link + 30..].all(later => course[link - 30].distance(later) > widest)
   }
 }
 
