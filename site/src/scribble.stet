@@ -50,16 +50,20 @@ pub fn Scribble.river(self) -> River fails Flaw {
   if length < min_length { fail Flaw.too_short }
   pen = Line(List.filled_by(length, link => F64(@strides[link / stride_links]) * tau / 256.0))
   course = Line.along(smoothed(pen.points, 30), length)
-  gap = gap_for(course)
-  if doubles_back(course.points) or has_merged_reaches(course, gap) { fail Flaw.doubles_back }
-
-  // A stub that's lost in wide water stands out in narrow water.
-  if has_merged_reaches(course, least_clearance) or has_merged_reaches(course, finest_gap) {
-    fail Flaw.doubles_back
-  }
-
-  if has_hidden_end(course, gap) { fail Flaw.hidden_end }
+  if is_forked(course) { fail Flaw.doubles_back }
+  if has_hidden_end(course, gap_for(course)) { fail Flaw.hidden_end }
   River.of(@name, smoothed(pen.points, 4), course, wobble: hand_wobble) else fail Flaw.hidden_end
+}
+
+// A stub that's lost in wide water stands out in narrow water, so there's more than one width.
+fn is_forked(course: Line) -> Bool {
+  claim result
+    == (seems_to_fork(course, 3) or seems_to_fork(course, 8) or doubles_back(course.points))
+
+  doubles_back(course.points)
+    or has_merged_reaches(course, gap_for(course))
+    or has_merged_reaches(course, least_clearance)
+    or has_merged_reaches(course, finest_gap)
 }
 
 // A river may cross itself. But one that ran along on top of itself would hide some of its length,

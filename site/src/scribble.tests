@@ -126,6 +126,16 @@ test "a sharp corner and a slanting crossing aren't taken for forks" {
   expect traced([(0.0, 0.0), (300.0, 0.0), (300.0, 80.0), (40.0, -100.0)]).river() succeeds
 }
 
+// A corner whose sides are this many links long, and meet at this many degrees.
+fn corner(side: F64, degrees: F64, turn: F64) -> Scribble {
+  corners = [(side, 0.0), (0.0, 0.0), turned(side, 0.0, degrees.to_radians())]
+  traced(corners.map(((x, y)) => turned(x, y, turn)))
+}
+
+test "a corner of 24 degrees is a river, however large it's drawn" {
+  expect corner(each(120.0, 251.0, 402.0, 423.0), 24.0, each(0.0, 0.7, 1.4)).river() succeeds
+}
+
 test "a code reads back as its scribble" (scribble: Scribble) {
   expect Scribble.read(scribble.code()) == scribble
 }
