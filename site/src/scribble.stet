@@ -41,7 +41,6 @@ fn direction(step: Point) -> u8 {
 // The pen's own path is the river's handwriting, and the same path relaxed is its course.
 pub fn Scribble.river(self) -> River fails Flaw {
   claim if succeeds { result.length() == 5 * @strides.size }
-  claim if succeeds { not seems_to_fork(result.course, gap_for(result.course)) }
   claim if succeeds { not seems_to_fork(result.course, least_clearance) }
   claim if succeeds { not seems_to_fork(result.course, finest_gap) }
   claim if succeeds { shows_both_ends(result.course, gap_for(result.course)) }
@@ -55,13 +54,12 @@ pub fn Scribble.river(self) -> River fails Flaw {
   River.of(@name, smoothed(pen.points, 4), course, wobble: hand_wobble) else fail Flaw.hidden_end
 }
 
-// A stub that's lost in wide water stands out in narrow water, so there's more than one width.
+// A stub that's lost in wide water stands out in narrow water, so it's judged at two widths.
 fn is_forked(course: Line) -> Bool {
   claim result
     == (seems_to_fork(course, 3) or seems_to_fork(course, 8) or doubles_back(course.points))
 
   doubles_back(course.points)
-    or has_merged_reaches(course, gap_for(course))
     or has_merged_reaches(course, least_clearance)
     or has_merged_reaches(course, finest_gap)
 }

@@ -27,13 +27,14 @@ test "a dot, a ring and a fork are each refused" {
 }
 
 test "a hairpin whose two reaches would merge into one band of water is refused" {
-  apart = F64(each(0..=8))
+  apart = F64(each(0..=6))
   expect hairpin(apart).river() fails Flaw.doubles_back
 }
 
 test "a hairpin with land between its reaches is a river" {
-  apart = F64(each(12, 16, 30))
-  expect hairpin(apart).river() succeeds
+  course = hairpin(F64(each(7, 8, 12, 16, 30))).river().course
+  widest = layout.river_width(0.05, banks.clearance_of(course)) / 0.05
+  expect course.points[500].y - course.points[300].y > widest
 }
 
 fn hairpin(apart: F64) -> Scribble {
@@ -132,12 +133,23 @@ fn corner(side: F64, degrees: F64, turn: F64) -> Scribble {
   traced(corners.map(((x, y)) => turned(x, y, turn)))
 }
 
-test "a corner of 24 degrees is a river, however large it's drawn" {
-  expect corner(each(120.0, 251.0, 402.0, 423.0), 24.0, each(0.0, 0.7, 1.4)).river() succeeds
+test "a corner of 22 degrees is a river and one of 9 isn't, however large it's drawn" {
+  (side, turn) = (each(120.0, 251.0, 402.0, 423.0), each(0.0, 0.7, 1.4))
+  expect corner(side, 22.0, turn).river() succeeds
+  expect corner(side, 9.0, turn).river() fails Flaw.doubles_back
 }
 
 test "a code reads back as its scribble" (scribble: Scribble) {
   expect Scribble.read(scribble.code()) == scribble
+}
+
+test "a link that was sent before the rule for forks changed is still the same river" {
+  code = "SG9vaw.AAAAAAAAAAAAAAAAAAAAAAAAAAAAAAAAAAAAAAASQEBAQEBAQEBAQEBAQEBAQEBAQImvr6-vr6-vr6-vr6-vr6-vr6-vr6-vr6-vr6-vr6-vr6-v.edb502d5"
+  scribble = Scribble.read(code) else panic("it should read")
+  river = scribble.river()
+  expect (scribble.id(), river.name, river.length(), river.turning())
+    == ("74d6477f", "Hook", 420, 246)
+  expect river.course.end().distance(Point { x: 76.839023, y: -60.234634 }) < 1e-5
 }
 
 test "a code that's cut short or mistyped doesn't read" {
