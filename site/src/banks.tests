@@ -1,6 +1,8 @@
 import random
+import ./doodles { doodle }
 import ./meander { make_river }
 import ./river { Curl }
+import ./scribble { Scribble }
 
 test "a made-up river that's alone on the smallest map shows both ends, and no fork" {
   var rng = random.new(each(0..6))
@@ -32,4 +34,14 @@ test "a made-up river's water never touches itself, however far the map draws ba
 test "a river that has room is drawn at its full width" {
   clearance = clearance_of(Line(List.filled_by(900, link => (F64(link) / 60.0).sin())))
   expect layout.river_width(0.1, clearance) == full_width(0.1)
+}
+
+// How many whole links wide the water is, on a map of this scale.
+fn drawn_gap(scale: F64, clearance: F64) -> Gap {
+  (layout.river_width(scale, clearance) / scale).to_int_clamped(1, 1000)
+}
+
+test "a scribble that passes at 300 m and 800 m isn't drawn at a width between, at which it forks" {
+  course = Scribble.traced("Test", doodle(134)).river().course
+  expect not has_merged_reaches(course, drawn_gap(0.4, clearance_of(course)))
 }
