@@ -26,6 +26,8 @@ pub fn gap_for(course: Line) -> Gap {
 // How near the course comes to itself where it has doubled back, in links. A scribble that crosses
 // itself gets the least that a made-up river can have.
 pub fn clearance_of(course: Line) -> F64 {
+  claim every gap in 4..8 { F64(gap) > result or not seems_to_fork(course, gap) }
+
   var nearest = F64(course.length())
   for one in 0..course.points.size by 2 {
     for other in one + 2..course.points.size by 2 {

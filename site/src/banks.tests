@@ -45,3 +45,16 @@ test "a scribble that passes at 300 m and 800 m isn't drawn at a width between, 
   course = Scribble.traced("Test", doodle(134)).river().course
   expect not has_merged_reaches(course, drawn_gap(0.4, clearance_of(course)))
 }
+
+test "a scribble that got a link doesn't seem to fork, at any width that its water is drawn" {
+  set_time_limit(120s)
+  for seed in 0..500 {
+    river = Scribble.traced("Test", doodle(seed)).river() catch _ { continue }
+    clearance = clearance_of(river.course)
+
+    // The water is at its widest when the map has drawn far back.
+    for gap in finest_gap..=drawn_gap(0.01, clearance) {
+      expect not has_merged_reaches(river.course, gap)
+    }
+  }
+}
