@@ -24,13 +24,23 @@ pub fn gap_for(course: Line) -> Gap {
 }
 
 // How near the course comes to itself where it has doubled back, in links. A scribble that crosses
-// itself gets the least that a made-up river can have.
+// itself gets the least that a made-up river can have, or less if it would fork in such water.
 pub fn clearance_of(course: Line) -> F64 {
+  claim result >= 3.0
   claim every gap in 4..8 { F64(gap) > result or not seems_to_fork(course, gap) }
+
+  // Narrower water forks after a shorter run, so passing at the widest gap says nothing of these.
+  for gap in finest_gap + 1..least_clearance {
+    if has_merged_reaches(course, gap) { return F64(gap - 1) }
+  }
 
   var nearest = F64(course.length())
   for one in 0..course.points.size by 2 {
+    invariant not nearest.is_nan()
+
     for other in one + 2..course.points.size by 2 {
+      invariant not nearest.is_nan()
+
       apart = course.points[one].distance(course.points[other])
       if 1.5 * apart < F64(other - one) { nearest = min(nearest, apart) }
     }
