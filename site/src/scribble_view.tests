@@ -1,6 +1,6 @@
 import test_tabs { BrowserTab, css, open_blank_tab, open_tab, wait }
 import ./banks { smallest_stage }
-import ./doodles { zigzag }
+import ./doodles { through_km, zigzag }
 import ./reading {
   add_player, drawn, guess_anything, headline, logbook_after_visits, measured, number, play_rounds,
   saved_sightings, still_tab,
@@ -123,6 +123,18 @@ test "a ring gets no link until it's carried on to a clear mouth" {
   expect tab.has_text(css(".alert"), "one source and one mouth")
   draw(tab, [(100.0, 102.0), (100.0, 30.0)])
   expect tab.is_visible("Copy link") and tab.count(css(".source")) == 1
+}
+
+const over_its_source: List<(F64, F64)> = [
+  (20.0, 20.0), (40.0, 20.0), (40.0, 35.0), (20.0, 35.0), (20.0, 5.0),
+]
+
+test "a line that runs over its own source isn't told to carry on" {
+  tab = still_tab("/#scribble")
+  draw_exactly(tab, through_km(over_its_source))
+  [words] = tab.texts(css(".alert")) else panic("it should be refused")
+  expect not words.lower_ascii().contains("carry on") and not tab.is_visible("Copy link")
+  expect words.contains("source") and not words.contains("mouth")
 }
 
 test "a hairpin that would be drawn as a T with three ends gets no link" {
