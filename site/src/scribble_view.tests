@@ -1,6 +1,7 @@
 import test_tabs { BrowserTab, css, open_blank_tab, open_tab, wait }
 import ./banks { smallest_stage }
-import ./doodles { through_km, zigzag }
+import ./doodles { doodle, through_km, zigzag }
+import ./pad { Pad }
 import ./reading {
   add_player, drawn, guess_anything, headline, logbook_after_visits, measured, number, play_rounds,
   saved_sightings, still_tab,
@@ -135,6 +136,51 @@ test "a line that runs over its own source isn't told to carry on" {
   [words] = tab.texts(css(".alert")) else panic("it should be refused")
   expect not words.lower_ascii().contains("carry on") and not tab.is_visible("Copy link")
   expect words.contains("source") and not words.contains("mouth")
+}
+
+fn is_told_to_carry_on(pad: Pad) -> Bool {
+  flaw = flaw_of(Scribble.traced("Test", pad.path)) else return false
+  advice(flaw).contains("Carry on")
+}
+
+// It tries a straight stroke and a bent one in each of many directions, on a sheet with no edges.
+fn gets_link_by_carrying_on(pad: Pad) -> Bool {
+  for way in 0..24 {
+    for (length, turn) in [(35.0, 0.0), (210.0, 0.0), (25.0, 90.0), (25.0, -90.0)] {
+      var longer = copy pad
+      end = copy pad.path[pad.path.size - 1]
+      longer.step_to(end + Point.at_angle(F64(way * 15).to_radians()) * length)
+      if turn != 0.0 {
+        for step in 0..20 {
+          longer.step_to(longer.ahead(if step == 0 { turn } else { 0.0 }) else end)
+        }
+      }
+
+      if flaw_of(Scribble.traced("Test", longer.path)) is none { return true }
+    }
+  }
+
+  false
+}
+
+test "whenever the page says to carry on, that can lead to a link" {
+  set_time_limit(120s)
+
+  // This one's ink runs out just as it reaches its own side.
+  out_of_ink = through_km([
+    (1.0, 1.0), (65.0, 1.0), (65.0, 10.0), (1.0, 10.0), (1.0, 20.0), (65.0, 20.0), (65.0, 40.0),
+    (16.0, 40.0), (16.0, 20.0),
+  ])
+
+  var lines: List<List<Point>> = [out_of_ink], advised = 0
+  for seed in 0..150 { lines.extend([doodle(seed), doodle(seed)[..45].list()]) }
+  for line in lines {
+    if not is_told_to_carry_on(Pad(line)) { continue }
+    advised += 1
+    expect gets_link_by_carrying_on(Pad(line))
+  }
+
+  expect advised > 100
 }
 
 test "a hairpin that would be drawn as a T with three ends gets no link" {
