@@ -121,21 +121,35 @@ fn run_together(points: [Point], one: Size, other: Size, way: Int, paces: Size, 
   true
 }
 
-// Whether the rest of the river keeps `gap` away from both of its ends. Each end's own reach is
-// left out, for twice that distance.
-pub spec fn shows_both_ends(course: Line, gap: Gap) -> Bool {
-  last = course.length()
-  every link in 2 * gap..=last {
+// Whether the rest of the river keeps `gap` away from its source. The source's own reach is left
+// out, for twice that distance.
+pub spec fn shows_source(course: Line, gap: Gap) -> Bool {
+  every link in 2 * gap..=course.length() {
     not is_within(course.points[0], course.points[link], gap)
-      and not is_within(course.points[last], course.points[last - link], gap)
   }
 }
 
-pub fn has_hidden_end(course: Line, gap: Gap) -> Bool {
-  claim result == not shows_both_ends(course, gap)
+pub spec fn shows_mouth(course: Line, gap: Gap) -> Bool {
+  last = course.length()
+  every link in 2 * gap..=last {
+    not is_within(course.points[last], course.points[last - link], gap)
+  }
+}
+
+pub fn hides_source(course: Line, gap: Gap) -> Bool {
+  claim result == not shows_source(course, gap)
 
   for link in 2 * gap..=course.length() {
     if are_close(course.start(), course.points[link], gap) { return true }
+  }
+
+  false
+}
+
+pub fn hides_mouth(course: Line, gap: Gap) -> Bool {
+  claim result == not shows_mouth(course, gap)
+
+  for link in 2 * gap..=course.length() {
     if are_close(course.end(), course.points[course.length() - link], gap) { return true }
   }
 

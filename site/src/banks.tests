@@ -8,7 +8,7 @@ test "a made-up river that's alone on the smallest map shows both ends, and no f
   var rng = random.new(each(0..6))
   course = make_river(each(Curl.all), each(900, 1800), edit rng).course
   expect not has_merged_reaches(course, gap_for(course))
-  expect not has_hidden_end(course, gap_for(course))
+  expect not hides_source(course, gap_for(course)) and not hides_mouth(course, gap_for(course))
 }
 
 // At 1.31 pixels to a link the water and its banks are 10.3 pixels wide, and at 0.28 they're 4.8.

@@ -24,14 +24,18 @@ pub type River {
 
 fn are_apart(a: Point, b: Point) -> Bool { a.squared_distance(b) >= end_gap * end_gap }
 
+pub fn has_clear_source(course: Line) -> Bool {
+  course.points.size <= end_links
+    or course.points[end_links..].all(point => are_apart(course.start(), point))
+}
+
 // This is none if the course is too short, or if one of its ends isn't clear of the rest of it.
 pub fn River.of(name: Str, pen_path: [Point], take course: Line, wobble: F64 = 0.0) -> River? {
   require pen_path.size > 0
   claim if result is some(river) { identical(river.course, course) }
 
-  if course.length() < min_length { return none }
-  (points, source, mouth) = (course.points[..], course.start(), course.end())
-  if not points[end_links..].all(point => are_apart(source, point)) { return none }
+  if course.length() < min_length or not has_clear_source(course) { return none }
+  (points, mouth) = (course.points[..], course.end())
   if not points[..points.size - end_links].all(point => are_apart(mouth, point)) { return none }
   River { name, ink: Line.along(pen_path, course.length()), course, wobble }
 }

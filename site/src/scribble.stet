@@ -3,13 +3,14 @@ import codec
 import crc
 import math { tau }
 import ./banks {
-  finest_gap, gap_for, has_hidden_end, has_merged_reaches, seems_to_fork, shows_both_ends,
+  finest_gap, gap_for, has_merged_reaches, hides_mouth, hides_source, seems_to_fork, shows_mouth,
+  shows_source,
 }
 import ./layout { least_clearance }
 import ./line { Line, path_length, smoothed, spaced_evenly, touches_later_reach }
 import ./person { Name }
 import ./point { Point }
-import ./river { River, min_length }
+import ./river { River, has_clear_source, min_length }
 
 // This keeps a link under about a thousand characters.
 pub const most_ink = 3000
@@ -24,7 +25,9 @@ const hand_wobble = 20.0
 
 pub type Scribble { pub readonly name: Name, strides: Strides }
 
-pub type Flaw = too_short | hidden_end | doubles_back
+// A scribble that has several flaws is refused for the first of these, so one that more drawing
+// can't mend is never hidden by one that it can.
+pub type Flaw = doubles_back | hidden_source | too_short | hidden_mouth
 
 // `path` is measured in links.
 pub fn Scribble.traced(name: Name, path: [Point]) -> Scribble {
@@ -38,20 +41,26 @@ fn direction(step: Point) -> u8 {
   u8.wrap((step.angle() / tau * 256.0).round().to_int_clamped(-128, 128))
 }
 
+pub fn Scribble.is_brook(self) -> Bool { @strides.size * stride_links < min_length }
+
 // The pen's own path is the river's handwriting, and the same path relaxed is its course.
 pub fn Scribble.river(self) -> River fails Flaw {
   claim if succeeds { result.length() == 5 * @strides.size }
   claim if succeeds { not seems_to_fork(result.course, least_clearance) }
   claim if succeeds { not seems_to_fork(result.course, finest_gap) }
-  claim if succeeds { shows_both_ends(result.course, gap_for(result.course)) }
+  claim if succeeds { shows_source(result.course, gap_for(result.course)) }
+  claim if succeeds { shows_mouth(result.course, gap_for(result.course)) }
 
   length = @strides.size * stride_links
-  if length < min_length { fail Flaw.too_short }
+  if length == 0 { fail Flaw.too_short }
   pen = Line(List.filled_by(length, link => F64(@strides[link / stride_links]) * tau / 256.0))
   course = Line.along(smoothed(pen.points, 30), length)
   if is_forked(course) { fail Flaw.doubles_back }
-  if has_hidden_end(course, gap_for(course)) { fail Flaw.hidden_end }
-  River.of(@name, smoothed(pen.points, 4), course, wobble: hand_wobble) else fail Flaw.hidden_end
+  gap = gap_for(course)
+  if hides_source(course, gap) or not has_clear_source(course) { fail Flaw.hidden_source }
+  if @is_brook() { fail Flaw.too_short }
+  if hides_mouth(course, gap) { fail Flaw.hidden_mouth }
+  River.of(@name, smoothed(pen.points, 4), course, wobble: hand_wobble) else fail Flaw.hidden_mouth
 }
 
 // A stub that's lost in wide water stands out in narrow water, so it's judged at two widths.

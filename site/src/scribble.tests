@@ -21,7 +21,7 @@ test "a dot, a ring and a fork are each refused" {
   expect traced([]).river() fails Flaw.too_short
   expect traced([(0.0, 0.0), (199.0, 0.0)]).river() fails Flaw.too_short
   expect traced([(0.0, 0.0), (90.0, 0.0), (90.0, 90.0), (0.0, 90.0), (0.0, 0.0)])
-    .river() fails Flaw.hidden_end
+    .river() fails Flaw.hidden_source
   expect traced([(0.0, 0.0), (200.0, 0.0), (100.0, 0.0), (100.0, 100.0)])
     .river() fails Flaw.doubles_back
 }
@@ -99,12 +99,13 @@ test "an end that the water would join to the river's side is refused, source an
     (300.0, 400.0),
     (300.0, clearance),
   ]
-  for scribble in [traced(corners), traced(corners.reversed())] {
-    if is_river {
-      expect scribble.river() succeeds
-    } else {
-      expect scribble.river() fails Flaw.hidden_end
-    }
+  (forward, backward) = (traced(corners), traced(corners.reversed()))
+  if is_river {
+    expect forward.river() succeeds
+    expect backward.river() succeeds
+  } else {
+    expect forward.river() fails Flaw.hidden_mouth
+    expect backward.river() fails Flaw.hidden_source
   }
 }
 

@@ -6,6 +6,7 @@
 
 .pad {
   display: block;
+  overflow: visible;
   width: 100%;
   border-radius: 4px;
   background: repeating-linear-gradient(transparent 0 47px, #7fa8c955 0 48px), light-dark(#fffdf6, #1d242a);
@@ -17,6 +18,7 @@
 
 .line { fill: none; stroke: var(--ink); stroke-width: 3; stroke-linecap: round; stroke-linejoin: round }
 .source { fill: var(--paper); stroke: var(--deep-water); stroke-width: 2 }
+.diamond { fill: none; stroke: var(--ribbon); stroke-width: 3; stroke-linejoin: round }
 .ring { fill: none; stroke: var(--ribbon); stroke-width: 1.5; stroke-dasharray: 4 3 }
 text { font: italic 26px var(--font-heading); fill: var(--faint-ink); text-anchor: middle }
 

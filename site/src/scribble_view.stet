@@ -23,10 +23,17 @@ fn flaw_of(scribble: Scribble) -> Flaw? {
   none
 }
 
-table advice(flaw: Flaw) -> Str {
-  :too_short    => "That's only a brook. Carry on from the ring to make it a river."
-  :hidden_end   => "A river has one source and one mouth, and both must be clear of the rest. Carry on from the ring, or draw another."
-  :doubles_back => "That runs along too close to itself, so it would seem to fork. Draw another, with more room between its bends. It may cross itself."
+// This much ink takes a mouth across the widest water, and clear of it.
+const ink_to_get_clear = 40.0
+
+fn advice(flaw: Flaw, ink_left: F64) -> Str {
+  match flaw {
+    :doubles_back => "That runs along too close to itself, so it would seem to fork. Draw another, with more room between its bends. It may cross itself."
+    :hidden_source => "Its source, in the diamond, is hidden by the rest of the river. Draw another that keeps clear of where it starts."
+    :too_short => "That's only a brook. Carry on from the ring to make it a river."
+    :hidden_mouth if ink_left < ink_to_get_clear => "Its mouth, in the diamond, is hidden by the rest of the river, and the ink is running out. Draw another that ends in the clear."
+    :hidden_mouth => "Its mouth, in the diamond, is hidden by the rest of the river. Carry on from the ring until it's clear, or draw another."
+  }
 }
 
 pub view ScribbleView() {
@@ -46,7 +53,7 @@ pub view ScribbleView() {
       </p>
     </hgroup>
     <div class="desk">
-      <Sheet held_pointer={edit @held_pointer}/>
+      <Sheet held_pointer={edit @held_pointer} flaw={@flaw}/>
       <div class="stack">
         <div class="ink">
           <label>"Ink" <progress max={most_ink} value={desk.pad.ink_left()}></progress></label>
@@ -66,7 +73,10 @@ pub view ScribbleView() {
         if @flaw is none {
           <Sharing key={@scribble.code()} code={@scribble.code()}/>
         } else if @is_ready and @flaw is some(flaw) {
-          <p class="alert warning" role="status">{advice(flaw)}</p>
+          <p class="alert warning" role="status">
+            {advice(flaw, desk.pad.ink_left())}
+            if flaw != :too_short and @scribble.is_brook() { " It's also only a brook." }
+          </p>
         } else {
           <p class="muted">"When you lift the pen, you'll get a link to send."</p>
         }
@@ -75,7 +85,7 @@ pub view ScribbleView() {
   </main>
 }
 
-view Sheet(edit held_pointer: Int?) {
+view Sheet(edit held_pointer: Int?, flaw: Flaw?) {
   fn place(event: PointerEvent) -> Point {
     Point { x: event.x, y: event.y } * (desk.size.x / event.width)
   }
@@ -124,10 +134,16 @@ view Sheet(edit held_pointer: Int?) {
       if @held_pointer is none {
         <circle class="ring" cx={end.x} cy={end.y} r={reach * 0.7}/>
       }
+      if flaw == Flaw.hidden_source { <Diamond at={source}/> }
+      if flaw == Flaw.hidden_mouth { <Diamond at={end}/> }
     } else {
       <text x={desk.size.x / 2.0} y={desk.size.y / 2.0}>"Draw here"</text>
     }
   </svg>
+}
+
+view Diamond(at: Point) {
+  <path class="diamond" transform="translate({paths.spot(at)})" d="M0,-26 26,0 0,26 -26,0Z"/>
 }
 
 view Sharing(code: Text) {

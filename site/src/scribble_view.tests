@@ -113,17 +113,24 @@ test "a tab that missed a change of player doesn't put its ribbon in the new pla
   expect tab.texts(css("tbody td:nth-child(2)")) == ["0", "0"]
 }
 
+fn is_in_diamond(tab: BrowserTab, end: Point?) -> Bool {
+  place = end else return false
+  tab.attribute(css(".diamond"), "transform") == "translate({paths.spot(place)})"
+}
+
 test "a ring gets no link until it's carried on to a clear mouth" {
   tab = still_tab("/#scribble")
   draw(tab, [(100.0, 100.0), (200.0, 100.0), (200.0, 200.0), (100.0, 200.0)])
   expect tab.is_visible("Copy link")
   draw(tab, [(100.0, 200.0), (100.0, 102.0)])
-  expect tab.has_text(css(".alert"), "one source and one mouth") and not tab.is_visible("Copy link")
+  expect tab.has_text(css(".alert"), "Its source") and not tab.is_visible("Copy link")
   tab.click("Clear")
   draw(tab, [(50.0, 100.0), (200.0, 100.0), (200.0, 200.0), (100.0, 200.0), (100.0, 102.0)])
-  expect tab.has_text(css(".alert"), "one source and one mouth")
+  expect tab.has_text(css(".alert"), "Its mouth") and tab.has_text(css(".alert"), "Carry on")
+  expect is_in_diamond(tab, drawn(tab, ".line").last())
   draw(tab, [(100.0, 102.0), (100.0, 30.0)])
   expect tab.is_visible("Copy link") and tab.count(css(".source")) == 1
+  expect tab.count(css(".diamond")) == 0
 }
 
 const over_its_source: List<(F64, F64)> = [
@@ -136,11 +143,19 @@ test "a line that runs over its own source isn't told to carry on" {
   [words] = tab.texts(css(".alert")) else panic("it should be refused")
   expect not words.lower_ascii().contains("carry on") and not tab.is_visible("Copy link")
   expect words.contains("source") and not words.contains("mouth")
+  expect is_in_diamond(tab, drawn(tab, ".line").first())
+}
+
+test "a brook that carrying on can't mend is told both of its flaws" {
+  tab = still_tab("/#scribble")
+  draw(tab, [(100.0, 100.0), (140.0, 100.0), (140.0, 140.0), (100.0, 140.0), (100.0, 80.0)])
+  expect tab.has_text(css(".alert"), "Its source") and tab.has_text(css(".alert"), "only a brook")
+  expect not tab.has_text(css(".alert"), "Carry on")
 }
 
 fn is_told_to_carry_on(pad: Pad) -> Bool {
   flaw = flaw_of(Scribble.traced("Test", pad.path)) else return false
-  advice(flaw).contains("Carry on")
+  advice(flaw, pad.ink_left()).contains("Carry on")
 }
 
 // It tries a straight stroke and a bent one in each of many directions, on a sheet with no edges.
