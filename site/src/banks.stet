@@ -95,17 +95,36 @@ spec fn keep_abreast(
 pub fn has_merged_reaches(course: Line, gap: Gap) -> Bool {
   claim result == seems_to_fork(course, gap)
 
+  first_merge(course, gap) is not none
+}
+
+// Two links that lie side by side. The later is the one that completes a fork.
+pub data Meeting { earlier: Int, later: Int }
+
+pub fn sooner(one: Meeting?, other: Meeting?) -> Meeting? {
+  first = one else return other
+  if other is some(second) and second.later < first.later { other } else { one }
+}
+
+pub fn first_merge(course: Line, gap: Gap) -> Meeting? {
+  claim (result is not none) == seems_to_fork(course, gap)
+
   (last, paces) = (course.length() / pace, (4 * gap).ceil_div(pace))
+  var first: Meeting? = none
   for one in 0..=last {
     for other in one + paces..=last {
       // Nearly all pairs of places are far apart, and this is the quick way to pass over them.
       if not are_close(course.points[pace * one], course.points[pace * other], gap) { continue }
-      if run_together(course.points, one, other, -1, paces, gap) { return true }
-      if run_together(course.points, one, other, 1, paces, gap) { return true }
+      if run_together(course.points, one, other, -1, paces, gap) {
+        first = sooner(first, Meeting { earlier: pace * one, later: pace * other })
+      } else if run_together(course.points, one, other, 1, paces, gap) {
+        first =
+          sooner(first, Meeting { earlier: pace * (one + paces), later: pace * (other + paces) })
+      }
     }
   }
 
-  false
+  first
 }
 
 fn run_together(points: [Point], one: Size, other: Size, way: Int, paces: Size, gap: Gap) -> Bool {

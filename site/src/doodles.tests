@@ -21,6 +21,20 @@ pub fn doodle(seed: Int) -> List<Point> {
   path
 }
 
+// The two lines with spurs that the owner drew.
+pub fn one_spur() -> List<Point> {
+  through_km([
+    (5.0, 10.0), (20.0, 35.0), (35.0, 10.0), (50.0, 10.0), (50.0, 4.0), (50.0, 10.0), (60.0, 10.0),
+  ])
+}
+
+pub fn two_spurs() -> List<Point> {
+  through_km([
+    (5.0, 20.0), (15.0, 20.0), (15.0, 14.0), (15.0, 20.0), (45.0, 20.0), (45.0, 14.0), (45.0, 20.0),
+    (60.0, 20.0),
+  ])
+}
+
 // Ten sides, which are 25 km high and this many kilometers wide.
 pub fn zigzag(side_width: F64) -> List<Point> {
   through_km(List.filled_by(11, i => (5.0 + side_width * F64(i), 5.0 + 25.0 * F64(i % 2))))

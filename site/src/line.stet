@@ -151,25 +151,42 @@ pub fn Line.turning(self, wobble: F64 = 0.0) -> F64 {
 // The same direction as `angle`, but no more than half a turn either way.
 pub fn shortest_turn(angle: F64) -> F64 { (angle + pi).floor_mod(tau) - pi }
 
-// Whether a line comes back within `gap` of one of its points. The next few are always close to it,
-// so they don't count.
-pub fn touches_later_reach(points: [Point], from: Int, gap: F64) -> Bool {
+// The first link at which a line comes back within `gap` of one of its points. The next few are
+// always close to it, so they don't count.
+pub fn first_touch(points: [Point], from: Int, gap: F64) -> Int? {
   var later = from + 14
   while later < points.size {
     room = points[from].distance(points[later]) - gap
-    if room < 0.0 { return true }
+    if room < 0.0 { return later }
 
     // A link is one unit long, so it takes this many of them to come near.
     later += room.to_int_clamped(1, points.size)
   }
 
-  false
+  none
 }
 
 pub fn path_length(path: [Point]) -> F64 {
   var total = 0.0
   for i in 1..path.size { total += path[i - 1].distance(path[i]) }
   total
+}
+
+// The first `length` of `path`. It stops at a point of the path that's within half a link of there,
+// so that its last step is long enough to have a direction.
+pub fn shortened(path: [Point], length: F64) -> List<Point> {
+  var left = length
+  for i in 1..path.size {
+    step = path[i - 1].distance(path[i])
+    if left < 0.5 { return path[..i].list() }
+    if left < step {
+      return path[..i].list() + [path[i - 1].toward(path[i], left / step)]
+    }
+
+    left -= step
+  }
+
+  path.list()
 }
 
 // The points that cut `path` into `count` parts of equal length, including both of its ends.

@@ -3,11 +3,11 @@ import codec
 import crc
 import math { tau }
 import ./banks {
-  finest_gap, gap_for, has_merged_reaches, hides_mouth, hides_source, seems_to_fork, shows_mouth,
-  shows_source,
+  finest_gap, gap_for, hides_mouth, hides_source, seems_to_fork, shows_mouth, shows_source,
 }
+import ./fork { Reach, first_fork }
 import ./layout { least_clearance }
-import ./line { Line, path_length, smoothed, spaced_evenly, touches_later_reach }
+import ./line { Line, path_length, shortened, smoothed, spaced_evenly }
 import ./person { Name }
 import ./point { Point }
 import ./river { River, has_clear_source, min_length }
@@ -51,11 +51,10 @@ pub fn Scribble.river(self) -> River fails Flaw {
   claim if succeeds { shows_source(result.course, gap_for(result.course)) }
   claim if succeeds { shows_mouth(result.course, gap_for(result.course)) }
 
-  length = @strides.size * stride_links
-  if length == 0 { fail Flaw.too_short }
-  pen = Line(List.filled_by(length, link => F64(@strides[link / stride_links]) * tau / 256.0))
-  course = Line.along(smoothed(pen.points, 30), length)
-  if is_forked(course) { fail Flaw.doubles_back }
+  if @strides.is_empty() { fail Flaw.too_short }
+  pen = @pen()
+  course = Line.along(relaxed(pen), pen.length())
+  if first_fork(course) is not none { fail Flaw.doubles_back }
   gap = gap_for(course)
   if hides_source(course, gap) or not has_clear_source(course) { fail Flaw.hidden_source }
   if @is_brook() { fail Flaw.too_short }
@@ -63,26 +62,38 @@ pub fn Scribble.river(self) -> River fails Flaw {
   River.of(@name, smoothed(pen.points, 4), course, wobble: hand_wobble) else fail Flaw.hidden_mouth
 }
 
-// A stub that's lost in wide water stands out in narrow water, so it's judged at two widths.
-fn is_forked(course: Line) -> Bool {
-  claim result
-    == (seems_to_fork(course, 3) or seems_to_fork(course, 8) or doubles_back(course.points))
+fn Scribble.pen(self) -> Line {
+  require @strides.size > 0
+  claim result.length() == 5 * @strides.size
 
-  doubles_back(course.points)
-    or has_merged_reaches(course, least_clearance)
-    or has_merged_reaches(course, finest_gap)
+  length = @strides.size * stride_links
+  Line(List.filled_by(length, link => F64(@strides[link / stride_links]) * tau / 256.0))
 }
 
-// A river may cross itself. But one that ran along on top of itself would hide some of its length,
-// and would seem to have a branch.
-fn doubles_back(points: [Point]) -> Bool {
-  var run = 0
-  for i in 0..points.size {
-    run = if touches_later_reach(points, i, 3.0) { run + 1 } else { 0 }
-    if run > 24 { return true }
-  }
+// This has a point for each of the pen's.
+fn relaxed(pen: Line) -> List<Point> { smoothed(pen.points, 30) }
 
-  false
+// A part of the pen's path, as the shares of its length at which the part starts and ends.
+pub data Stretch { from: F64, to: F64 }
+
+// The earlier and the later of the two reaches that first run together.
+pub fn Scribble.merged_reaches(self) -> (Stretch, Stretch)? {
+  if @strides.is_empty() { return none }
+  pen = @pen()
+  shape = relaxed(pen)
+  fork = try first_fork(Line.along(shape, pen.length()))
+  (stretch_of(fork.earlier, shape), stretch_of(fork.later, shape))
+}
+
+// Relaxing takes the most out of the sharpest corners, so a link of the course can be some way from
+// the same link of the pen's.
+fn stretch_of(reach: Reach, shape: [Point]) -> Stretch {
+  links = F64(shape.size - 1)
+  link_length = path_length(shape) / links
+  Stretch {
+    from: F64(shortened(shape, F64(reach.from) * link_length).size - 1) / links,
+    to: F64(shortened(shape, F64(reach.to) * link_length).size - 1) / links,
+  }
 }
 
 // Tells this course from others, whatever it's called.

@@ -18,6 +18,12 @@
 
 .line { fill: none; stroke: var(--ink); stroke-width: 3; stroke-linecap: round; stroke-linejoin: round }
 .source { fill: var(--paper); stroke: var(--deep-water); stroke-width: 2 }
+
+/* The earlier reach has a band along it and the later has stripes, so both show where they coincide. */
+.reach { fill: none; stroke-linejoin: round }
+.earlier { stroke: var(--gold); stroke-width: 12; stroke-linecap: round }
+.later { stroke: var(--ribbon); stroke-width: 20; stroke-dasharray: 2.5 3.5 }
+
 .diamond { fill: none; stroke: var(--ribbon); stroke-width: 3; stroke-linejoin: round }
 .ring { fill: none; stroke: var(--ribbon); stroke-width: 1.5; stroke-dasharray: 4 3 }
 text { font: italic 26px var(--font-heading); fill: var(--faint-ink); text-anchor: middle }

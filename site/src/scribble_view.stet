@@ -8,6 +8,7 @@ import ./paths
 import ./person { Name }
 import ./point { Point }
 import ./scribble { Flaw, Scribble, most_ink }
+import ./snag { Snag }
 
 const usual_name = "Scribble"
 
@@ -28,7 +29,7 @@ const ink_to_get_clear = 40.0
 
 fn advice(flaw: Flaw, ink_left: F64) -> Str {
   match flaw {
-    :doubles_back => "That runs along too close to itself, so it would seem to fork. Draw another, with more room between its bends. It may cross itself."
+    :doubles_back => "The two marked reaches run too close together, so it would seem to fork. It may cross itself, but needs more room between its bends."
     :hidden_source => "Its source, in the diamond, is hidden by the rest of the river. Draw another that keeps clear of where it starts."
     :too_short => "That's only a brook. Carry on from the ring to make it a river."
     :hidden_mouth if ink_left < ink_to_get_clear => "Its mouth, in the diamond, is hidden by the rest of the river, and the ink is running out. Draw another that ends in the clear."
@@ -44,6 +45,8 @@ pub view ScribbleView() {
   live scribble =
     Scribble.traced(river_name(desk.typed_name), if @is_ready { desk.pad.path } else { [] })
   live flaw = flaw_of(@scribble)
+  live is_forked = @flaw == Flaw.doubles_back
+  live snag = if @is_forked { Snag.of(desk.pad.path) } else { none }
 
   <main class="sheet">
     <hgroup>
@@ -53,7 +56,7 @@ pub view ScribbleView() {
       </p>
     </hgroup>
     <div class="desk">
-      <Sheet held_pointer={edit @held_pointer} flaw={@flaw}/>
+      <Sheet held_pointer={edit @held_pointer} flaw={@flaw} snag={@snag}/>
       <div class="stack">
         <div class="ink">
           <label>"Ink" <progress max={most_ink} value={desk.pad.ink_left()}></progress></label>
@@ -85,7 +88,7 @@ pub view ScribbleView() {
   </main>
 }
 
-view Sheet(edit held_pointer: Int?, flaw: Flaw?) {
+view Sheet(edit held_pointer: Int?, flaw: Flaw?, snag: Snag?) {
   fn place(event: PointerEvent) -> Point {
     Point { x: event.x, y: event.y } * (desk.size.x / event.width)
   }
@@ -129,6 +132,10 @@ view Sheet(edit held_pointer: Int?, flaw: Flaw?) {
     on.keydown={hear_key(event)}
   >
     if desk.pad.path.first() is some(source) and desk.pad.path.last() is some(end) {
+      if snag is some(reaches) {
+        <path class="reach earlier" d={paths.through(reaches.earlier)}/>
+        <path class="reach later" d={paths.through(reaches.later)}/>
+      }
       <path class="line" d={paths.through(desk.pad.path)}/>
       <circle class="source" cx={source.x} cy={source.y} r="4"/>
       if @held_pointer is none {

@@ -1,6 +1,6 @@
 import test_tabs { BrowserTab, css, open_blank_tab, open_tab, wait }
 import ./banks { smallest_stage }
-import ./doodles { doodle, through_km, zigzag }
+import ./doodles { doodle, one_spur, through_km, two_spurs, zigzag }
 import ./pad { Pad }
 import ./reading {
   add_player, drawn, guess_anything, headline, logbook_after_visits, measured, number, play_rounds,
@@ -18,11 +18,7 @@ fn draw(tab: BrowserTab, corners: [(F64, F64)]) {
   tab.pointer_up()
 }
 
-// The sheet isn't drawn at just one pixel to a link.
-fn draw_exactly(tab: BrowserTab, path: [Point]) {
-  pixels = tab.bounding_box(css(".pad")).width / 660.0
-  draw(tab, path.map(point => (point.x * pixels, point.y * pixels)))
-}
+fn draw_line(tab: BrowserTab, path: [Point]) { draw(tab, path.map(point => (point.x, point.y))) }
 
 // It's 300 links east, 200 south and 103 west, of which 600 make whole strides.
 const hook: List<(F64, F64)> = [(100.0, 100.0), (400.0, 100.0), (400.0, 300.0), (297.0, 300.0)]
@@ -139,7 +135,7 @@ const over_its_source: List<(F64, F64)> = [
 
 test "a line that runs over its own source isn't told to carry on" {
   tab = still_tab("/#scribble")
-  draw_exactly(tab, through_km(over_its_source))
+  draw_line(tab, through_km(over_its_source))
   [words] = tab.texts(css(".alert")) else panic("it should be refused")
   expect not words.lower_ascii().contains("carry on") and not tab.is_visible("Copy link")
   expect words.contains("source") and not words.contains("mouth")
@@ -204,6 +200,25 @@ test "a hairpin that would be drawn as a T with three ends gets no link" {
   expect tab.has_text(css(".alert"), "would seem to fork") and not tab.is_visible("Copy link")
 }
 
+// Both marks run the length of a spur that points north, and stray less than 1 km from it.
+fn marks_only_spur(tab: BrowserTab, tip: Point, length: F64) -> Bool {
+  [".earlier", ".later"].all(mark => {
+    points = drawn(tab, mark)
+    measured(points).is_near(length, 10.0) and points.all(point => {
+      (point.x - tip.x).abs() < 10.0 and tip.y - 1.0 < point.y < tip.y + length + 1.0
+    })
+  })
+}
+
+test "the sheet marks the first spur that was drawn, and nothing else" {
+  (line, tip) =
+    each((one_spur(), Point { x: 500.0, y: 40.0 }), (two_spurs(), Point { x: 150.0, y: 140.0 }))
+  tab = still_tab("/#scribble")
+  draw_line(tab, line)
+  expect tab.has_text(css(".alert"), "would seem to fork") and not tab.is_visible("Copy link")
+  expect marks_only_spur(tab, tip, 60.0) and tab.count(css(".reach, .diamond")) == 2
+}
+
 // Its two reaches are level, and the second is `apart` links south of the first.
 fn hairpin(apart: Int, tail: F64) -> Scribble {
   y = F64(apart)
@@ -234,7 +249,7 @@ test "the narrowest hairpin that gets a link has land between its reaches, even 
 
 test "a plain zigzag gets a link, and has land between its sides on a small phone" {
   tab = still_tab("/#scribble")
-  draw_exactly(tab, zigzag(5.0))
+  draw_line(tab, zigzag(5.0))
   tab.click("Try it yourself")
   tab.resize(320, 568)
   wait(100ms)
