@@ -30,6 +30,7 @@ claim never uses Storage.set except [
   desk.lift,
   desk.steer,
   desk.clear,
+  desk.cut_to,
   desk.undo,
   desk.set_name,
 ]

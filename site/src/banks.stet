@@ -67,6 +67,15 @@ pub spec fn seems_to_fork(course: Line, gap: Gap) -> Bool {
   }
 }
 
+// Whether that's so of a boat from `one` and a boat from somewhere before `limit`.
+spec fn forks_from(course: Line, one: Int, limit: Int, gap: Gap) -> Bool {
+  paces = (4 * gap + 4) / 5
+  any other in one + paces..limit {
+    keep_abreast(course.points, one, other, -1, paces, gap)
+      or keep_abreast(course.points, one, other, 1, paces, gap)
+  }
+}
+
 spec fn keep_abreast(
   points: [Point],
   one: Int,
@@ -112,7 +121,12 @@ pub fn first_merge(course: Line, gap: Gap) -> Meeting? {
   (last, paces) = (course.length() / pace, (4 * gap).ceil_div(pace))
   var first: Meeting? = none
   for one in 0..=last {
+    invariant (first is not none) == any done in 0..one { forks_from(course, done, last + 1, gap) }
+
+    spec was_found = first is not none
     for other in one + paces..=last {
+      invariant (first is not none) == (was_found or forks_from(course, one, other, gap))
+
       // Nearly all pairs of places are far apart, and this is the quick way to pass over them.
       if not are_close(course.points[pace * one], course.points[pace * other], gap) { continue }
       if run_together(course.points, one, other, -1, paces, gap) {

@@ -47,6 +47,11 @@ pub fn clear() {
   save()
 }
 
+pub fn cut_to(length: F64) {
+  @pad.cut_to(length)
+  save()
+}
+
 pub fn undo() {
   @pad.undo()
   save()

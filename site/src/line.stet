@@ -172,9 +172,23 @@ pub fn path_length(path: [Point]) -> F64 {
   total
 }
 
+// Whether `part` is `whole` with nothing changed but its end taken off. Its last step may stop short.
+pub spec fn is_start_of(part: [Point], whole: [Point]) -> Bool {
+  last = part.size - 1
+  identical(part, whole)
+    or (0 <= last < whole.size
+      and identical(part[..last], whole[..last])
+      and (identical(part[last], whole[last])
+        or last > 0 and any share: F64 {
+          0.0 <= share <= 1.0 and identical(part[last], whole[last - 1].toward(whole[last], share))
+        }))
+}
+
 // The first `length` of `path`. It stops at a point of the path that's within half a link of there,
 // so that its last step is long enough to have a direction.
 pub fn shortened(path: [Point], length: F64) -> List<Point> {
+  claim is_start_of(result, path)
+
   var left = length
   for i in 1..path.size {
     step = path[i - 1].distance(path[i])

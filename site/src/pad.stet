@@ -1,5 +1,5 @@
 // The sheet that a river is scribbled on. It only ever holds one line, and is measured in links.
-import ./line { path_length }
+import ./line { is_start_of, path_length, shortened }
 import ./point { Point }
 import ./scribble { most_ink }
 
@@ -50,12 +50,21 @@ pub fn Pad.lift(edit self) {
   if path_length(@path) < reach or @earlier.last() == @path { @path = @earlier.pop() else [] }
 }
 
+pub fn Pad.cut_to(edit self, length: F64) {
+  claim is_start_of(@path, old @path)
+  claim identical(@earlier, old @earlier + [old @path])
+
+  @start_from(shortened(@path, length))
+}
+
 pub fn Pad.remember(edit self, take line: List<Point>) { @earlier.push(line) }
 
 pub fn Pad.can_undo(self) -> Bool { @earlier.any(line => not line.is_empty()) }
 
 // This passes over an empty sheet, so it never leaves someone with nothing.
 pub fn Pad.undo(edit self) {
+  claim if (old @earlier).last() is some(line) and not line.is_empty() { identical(@path, line) }
+
   @earlier.retain(line => not line.is_empty())
   @path = @earlier.pop() else return
 }

@@ -62,6 +62,11 @@ pub fn Scribble.river(self) -> River fails Flaw {
   River.of(@name, smoothed(pen.points, 4), course, wobble: hand_wobble) else fail Flaw.hidden_mouth
 }
 
+pub fn Scribble.flaw(self) -> Flaw? {
+  _ = @river() catch flaw { return flaw }
+  none
+}
+
 fn Scribble.pen(self) -> Line {
   require @strides.size > 0
   claim result.length() == 5 * @strides.size

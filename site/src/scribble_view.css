@@ -20,7 +20,7 @@
 .source { fill: var(--paper); stroke: var(--deep-water); stroke-width: 2 }
 
 /* The earlier reach has a band along it and the later has stripes, so both show where they coincide. */
-.reach { fill: none; stroke-linejoin: round }
+.reach { fill: none; stroke-linejoin: bevel }
 .earlier { stroke: var(--gold); stroke-width: 12; stroke-linecap: round }
 .later { stroke: var(--ribbon); stroke-width: 20; stroke-dasharray: 2.5 3.5 }
 

@@ -19,17 +19,12 @@ fn river_name(typed: Str) -> Name {
     else usual_name
 }
 
-fn flaw_of(scribble: Scribble) -> Flaw? {
-  _ = scribble.river() catch flaw { return flaw }
-  none
-}
-
 // This much ink takes a mouth across the widest water, and clear of it.
 const ink_to_get_clear = 40.0
 
 fn advice(flaw: Flaw, ink_left: F64) -> Str {
   match flaw {
-    :doubles_back => "The two marked reaches run too close together, so it would seem to fork. It may cross itself, but needs more room between its bends."
+    :doubles_back => "The two marked reaches run too close together, so it would seem to fork. Cut back takes off the striped one, and all that was drawn after it."
     :hidden_source => "Its source, in the diamond, is hidden by the rest of the river. Draw another that keeps clear of where it starts."
     :too_short => "That's only a brook. Carry on from the ring to make it a river."
     :hidden_mouth if ink_left < ink_to_get_clear => "Its mouth, in the diamond, is hidden by the rest of the river, and the ink is running out. Draw another that ends in the clear."
@@ -44,9 +39,15 @@ pub view ScribbleView() {
   live is_ready = @held_pointer is none and not desk.pad.path.is_empty()
   live scribble =
     Scribble.traced(river_name(desk.typed_name), if @is_ready { desk.pad.path } else { [] })
-  live flaw = flaw_of(@scribble)
+  live flaw = @scribble.flaw()
   live is_forked = @flaw == Flaw.doubles_back
   live snag = if @is_forked { Snag.of(desk.pad.path) } else { none }
+
+  // The button goes with the fork, and the arrows carry on from the ring.
+  fn cut_back(snag: Snag) {
+    desk.cut_to(snag.kept)
+    Window.focus("pad")
+  }
 
   <main class="sheet">
     <hgroup>
@@ -80,6 +81,13 @@ pub view ScribbleView() {
             {advice(flaw, desk.pad.ink_left())}
             if flaw != :too_short and @scribble.is_brook() { " It's also only a brook." }
           </p>
+          if @snag is some(snag) {
+            <div class="row">
+              <button class="primary" on.click={cut_back(snag)}>
+                <Icon name={icons.scissors}/>"Cut back"
+              </button>
+            </div>
+          }
         } else {
           <p class="muted">"When you lift the pen, you'll get a link to send."</p>
         }
@@ -119,6 +127,7 @@ view Sheet(edit held_pointer: Int?, flaw: Flaw?, snag: Snag?) {
   }
 
   <svg
+    id="pad"
     class="pad"
     style.max-width="{80.0 * desk.size.x / desk.size.y}dvh"
     viewBox="0 0 {desk.size.x} {desk.size.y}"

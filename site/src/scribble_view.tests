@@ -139,7 +139,7 @@ test "a line that runs over its own source isn't told to carry on" {
   [words] = tab.texts(css(".alert")) else panic("it should be refused")
   expect not words.lower_ascii().contains("carry on") and not tab.is_visible("Copy link")
   expect words.contains("source") and not words.contains("mouth")
-  expect is_in_diamond(tab, drawn(tab, ".line").first())
+  expect is_in_diamond(tab, drawn(tab, ".line").first()) and not tab.is_visible("Cut back")
 }
 
 test "a brook that carrying on can't mend is told both of its flaws" {
@@ -150,7 +150,7 @@ test "a brook that carrying on can't mend is told both of its flaws" {
 }
 
 fn is_told_to_carry_on(pad: Pad) -> Bool {
-  flaw = flaw_of(Scribble.traced("Test", pad.path)) else return false
+  flaw = Scribble.traced("Test", pad.path).flaw() else return false
   advice(flaw, pad.ink_left()).contains("Carry on")
 }
 
@@ -167,7 +167,7 @@ fn gets_link_by_carrying_on(pad: Pad) -> Bool {
         }
       }
 
-      if flaw_of(Scribble.traced("Test", longer.path)) is none { return true }
+      if Scribble.traced("Test", longer.path).flaw() is none { return true }
     }
   }
 
@@ -219,6 +219,48 @@ test "the sheet marks the first spur that was drawn, and nothing else" {
   expect marks_only_spur(tab, tip, 60.0) and tab.count(css(".reach, .diamond")) == 2
 }
 
+fn ring(tab: BrowserTab) -> Point {
+  Point {
+    x: number(tab.attribute(css(".ring"), "cx")),
+    y: number(tab.attribute(css(".ring"), "cy")),
+  }
+}
+
+test "Cut back takes off a spur's far side, can be undone, and outlasts a reload" {
+  tab = still_tab("/#scribble")
+  draw_line(tab, one_spur())
+  (whole, tip) = (drawn(tab, ".line"), Point { x: 500.0, y: 40.0 })
+  tab.click("Cut back")
+  cut = drawn(tab, ".line")
+  expect cut.size == 5 and cut[..4] == whole[..4] and cut[4].distance(tip) < 30.0
+  expect ring(tab).distance(cut[4]) < 0.01 and tab.count(css(".reach, .alert")) == 0
+  link = tab.value("Its link")
+
+  tab.click("Undo")
+  expect drawn(tab, ".line") == whole and marks_only_spur(tab, tip, 60.0)
+  expect tab.has_text(css(".alert"), "would seem to fork") and not tab.is_visible("Copy link")
+
+  tab.click("Cut back")
+  tab.reload()
+  expect drawn(tab, ".line") == cut and tab.value("Its link") == link
+  tab.click("Try it yourself")
+  expect 760 <= drawn(tab, ".current").size - 1 <= 800
+}
+
+test "Cut back works by keyboard, and what's left may be a brook to carry on" {
+  tab = still_tab("/#scribble")
+  draw_line(tab, two_spurs())
+  tab.focus("Its name")
+  tab.press("tab")
+  expect tab.is_focused("Cut back")
+  tab.press("enter")
+  end = ring(tab)
+  expect end.distance(Point { x: 150.0, y: 140.0 }) < 30.0
+  expect tab.has_text(css(".alert"), "only a brook") and not tab.is_visible("Cut back")
+  tab.press("up")
+  expect ring(tab).distance(end - Point { y: 10.0 }) < 0.1
+}
+
 // Its two reaches are level, and the second is `apart` links south of the first.
 fn hairpin(apart: Int, tail: F64) -> Scribble {
   y = F64(apart)
@@ -230,7 +272,7 @@ test "the narrowest hairpin that gets a link has land between its reaches, even 
   set_time_limit(120s)
   tail = each(150.0, 430.0)
   narrowest =
-    List.filled_by(30, apart => hairpin(apart, tail)).first_where(pin => flaw_of(pin) is none)
+    List.filled_by(30, apart => hairpin(apart, tail)).first_where(pin => pin.flaw() is none)
   code = (narrowest else panic("none gets a link")).code()
   tab = still_tab("/#river={code}")
   for (width, height) in [(320, 640), (800, 380), (1280, 760)] {

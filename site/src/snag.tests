@@ -1,5 +1,5 @@
 import ./doodles { doodle, through_km, zigzag }
-import ./scribble { Flaw }
+import ./pad { Pad }
 
 fn snag_in(path: [Point]) -> Snag { Snag.of(path) else panic("it should seem to fork") }
 
@@ -48,10 +48,7 @@ test "a mark is in its place after many sharp corners" {
   expect runs(snag.later, (65.0, 15.0), (65.0, 10.0))
 }
 
-fn seems_forked(path: [Point]) -> Bool {
-  _ = Scribble.traced("Test", path).river() catch flaw { return flaw == :doubles_back }
-  false
-}
+fn seems_forked(path: [Point]) -> Bool { traced(path).flaw() == Flaw.doubles_back }
 
 test "every doodle that's refused as a fork has two marked reaches, which lie side by side" {
   set_time_limit(120s)
@@ -62,4 +59,41 @@ test "every doodle that's refused as a fork has two marked reaches, which lie si
     expect path_length(snag.earlier) > 5.0 and path_length(snag.later) > 5.0
     expect snag.later.all(point => snag.earlier.any(beside => beside.distance(point) < 15.0))
   }
+}
+
+test "a cut takes the later reach and under 3 km more, leaves no fork, and can be undone" {
+  set_time_limit(120s)
+  for seed in 0..300 {
+    path = doodle(seed)
+    snag = Snag.of(path) else continue
+    var pad = Pad(path)
+    pad.cut_to(snag.kept)
+    last = pad.path.size - 1
+    expect pad.path[..last] == path[..last] and not seems_forked(pad.path)
+
+    // The later reach starts in the last step of the line up to it.
+    steps = path.find(snag.later[1]) else panic("the mark should be on the line")
+    taken = path_length(path[..steps].list() + [snag.later[0]]) - path_length(pad.path)
+    expect 0.0 < taken < 30.0
+    pad.undo()
+    expect pad.path == path
+  }
+}
+
+test "a cut takes a little more, if that leaves the mouth clear" {
+  path = round_trip(0.0)
+  cut = shortened(path, snag_in(path).kept)
+  expect traced(cut).flaw() is none
+  expect cut[cut.size - 1].distance(Point { x: 100.0, y: 58.0 }) < 30.0
+}
+
+// This doodle has a place that passes in the whole line, but in no line that's cut at its next
+// fork.
+test "a cut leaves no fork even if the shorter line has one that the longer didn't" {
+  path = doodle(758)
+  snag = snag_in(path)
+  (_, later) = traced(path).merged_reaches() else panic("it should seem to fork")
+  expect snag.kept < later.from * path_length(path) - 30.0
+  cut = shortened(path, snag.kept)
+  expect not seems_forked(cut) and cut[cut.size - 1].distance(snag.later[0]) < 30.0
 }
