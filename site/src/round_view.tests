@@ -151,6 +151,22 @@ test "a flag can't be nudged past the mouth" {
   expect flag_foot(tab) == moved_to(drawn(tab, ".current").last() else Point {})
 }
 
+fn straight_scribble(links: Int) -> Text {
+  "/#river={Scribble.traced("Test", [Point {}, Point { x: F64(links) }]).code()}"
+}
+
+test "the keys can plant a flag at the very middle of a 21 km scribble" {
+  tab = still_tab(straight_scribble(210))
+  tab.click("Flag")
+  tab.focus("Your guess")
+  for _ in 0..10 { tab.press("right") }
+  for _ in 0..5 { tab.press(".") }
+  expect tab.attribute("Your guess", "aria-valuetext") == "50% east, 0% south"
+  expect not told(tab).any(words => (words else "").contains("10.5"))
+  tab.press("enter")
+  expect tab.is_visible("Your flag, 10.5 km") and tab.texts(css(".points strong")) == ["100"]
+}
+
 test "changing tools drops the guess, and pressing the same tool keeps it" {
   tab = still_tab()
   press_map(tab, Point { x: 700.0, y: 480.0 })
