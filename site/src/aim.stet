@@ -6,8 +6,10 @@ import ./point { Point }
 import ./river { River }
 import ./score { Guess, Kind }
 
-// One press of an arrow moves a guess by a kilometer.
-const links_per_step = 10
+// How far one press of a key moves a guess.
+pub table Step | links: Int {
+  ordinary     | 10
+}
 
 // Whether a guess will be scored against the true length of the round's river, or of the longer of
 // its two. A flag has to stand on the river, and a pick has to be one of the two. Only claims use
@@ -39,7 +41,14 @@ pub fn pointed_at(pointer: Point, tool: Kind, round: Round, layout: Layout) -> G
 
 // A flag that hasn't been planted sets out from the source. In a pair, a step up picks the northern
 // river.
-pub fn nudged(draft: Guess?, steps: Int, tool: Kind, round: Round, layout: Layout) -> Guess {
+pub fn nudged(
+  draft: Guess?,
+  steps: Int,
+  step: Step,
+  tool: Kind,
+  round: Round,
+  layout: Layout,
+) -> Guess {
   claim is_about(result, round)
   claim if round is :single(_, _) { (result.kind == :flag) == (tool == :flag) }
   claim if round is :single(river, _) and draft is some(was) {
@@ -47,11 +56,21 @@ pub fn nudged(draft: Guess?, steps: Int, tool: Kind, round: Round, layout: Layou
     result.given == max(1, min(was.given + 10 * steps, limit))
   }
 
-  links = steps * links_per_step
+  links = steps * step.links
   match round {
     :single(river, _) if tool == :flag => flag((draft?.given else 0) + links, river)
     :single(river, _) => ribbon((draft?.given else layout.slack_ribbon()) + links, river)
     :pair(pair) => pair.pick(pair.rivers()[if steps > 0 { 0 } else { 1 }])
+  }
+}
+
+// However short the river is, and wherever the guess stands, some number of some step gets full
+// marks.
+pub proof fn keys_reach_full_marks(was: Guess, river: River, tool: Kind, layout: Layout) {
+  claim any step: Step {
+    any steps: Int {
+      nudged(was, steps, step, tool, :single(river, tool), layout).points() == 100
+    }
   }
 }
 

@@ -172,7 +172,8 @@ pub fn path_length(path: [Point]) -> F64 {
   total
 }
 
-// Whether `part` is `whole` with nothing changed but its end taken off. Its last step may stop short.
+// Whether `part` is `whole` with nothing changed but its end taken off. Its last step may stop
+// short.
 pub spec fn is_start_of(part: [Point], whole: [Point]) -> Bool {
   last = part.size - 1
   identical(part, whole)

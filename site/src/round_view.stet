@@ -92,7 +92,7 @@ pub view RoundView(round: Round, answer: Guess?, on.answer: Guess, children: vie
   fn nudge(steps: Int) {
     if answer is not none { return }
     skip_ahead()
-    @draft = aim.nudged(@draft, steps, @tool, round, @layout)
+    @draft = aim.nudged(@draft, steps, :ordinary, @tool, round, @layout)
   }
 
   fn pick(guess: Guess) {
