@@ -8,6 +8,7 @@ import ./score { Guess, Kind }
 
 // How far one press of a key moves a guess.
 pub table Step | links: Int {
+  fine         | 1
   ordinary     | 10
 }
 
@@ -53,7 +54,7 @@ pub fn nudged(
   claim if round is :single(_, _) { (result.kind == :flag) == (tool == :flag) }
   claim if round is :single(river, _) and draft is some(was) {
     limit = if tool == :flag { river.length() } else { 4000 }
-    result.given == max(1, min(was.given + 10 * steps, limit))
+    result.given == max(1, min(was.given + (if step == :fine { 1 } else { 10 }) * steps, limit))
   }
 
   links = steps * step.links
@@ -72,6 +73,9 @@ pub proof fn keys_reach_full_marks(was: Guess, river: River, tool: Kind, layout:
       nudged(was, steps, step, tool, :single(river, tool), layout).points() == 100
     }
   }
+
+  spec target = if tool == :flag { river.length() / 2 } else { river.length() }
+  prove nudged(was, target - was.given, :fine, tool, :single(river, tool), layout).points() == 100
 }
 
 fn ribbon(links: Int, river: River) -> Guess {

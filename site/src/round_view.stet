@@ -1,6 +1,6 @@
 // Plays one round: it runs the animation, takes the player's guess, and gives the verdict.
 import page
-import ./aim
+import ./aim { Step }
 import ./board_view { Board }
 import ./journey { Round }
 import ./layout { Layout, Stage }
@@ -34,6 +34,7 @@ pub view RoundView(round: Round, answer: Guess?, on.answer: Guess, children: vie
   live layout = Layout(@rivers.map(river => river.course), @stage)
   live bends = @rivers.map(motion.bend_count).max() else 0
   live is_open = answer is none and @playhead.act == :guessing
+  live shows_keys = @is_open and @tool != :pick
   live verdict = if @playhead.act == :settled { answer } else { none }
   live reading = wording.reading(round, @draft)
   live words = if @verdict is some(guess) {
@@ -89,10 +90,10 @@ pub view RoundView(round: Round, answer: Guess?, on.answer: Guess, children: vie
     if @held_pointer == event.id { @held_pointer = none }
   }
 
-  fn nudge(steps: Int) {
+  fn nudge(steps: Int, step: Step = :ordinary) {
     if answer is not none { return }
     skip_ahead()
-    @draft = aim.nudged(@draft, steps, :ordinary, @tool, round, @layout)
+    @draft = aim.nudged(@draft, steps, step, @tool, round, @layout)
   }
 
   fn pick(guess: Guess) {
@@ -114,6 +115,8 @@ pub view RoundView(round: Round, answer: Guess?, on.answer: Guess, children: vie
     match event.key {
       "ArrowRight" | "ArrowUp" => nudge(stride)
       "ArrowLeft" | "ArrowDown" => nudge(-stride)
+      "." if @tool != :pick => nudge(1, step: :fine)
+      "," if @tool != :pick => nudge(-1, step: :fine)
       "Enter" | " " if event.repeat => {}
       "Enter" | " " => if @is_open { pull() } else { skip_ahead() }
       else => return
@@ -131,6 +134,7 @@ pub view RoundView(round: Round, answer: Guess?, on.answer: Guess, children: vie
     aria-valuemax={@reading.most}
     aria-valuenow={@reading.value}
     aria-valuetext={@reading.words}
+    aria-describedby={if @shows_keys { "keys" }}
     tabindex="0"
     autofocus={@playhead.act != :settled}
     on.pointerdown={press(event)}
@@ -146,6 +150,9 @@ pub view RoundView(round: Round, answer: Guess?, on.answer: Guess, children: vie
       tool={answer?.kind else @tool}
       guess={answer else @draft}
     />
+    if @shows_keys {
+      <p id="keys" class="keys">"Arrow keys move 1 km; comma and period, 100 m."</p>
+    }
   </div>
   <Panel words={@words}>
     if @verdict is some(guess) {

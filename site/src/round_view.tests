@@ -167,6 +167,18 @@ test "the keys can plant a flag at the very middle of a 21 km scribble" {
   expect tab.is_visible("Your flag, 10.5 km") and tab.texts(css(".points strong")) == ["100"]
 }
 
+test "comma and period move the ribbon by 100 m, as the page says, and don't pick a river" {
+  tab = still_tab()
+  expect tab.is_visible("Arrow keys move 1 km; comma and period, 100 m.")
+  tab.press("right")
+  start = number(tab.attribute("Your guess", "aria-valuenow"))
+  for key in [".", ".", ".", ",", "ctrl+."] { tab.press(key) }
+  expect number(tab.attribute("Your guess", "aria-valuenow")) == start + 2.0
+  play_rounds(tab, 2)
+  tab.press_in("Your guess", ".")
+  expect tab.is_disabled("Pull them straight") and tab.count(css(".keys")) == 0
+}
+
 test "changing tools drops the guess, and pressing the same tool keeps it" {
   tab = still_tab()
   press_map(tab, Point { x: 700.0, y: 480.0 })
