@@ -85,3 +85,21 @@ test "whatever is drawn on with the pointer can be reached by Tab, and hears the
   tab.press("right")
   expect tab.screen() != before
 }
+
+const loss = "The saved players and records couldn't be read, so the game has started afresh."
+
+test "a logbook that was cut short is told of, and its text is kept" {
+  tab = still_tab()
+  play_rounds(tab, 1)
+  expect not tab.is_visible(loss)
+  tab.click("Record")
+  saved = tab.stored(:local, "logbook") else panic("it should be saved")
+  cut = saved[..saved.size - 9]
+  tab.store(:local, "logbook", cut)
+  tab.reload()
+  expect tab.is_visible(loss)
+  tab.click("Play")
+  play_rounds(tab, 1)
+  expect tab.has_text(css(".cartouche"), "Round 2 of 10")
+  expect tab.stored(:local, "logbook.unread") == cut
+}
