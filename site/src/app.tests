@@ -1,6 +1,6 @@
-import test_tabs { css, open_blank_tab, open_tab, wait }
+import test_tabs { BrowserTab, css, open_blank_tab, open_tab, wait }
 import ./point { Point }
-import ./reading { drawn, logbook_after_visits, play_rounds, still_tab }
+import ./reading { drawn, logbook_after_visits, logbook_at, play_rounds, still_tab }
 import ./scribble { Scribble }
 
 with test_tabs
@@ -102,4 +102,84 @@ test "a logbook that was cut short is told of, and its text is kept" {
   play_rounds(tab, 1)
   expect tab.has_text(css(".cartouche"), "Round 2 of 10")
   expect tab.stored(:local, "logbook.unread") == cut
+}
+
+fn tab_with_logbook(text: Str?, address: Str = "/") -> BrowserTab {
+  tab = open_blank_tab()
+  tab.set_reduced_motion(true)
+  tab.resize(1280, 760)
+  tab.store(:local, "logbook", text)
+  tab.visit(address)
+  tab
+}
+
+test "every screen tells of a logbook that can't be read, and of no other" {
+  set_time_limit(120s)
+  river = "/#river={Scribble.traced("Test", [Point {}, Point { x: 300.0 }]).code()}"
+  (text, is_lost) = each<(Text?, Bool)>(
+    (none, false),
+    (some(logbook_at(1, 2)), false),
+    (some(""), true),
+    (some(`{"people":[]}`), true),
+    (some(`{"people":[{"name":"A","seed":1,"round":7}]}`), true),
+  )
+
+  for address in ["/", "/#scribble", "/#record", river, "/#river="] {
+    tab = tab_with_logbook(text, address: address)
+    expect tab.is_visible(loss) == is_lost
+    tab.close()
+  }
+}
+
+test "the notice stays until it's dismissed, and then stays away until there's another loss" {
+  set_time_limit(120s)
+  tab = tab_with_logbook("\{")
+  rounds = each(0, 1)
+  play_rounds(tab, rounds)
+  tab.click("Record")
+  wait(1h)
+  expect tab.is_visible(loss)
+  tab.reload()
+  other = still_tab()
+  expect tab.is_visible(loss) and other.is_visible(loss)
+
+  tab.press_in("Dismiss", "enter")
+  expect not tab.is_visible(loss) and not other.is_visible(loss)
+  other.close()
+  tab.reload()
+  expect not tab.is_visible(loss) and tab.stored(:local, "logbook.unread") == "\{"
+  tab.click("Play")
+  expect tab.has_text(css(".cartouche"), "Round {rounds + 1} of 10")
+
+  tab.store(:local, "logbook", "[")
+  tab.reload()
+  expect tab.is_visible(loss)
+}
+
+test "the notice shows, and can be dismissed, when nothing can be saved" {
+  tab = tab_with_logbook(none)
+  tab.store(:local, "logbook", "\{")
+  tab.set_storage_full(true)
+  tab.reload()
+  play_rounds(tab, 1)
+  expect tab.is_visible(loss)
+  tab.click(css(".loss button"))
+  expect not tab.is_visible(loss)
+  expect ["logbook", "logbook.unread"].any(key => tab.stored(:local, key) == "\{")
+}
+
+test "a tab that still has the logbook doesn't say that it's lost, and saves it again" {
+  tab = tab_with_logbook(logbook_at(1, 2))
+  tab.store(:local, "logbook", "\{", is_heard: each(true, false))
+  play_rounds(tab, 1)
+  tab.reload()
+  expect tab.has_text(css(".cartouche"), "Round 4 of 10") and not tab.is_visible(loss)
+}
+
+test "the notice covers neither the map nor its buttons on a phone" {
+  tab = tab_with_logbook("\{")
+  tab.resize(320, 568)
+  notice = tab.bounding_box(css(".loss"))
+  expect not tab.bounding_boxes(css(".masthead, main")).any(box => box.overlaps(notice))
+  expect not tab.overflows_horizontally(css("html"))
 }
