@@ -21,7 +21,21 @@
 body { background: var(--paper); color: var(--ink) }
 h1, h2, h3 { font-family: var(--font-heading); font-weight: 500; letter-spacing: 0 }
 
-.app { display: grid; grid-template: auto 1fr / minmax(0, 1fr); min-height: 100dvh }
+.app { display: grid; grid-template: auto auto 1fr / minmax(0, 1fr); min-height: 100dvh }
+.app > main { grid-row: 3 }
+
+/* This has a row of its own, so that play can go on under it. */
+.loss {
+  display: flex;
+  align-items: center;
+  justify-content: space-between;
+  gap: 0.75rem;
+  padding: 0.4rem clamp(1rem, 3vw, 1.5rem);
+  border-radius: 0;
+
+  p { margin: 0 }
+  button { flex: none }
+}
 
 .masthead {
   display: flex;

@@ -27,6 +27,8 @@ claim never uses Storage.set except [
   state.rename,
   state.join,
   state.remove,
+  state.update_notice,
+  state.dismiss_notice,
   desk.lift,
   desk.steer,
   desk.clear,
@@ -60,6 +62,12 @@ view Page() {
       </nav>
       <PlayerButton/>
     </header>
+    if state.shows_loss {
+      <div class="alert warning loss" role="alert">
+        <p>"The saved players and records couldn't be read, so the game has started afresh."</p>
+        <button class="small" on.click={state.dismiss_notice()}>"Dismiss"</button>
+      </div>
+    }
     match @screen {
       :journey => <JourneyView/>
       :scribble => <ScribbleView/>

@@ -124,11 +124,8 @@ test "every screen tells of a logbook that can't be read, and of no other" {
     (some(`{"people":[{"name":"A","seed":1,"round":7}]}`), true),
   )
 
-  for address in ["/", "/#scribble", "/#record", river, "/#river="] {
-    tab = tab_with_logbook(text, address: address)
-    expect tab.is_visible(loss) == is_lost
-    tab.close()
-  }
+  tab = tab_with_logbook(text, address: each("/", "/#scribble", "/#record", river, "/#river="))
+  expect tab.is_visible(loss) == is_lost
 }
 
 test "the notice stays until it's dismissed, and then stays away until there's another loss" {
@@ -147,11 +144,13 @@ test "the notice stays until it's dismissed, and then stays away until there's a
   expect not tab.is_visible(loss) and not other.is_visible(loss)
   other.close()
   tab.reload()
-  expect not tab.is_visible(loss) and tab.stored(:local, "logbook.unread") == "\{"
+  expect not tab.is_visible(loss)
   tab.click("Play")
-  expect tab.has_text(css(".cartouche"), "Round {rounds + 1} of 10")
+  play_rounds(tab, 1)
+  expect tab.has_text(css(".cartouche"), "Round {rounds + 2} of 10")
+  expect tab.stored(:local, "logbook.unread") == "\{"
 
-  tab.store(:local, "logbook", "[")
+  tab.store(:local, "logbook", "\{")
   tab.reload()
   expect tab.is_visible(loss)
 }

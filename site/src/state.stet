@@ -1,4 +1,5 @@
 // The logbook, as it's kept in this browser. Every change to it is made here.
+import json { Json }
 import storage
 import ./logbook { Logbook }
 import ./person { Name }
@@ -11,6 +12,31 @@ live saved = storage.slot("logbook", Logbook(@first_seed))
 
 pub live book = @saved.value
 pub live player = @book.player()
+
+// The notice of a lost logbook is saved by itself, since the first move makes the logbook readable
+// again. It's `dismissed` only until then, so that a later loss gets a notice of its own.
+type Notice = absent | showing | dismissed
+Notice is Json
+
+live notice = storage.slot("logbook-notice", Notice.absent, shows_notice: false)
+pub live shows_loss = @notice.value == :showing
+
+task watch_for_loss {
+  restart on @saved.is_unreadable
+
+  update_notice()
+}
+
+pub fn update_notice() {
+  match @notice.value {
+    // A tab that has already read the logbook keeps it through any damage, and saves it again.
+    :absent if @saved.is_unreadable and @saved.found is none => @notice.set(:showing)
+    :dismissed if not @saved.is_unreadable => @notice.set(:absent)
+    else => {}
+  }
+}
+
+pub fn dismiss_notice() { @notice.set(if @saved.is_unreadable { :dismissed } else { :absent }) }
 
 pub fn answer(seed: Int, round: Int, guess: Guess, turning: Int) {
   name = copy @player.name
