@@ -1,5 +1,7 @@
 import test_tabs { BrowserTab, css, wait }
 import ./reading { drawn, press_map, still_tab }
+import ./scribble { Scribble }
+import ./person { Name }
 
 with test_tabs
 
@@ -29,4 +31,41 @@ test "on a phone, a flag that's near the mouth is on the map, and covers no labe
   plant_flag(tab, each(70, 85, 98))
   tab.click("Pull it straight")
   expect_whole_and_clear(tab, 4)
+}
+
+// The last has as low a map as there can be.
+const windows = [(320, 568), (1280, 760), (667, 280)]
+
+// It rises in the northwest, and runs along the top of the map and then down its eastern side.
+fn river_called(name: Name) -> Text {
+  corners = [Point {}, Point { x: 650.0 }, Point { x: 650.0, y: 400.0 }]
+  "/#river={Scribble.traced(name, corners).code()}"
+}
+
+test "wherever the flag stands while the player guesses, it and the labels are whole and clear" {
+  set_time_limit(120s)
+  (width, height) = each(windows)
+  tab = still_tab(each("/", river_called("Test")))
+  tab.resize(width, height)
+  wait(100ms)
+  tab.click("Flag")
+  expect_whole_and_clear(tab, 3)
+  for percent in 0..=100 by 10 {
+    plant_flag(tab, percent)
+    expect_whole_and_clear(tab, 3)
+  }
+}
+
+test "wherever the flag stands at the verdict, it and the labels are whole and clear" {
+  set_time_limit(120s)
+  name: Name = each("Test", "Great Winding Mississipi", "WWWWWWWWWWWWWWWWWWWWWWWW")
+  tab = still_tab(river_called(name))
+  tab.click("Flag")
+  plant_flag(tab, each(0, 35, 62, 80, 100))
+  tab.click("Pull it straight")
+  for (width, height) in windows {
+    tab.resize(width, height)
+    wait(100ms)
+    expect_whole_and_clear(tab, 4)
+  }
 }
