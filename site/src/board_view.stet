@@ -3,6 +3,7 @@ import ./banks { clearance_of }
 import ./frame { Frame }
 import ./land_view { Land }
 import ./layout { Layout, Placed, Stage }
+import ./marks { Flagpole, Lettering }
 import ./marks_view { Flag, Grip, Label, Picked, Ribbon, Stake }
 import ./motion { eased }
 import ./pair { is_picked }
@@ -22,6 +23,13 @@ pub view Board(rivers: List<River>, layout: Layout, playhead: Playhead, tool: Ki
 
   stage = layout.stage
   loosened = playhead.done(:loosening)
+
+  // The flag stays on its own link of the river, and so it rides along with the pull.
+  pole = if tool == :flag and playhead.is_past(:loosening) and guess is some(flag) {
+    Flagpole(@frame.streams[0].at(min(flag.given, rivers[0].length())), stage)
+  } else {
+    none
+  }
 
   <div class="layer ruled"></div>
   <div class="layer" style.opacity="{eased(loosened * 2.0 - 1.0)}">
@@ -43,10 +51,16 @@ pub view Board(rivers: List<River>, layout: Layout, playhead: Playhead, tool: Ki
         written={min(playhead.done(:writing) * 1.15, 1.0)}
         wetness={eased(loosened)}
       />
-      <Name river={rivers[i]} stream={stream} layout={layout} playhead={playhead}/>
+      <Name river={rivers[i]} stream={stream} stage={stage} playhead={playhead} pole={pole}/>
     }
-    if tool == :flag and playhead.is_past(:loosening) and guess is some(flag) {
-      <Planted stream={@frame.streams[0]} guess={flag} stage={stage} playhead={playhead}/>
+    if pole is some(planted) and guess is some(flag) {
+      <Planted
+        stream={@frame.streams[0]}
+        pole={planted}
+        guess={flag}
+        stage={stage}
+        playhead={playhead}
+      />
     } else if playhead.act == :guessing and tool == :flag {
       <Label
         at={Point { x: layout.center.x, y: stage.pin().y }}
@@ -57,21 +71,25 @@ pub view Board(rivers: List<River>, layout: Layout, playhead: Playhead, tool: Ki
   </svg>
 }
 
-// The name is over the river's course, and then at its mouth, along with its length.
-view Name(river: River, stream: Placed, layout: Layout, playhead: Playhead) {
+// The name is over the river's course, and then at its mouth, along with its length. It makes way
+// for a flag, by going under the course, and then over the flag's own label.
+view Name(river: River, stream: Placed, stage: Stage, playhead: Playhead, pole: Flagpole?) {
   if playhead.act == :guessing {
     bounds = stream.bounds()
+    y = if pole is none { bounds.top - 16.0 } else { bounds.bottom + 28.0 }
     <Label
-      at={Point { x: bounds.center().x, y: bounds.top - 16.0 }}
+      at={Point { x: bounds.center().x, y }}
       words="The {river.name}"
-      stage={layout.stage}
+      stage={stage}
       tone="river-name"
     />
   } else if playhead.act == :settled {
+    words = "{river.name}, {km(F64(river.length()))}"
+    is_covered = pole is some(flag) and flag.is_in_front_of(Lettering(stream.mouth(), words, stage))
     <Label
-      at={stream.mouth() - Point { y: 26.0 }}
-      words="{river.name}, {km(F64(river.length()))}"
-      stage={layout.stage}
+      at={stream.mouth() - Point { y: if is_covered { 94.0 } else { 26.0 } }}
+      words={words}
+      stage={stage}
       tone="river-name"
     />
   }
@@ -95,25 +113,19 @@ view Stretched(layout: Layout, frame: Frame, playhead: Playhead, guess: Guess?) 
   }
 }
 
-// The flag stays on its own link of the river, and so it rides along with the pull.
-view Planted(stream: Placed, guess: Guess, stage: Stage, playhead: Playhead) {
-  foot = stream.at(min(guess.given, stream.shape.length()))
-
+view Planted(stream: Placed, pole: Flagpole, guess: Guess, stage: Stage, playhead: Playhead) {
   if playhead.act == :settled {
     middle = stream.source.toward(stream.mouth(), 0.5)
-    <Stake at={middle}/>
+    words = "Halfway, {km(F64(guess.actual) / 2.0)}"
+    below = Lettering(middle + Point { y: 62.0 }, words, stage).at
+    <Stake at={middle} depth={below.y - 20.0 - middle.y}/>
+    <Label at={below} words={words} stage={stage} tone="of-water"/>
     <Label
-      at={middle + Point { y: 62.0 }}
-      words="Halfway, {km(F64(guess.actual) / 2.0)}"
-      stage={stage}
-      tone="of-water"
-    />
-    <Label
-      at={foot - Point { y: 66.0 }}
+      at={pole.foot - Point { y: 66.0 }}
       words="Your flag, {km(F64(guess.given))}"
       stage={stage}
       tone="of-guess"
     />
   }
-  <Flag at={foot}/>
+  <Flag pole={pole}/>
 }

@@ -1,5 +1,6 @@
 // Draws what's laid on the map: the ribbon, and the names and measurements.
 import ./layout { Placed, Stage }
+import ./marks { Flagpole, Lettering, full_pole }
 import ./paths { spot, through }
 import ./point { Point }
 
@@ -26,22 +27,28 @@ pub view Grip(at: Point, is_untouched: Bool) {
 // The ribbon lies along whichever river of a pair has been picked.
 pub view Picked(stream: Placed) { <path class="picked" d={through(stream.points())}/> }
 
-pub view Flag(at: Point) {
-  <g class="flag" transform="translate({spot(at)})">
-    <path class="pennant" d="M0,-52c10,-5 18,7 32,3l-8,9 9,9c-14,4 -22,-8 -33,-3z"/>
-    <path class="pole" d="M0,0v-54"/>
+pub view Flag(pole: Flagpole) {
+  <g class="flag" transform="translate({spot(pole.foot)})">
+    <path
+      class="pennant"
+      transform="translate(0,{full_pole - pole.height}) scale({pole.way},1)"
+      d="M0,-52c10,-5 18,7 32,3l-8,9 9,9c-14,4 -22,-8 -33,-3z"
+    />
+    <path class="pole" d="M0,0v{-pole.height}"/>
     <circle class="knob" r="5"/>
   </g>
 }
 
-// A stake that marks the true middle of a straight river.
-pub view Stake(at: Point) { <path class="stake" d="M{spot(at)}m0,-16v58"/> }
+// A stake that marks the true middle of a straight river, and goes `depth` below it.
+pub view Stake(at: Point, depth: F64) {
+  <path class="stake" d="M{spot(at)}m0,-16v{16.0 + depth}"/>
+}
 
 // A label that's centered on a point, but is kept inside the stage.
 pub view Label(at: Point, words: Str, stage: Stage, tone: Literal = "plain") {
-  half = min(F64(words.char_count()) * 4.4 + 8.0, stage.width / 2.0)
+  fit = Lettering(at, words, stage)
 
-  <text class="label centered {tone}" x={at.x.clamp(half, stage.width - half)} y={max(at.y, 18.0)}>
+  <text class="label centered {tone}" x={fit.at.x} y={fit.at.y} style.font-size="{fit.size}px">
     {words}
   </text>
 }
