@@ -1,5 +1,5 @@
 import test_tabs { BrowserTab, css, wait }
-import ./reading { drawn, press_map, still_tab }
+import ./reading { drawn, number, press_map, still_tab }
 import ./scribble { Scribble }
 import ./person { Name }
 
@@ -68,4 +68,18 @@ test "wherever the flag stands at the verdict, it and the labels are whole and c
     wait(100ms)
     expect_whole_and_clear(tab, 4)
   }
+}
+
+test "a scribble that ends in a pond has no bay pointing at it" {
+  corners = [Point { x: 300.0, y: 10.0 }, Point { x: 300.0, y: 430.0 }]
+  tab = still_tab("/#river={Scribble.traced("Test", corners).code()}")
+  pond = number(tab.attribute(css(".lake"), "cy"))
+  outline = (tab.attribute(css(".sea"), "d") else "").cut('h').0.replace("M", "")
+  coast = outline.words().list().map(pair => {
+    (x, y) = pair.cut(',')
+    Point { x: number(x), y: number(y) }
+  })
+
+  furthest_inland = coast.min_by(point => point.x) else panic("there's a coast")
+  expect (furthest_inland.y - pond).abs() > 20.0
 }
