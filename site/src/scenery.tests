@@ -1,6 +1,8 @@
+import ./doodles { doodle }
 import ./journey
 import ./layout { Stage }
 import ./line { Line }
+import ./scribble { Scribble }
 
 test "the coast meets each mouth, and leaves the rest of the river on land" {
   stage = each(Stage {}, Stage { width: 390.0, height: 500.0 })
@@ -21,4 +23,28 @@ test "a river that ends inland ends in a lake" {
   )
   expect Scenery(east).lakes.is_empty()
   expect Scenery(west).lakes == [west.lines[0].mouth()]
+}
+
+test "a scribble ends in the sea or in a pond, and the coast has a bay only for one in the sea" {
+  set_time_limit(120s)
+  stage = each(Stage {}, Stage { width: 390.0, height: 500.0 })
+  var ponds = 0, bays = 0
+  for seed in 0..150 {
+    river = Scribble.traced("Test", doodle(seed)).river() catch _ { continue }
+    layout = Layout([river.course], stage)
+    (shore, mouth) = (Shore(layout, F64(seed)), layout.lines[0].mouth())
+    if Scenery(layout).lakes.is_empty() {
+      bays += 1
+      expect shore.x_at(mouth.y).is_near(mouth.x, 4.0)
+    } else {
+      ponds += 1
+
+      // The coast would be just the same if the pond were far to the south.
+      var moved = copy layout
+      moved.lines[0].source.y += 5000.0
+      expect shore.sea(layout.center) == Shore(moved, F64(seed)).sea(layout.center)
+    }
+  }
+
+  expect ponds > 10 and bays > 10
 }
