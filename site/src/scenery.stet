@@ -85,22 +85,22 @@ fn highland(place: Point, source: Point) -> F64 {
   max(0.0, 1.9 - place.distance(source - Point { x: 50.0 }) / 110.0)
 }
 
-// The coast runs north and south. It's furthest west at each mouth, so that the sea covers no
-// river.
+// The coast runs north and south. It's furthest west in a bay at each mouth that meets the sea, so
+// that the sea covers no river.
 data Shore { west: F64, mouths: List<F64>, phase: F64 }
 
 fn Shore.new(layout: Layout, phase: F64) -> Shore {
   east = layout.lines.map(line => line.bounds().right).max() else layout.center.x
   is_reached = layout.lines.all(line => reaches_the_coast(line.shape))
-  mouths = layout.lines.map(line => line.mouth().y)
+  mouths = layout.lines.filter(line => reaches_the_coast(line.shape)).map(line => line.mouth().y)
   Shore { west: east + (if is_reached { -3.0 } else { 50.0 }), mouths, phase }
 }
 
 fn Shore.x_at(self, y: F64) -> F64 {
-  from_mouth = @mouths.map(mouth => (y - mouth).abs()).min() else 0.0
+  bay = @mouths.map(mouth => (-(y - mouth).abs() / 55.0).exp()).max() else 0.0
   headland = 62.0 + 34.0 * (y / 130.0 + @phase).sin() + 15.0 * (y / 41.0 + 2.0 * @phase).sin()
   crag = 5.0 * (y / 13.0).sin() + 2.0 * (y / 5.3).sin()
-  @west + (headland + crag) * (1.0 - (-from_mouth / 55.0).exp())
+  @west + (headland + crag) * (1.0 - bay)
 }
 
 fn Shore.sea(self, center: Point) -> Text {

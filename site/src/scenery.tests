@@ -29,7 +29,7 @@ test "a scribble ends in the sea or in a pond, and the coast has a bay only for 
   set_time_limit(120s)
   stage = each(Stage {}, Stage { width: 390.0, height: 500.0 })
   var ponds = 0, bays = 0
-  for seed in 0..150 {
+  for seed in 0..400 {
     river = Scribble.traced("Test", doodle(seed)).river() catch _ { continue }
     layout = Layout([river.course], stage)
     (shore, mouth) = (Shore(layout, F64(seed)), layout.lines[0].mouth())
