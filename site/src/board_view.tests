@@ -12,8 +12,9 @@ fn plant_flag(tab: BrowserTab, percent: Int) {
 
 // As the browser has laid them out, in its own font.
 fn expect_whole_and_clear(tab: BrowserTab, count: Int) {
-  (map, marks) = (tab.bounding_box(css(".stage")), tab.bounding_boxes(css(".flag, .label, .keys")))
-  expect marks.size == count
+  map = tab.bounding_box(css(".stage"))
+  marks = tab.bounding_boxes(css(".flag, .label, .keys, .compass"))
+  expect marks.size == count + tab.count(css(".compass"))
   for i, mark in marks {
     expect map.x <= mark.x and mark.x + mark.width <= map.x + map.width
     expect map.y <= mark.y and mark.y + mark.height <= map.y + map.height
@@ -68,6 +69,23 @@ test "wherever the flag stands at the verdict, it and the labels are whole and c
     wait(100ms)
     expect_whole_and_clear(tab, 4)
   }
+}
+
+test "on a phone that's on its side, the verdict's labels are clear of the compass" {
+  corners = [
+    Point {},
+    Point { x: 650.0 },
+    Point { x: 650.0, y: 100.0 },
+    Point { x: 400.0, y: 100.0 },
+  ]
+  tab = still_tab("/#river={Scribble.traced("Test", corners).code()}")
+  tab.click("Flag")
+  plant_flag(tab, 98)
+  tab.click("Pull it straight")
+  expect tab.count(css(".compass")) == 1
+  tab.resize(667, each(330, 440))
+  wait(100ms)
+  expect_whole_and_clear(tab, 4)
 }
 
 test "a scribble that ends in a pond has no bay pointing at it" {

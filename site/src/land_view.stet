@@ -26,7 +26,8 @@ pub view Land(layout: Layout, scale: F64, clearance: F64) {
         <ellipse class="lake" cx={lake.x} cy={lake.y} rx="17" ry="12"/>
       }
     </g>
-    if not layout.stage.is_narrow() {
+    // On a narrow or a low map, it would be under the verdict's labels.
+    if not layout.stage.is_narrow() and layout.stage.height >= 350.0 {
       <Compass at={Point { x: layout.stage.width - 70.0, y: 84.0 }}/>
     }
   </svg>

@@ -8,7 +8,8 @@ const margin = 8.0
 // A label's words are centered on `at`, which is on their baseline.
 pub data Lettering { at: Point, size: F64, half_width: F64 }
 
-// It's as near to `at` as the stage's edges allow, and in smaller type if it's wider than the stage.
+// It's as near to `at` as the stage's edges allow, and in smaller type if it's wider than the
+// stage.
 pub fn Lettering.new(at: Point, words: Str, stage: Stage) -> Lettering {
   var ems = 0.0
   for letter in words.chars { ems += ems_wide(letter) }
@@ -22,9 +23,9 @@ pub fn Lettering.new(at: Point, words: Str, stage: Stage) -> Lettering {
 table ems_wide(letter: Char) -> F64 {
   ' ' or ',' or '.' or 'f' or 'i' or 'j' or 'l' or 't' => 0.36
   'm' or 'w' or 'M' or 'W' or '@' or '%' => 1.0
-  'a'..='z' or '0'..='9' => 0.58
-  ' '..='\u{24f}' => 0.8
-  else => 1.2
+  'a'..='z' or '0'..='9'                 => 0.58
+  ' '..='\u{24f}'                        => 0.8
+  else                                   => 1.2
 }
 
 pub const full_pole = 54.0

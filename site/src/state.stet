@@ -36,7 +36,9 @@ pub fn update_notice() {
   }
 }
 
-pub fn dismiss_notice() { @notice.set(if @saved.is_unreadable { :dismissed } else { :absent }) }
+pub fn dismiss_notice() {
+  @notice.set(if @saved.is_unreadable { :dismissed } else { :absent })
+}
 
 pub fn answer(seed: Int, round: Int, guess: Guess, turning: Int) {
   name = copy @player.name
