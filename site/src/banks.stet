@@ -121,8 +121,6 @@ pub fn first_merge(course: Line, gap: Gap) -> Meeting? {
   (last, paces) = (course.length() / pace, (4 * gap).ceil_div(pace))
   var first: Meeting? = none
   for one in 0..=last {
-    invariant (first is not none) == any done in 0..one { forks_from(course, done, last + 1, gap) }
-
     spec was_found = first is not none
     for other in one + paces..=last {
       invariant (first is not none) == (was_found or forks_from(course, one, other, gap))

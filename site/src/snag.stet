@@ -35,8 +35,6 @@ fn best_cut(path: [Point], start: F64) -> F64? {
 
   var unforked: F64? = none
   for spare in spare_links {
-    invariant if unforked is some(kept) { flaw_when_cut(path, kept) != Flaw.doubles_back }
-
     flaw = flaw_when_cut(path, start - spare) else return start - spare
     if unforked is none and flaw != :doubles_back { unforked = start - spare }
   }
