@@ -6,6 +6,17 @@ import ./score { Guess }
 
 pub type Name = Text where 1 <= it.char_count() <= 24, "A name has 1 to 24 characters."
 
+// How far a player has got with some rivers. `round` is how many rounds they've gone on from.
+pub type Progress { pub readonly round: Int = 0, pub readonly guesses: List<Guess> = [] }
+  claim 0 <= @round <= @guesses.size <= min(@round + 1, round_count)
+
+pub Progress is Json
+
+// Whether this is the round that's waiting for a guess.
+pub fn Progress.awaits(self, round: Int) -> Bool {
+  round == @round == @guesses.size and round < round_count
+}
+
 // `round` counts from 0, and is `round_count` once the journey is over. The round has a guess while
 // its verdict is showing.
 pub type Person {
@@ -17,21 +28,30 @@ pub type Person {
   pub readonly sightings: List<Sighting> = [],
   // Their guesses at scribbled rivers, by each scribble's id.
   pub readonly visits: Map<Text, Guess> = Map(),
+  // By seed, their earlier journeys and those of their friends.
+  other_journeys: Map<Int, Progress> = Map(),
 }
   claim 0 <= @round <= @guesses.size <= min(@round + 1, round_count)
+  claim not @other_journeys.has(@seed)
   claim every method { keeps_guesses(old self, self) }
   // Only a guess adds to the record, and only finishing a round can change the best journey.
-  claim every pub method except [answer, visit] { identical(@sightings, old @sightings) }
-  claim every method except [go_on] { @best == old @best }
+  claim every pub method except [answer, answer_match, visit] {
+    identical(@sightings, old @sightings)
+  }
+  claim every method except [go_on, go_on_in_match] { @best == old @best }
 
 pub Person is Json
 
-// A guess is final. One at a scribble is kept for good, and one in a journey is kept with its
-// river until that journey is over.
+// A guess is final, and is kept for good with its river. A journey stays on Play until it's over.
 pub spec fn keeps_guesses(was: Person, now: Person) -> Bool {
   (every id, guess in was.visits { now.visits.get(id) == guess })
+    and (every seed: Int { carries_on(was.progress_on(seed), now.progress_on(seed)) })
     and (was.round == round_count
       or now.seed == was.seed and now.round >= was.round and begins_with(now.guesses, was.guesses))
+}
+
+spec fn carries_on(was: Progress, now: Progress) -> Bool {
+  now.round >= was.round and begins_with(now.guesses, was.guesses)
 }
 
 pub spec fn begins_with<T: Equal>(whole: [T], start: [T]) -> Bool {
@@ -58,6 +78,12 @@ pub fn Person.rename(edit self, name: Name) { @name = name }
 
 pub fn Person.is_finished(self) -> Bool { @round == round_count }
 
+// A seed has one set of guesses, whether its rivers are met on Play or in a match.
+pub fn Person.progress_on(self, seed: Int) -> Progress {
+  if seed == @seed { return Progress { round: @round, guesses: @guesses } }
+  @other_journeys.get(seed) else Progress {}
+}
+
 // The present round is left out, so that the total doesn't give away its verdict.
 pub fn Person.total(self) -> Int {
   claim 0 <= result <= 100 * @round
@@ -77,6 +103,32 @@ pub fn Person.answer(edit self, seed: Int, round: Int, guess: Guess, turning: In
   if seed != @seed or round != @round or round != @guesses.size or @is_finished() { return }
   @guesses.push(guess)
   @note(guess, turning)
+}
+
+pub fn Person.answer_match(edit self, seed: Int, round: Int, guess: Guess, turning: Int) {
+  spec was = (old self).progress_on(seed)
+  claim if was.round == round == was.guesses.size and round < round_count {
+    @progress_on(seed).guesses == was.guesses + [guess]
+      and @progress_on(seed).round == round
+      and records_once(old self, self, guess, turning)
+  } else {
+    identical(self, old self)
+  }
+
+  claim leaves_other_journeys(old self, self, seed)
+
+  if seed == @seed { return @answer(seed, round, guess, turning) }
+  progress = @progress_on(seed)
+  if not progress.awaits(round) { return }
+  @other_journeys[seed] = Progress { round, guesses: progress.guesses + [guess] }
+  @note(guess, turning)
+}
+
+// The same journey is on Play, and only the one with this seed has moved on.
+pub spec fn leaves_other_journeys(was: Person, now: Person, seed: Int) -> Bool {
+  now.seed == was.seed and every other: Int {
+    other == seed or now.progress_on(other) == was.progress_on(other)
+  }
 }
 
 // Only a first guess at a scribble counts, since the pull gives its length away.
@@ -118,12 +170,52 @@ pub fn Person.go_on(edit self) {
   if @is_finished() { @best = max(@best else 0, @total()) }
 }
 
-pub fn Person.set_out(edit self, seed: Int) {
-  claim if old @round == round_count {
-    identical(self, Person { ..old self, seed, round: 0, guesses: [] })
+pub fn Person.go_on_in_match(edit self, seed: Int) {
+  spec was = (old self).progress_on(seed)
+  spec has_verdict = was.round < was.guesses.size
+  claim @progress_on(seed).guesses == was.guesses
+  claim if has_verdict {
+    @progress_on(seed).round == was.round + 1
   } else {
     identical(self, old self)
   }
 
-  if @is_finished() { self = Person { ..self, seed, round: 0, guesses: [] } }
+  claim leaves_other_journeys(old self, self, seed)
+  claim if has_verdict and was.round + 1 == round_count {
+    @best == max(old @best else 0, was.guesses.sum(guess => guess.points()))
+  } else {
+    @best == old @best
+  }
+
+  if seed == @seed { return @go_on() }
+  progress = @progress_on(seed)
+  if progress.round == progress.guesses.size { return }
+  @other_journeys[seed] = Progress { ..progress, round: progress.round + 1 }
+  if progress.round + 1 == round_count {
+    @best = max(@best else 0, progress.guesses.sum(guess => guess.points()))
+  }
+}
+
+// The finished journey is kept, since a friend may answer it at any time. A seed that has been
+// played is never played again.
+pub fn Person.set_out(edit self, seed: Int) {
+  claim if old @round == round_count and seed != old @seed and not old @other_journeys.has(seed) {
+    identical(self, Person {
+      ..old self,
+      seed,
+      round: 0,
+      guesses: [],
+      other_journeys: @other_journeys,
+    })
+  } else {
+    identical(self, old self)
+  }
+
+  claim every any_seed: Int { @progress_on(any_seed) == (old self).progress_on(any_seed) }
+
+  if not @is_finished() or seed == @seed or @other_journeys.has(seed) { return }
+  @other_journeys[@seed] = Progress { round: @round, guesses: @guesses }
+  @seed = seed
+  @round = 0
+  @guesses = []
 }

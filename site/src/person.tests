@@ -57,3 +57,41 @@ test "a better journey becomes the best only once its last verdict has been seen
 
   expect person.total() == 910 and person.best == 910
 }
+
+fn play_match(edit person: Person, seed: Int, guess: Guess, rounds: Int) {
+  for round in 0..rounds {
+    person.answer_match(seed, round, guess, 700)
+    person.go_on_in_match(seed)
+  }
+}
+
+test "a finished journey is kept through later ones, and can't be played again" {
+  exact = Guess { ..tenth_short, given: 1000 }
+  var person = Person("Ada", 5)
+  travel(edit person, tenth_short)
+  person.set_out(6)
+  travel(edit person, tenth_short)
+  person.set_out(each(5, 6))
+  play_match(edit person, 5, exact, 10)
+  expect person.seed == 6 and person.is_finished() and person.sightings.size == 20
+  expect person.progress_on(5) == Progress { round: 10, guesses: List.filled(10, tenth_short) }
+}
+
+test "matches are played beside the player's own journey, and a finished one can be their best" {
+  var person = Person("Ada", 5)
+  person.answer(5, 0, tenth_short, 700)
+  play_match(edit person, 8, tenth_short, 3)
+  play_match(edit person, 9, tenth_short, 9)
+  person.answer_match(9, 9, tenth_short, 700)
+  expect person.best is none
+  person.go_on_in_match(9)
+  expect person.best == 800 and person.sightings.size == 14 and person.progress_on(8).round == 3
+  expect person.seed == 5 and person.round == 0 and person.guesses == [tenth_short]
+}
+
+test "a match on the rivers of the player's own journey shares its guesses" {
+  var person = Person("Ada", 5)
+  person.answer(5, 0, tenth_short, 700)
+  play_match(edit person, 5, Guess { ..tenth_short, given: 1000 }, 2)
+  expect person.round == 2 and person.total() == 180 and person.sightings.size == 2
+}
