@@ -1,6 +1,7 @@
 // The people who play in this browser, and whose turn it is.
 import json { Json }
 import unicode
+import ./matches { Link }
 import ./person { Name, Person, begins_with, keeps_guesses, records_once }
 import ./score { Guess }
 
@@ -13,11 +14,21 @@ pub type Logbook { pub readonly people: List<Person>, current: Int = 0 }
     }
   }
   // A method that changes a player has to be listed here, and to claim `only_moves` itself.
-  claim every pub method except [answer, visit, go_on, set_out, rename, remove] {
+  claim every pub method except [
+    answer,
+    answer_match,
+    visit,
+    go_on,
+    go_on_in_match,
+    set_out,
+    hear,
+    rename,
+    remove,
+  ] {
     @people.size >= old @people.size and every i, was in old @people { identical(@people[i], was) }
   }
   // Nothing but a guess adds to a record.
-  claim every pub method except [answer, visit, remove] {
+  claim every pub method except [answer, answer_match, visit, remove] {
     every i, person in @people {
       person.sightings.size
         == if i < old @people.size { (old @people)[i].sightings.size } else { 0 }
@@ -47,6 +58,27 @@ pub fn Logbook.answer(edit self, name: Str, seed: Int, round: Int, guess: Guess,
   @change_player(name, person => person.answer(seed, round, guess, turning))
 }
 
+pub fn Logbook.answer_match(
+  edit self,
+  name: Str,
+  seed: Int,
+  round: Int,
+  guess: Guess,
+  turning: Int,
+) {
+  spec was = old @people[@current]
+  spec progress = was.progress_on(seed)
+  claim only_moves(name, old self, self)
+  claim if was.name == name and progress.awaits(round) {
+    @player().progress_on(seed).guesses == progress.guesses + [guess]
+      and records_once(was, @player(), guess, turning)
+  } else {
+    identical(@player(), was)
+  }
+
+  @change_player(name, person => person.answer_match(seed, round, guess, turning))
+}
+
 pub fn Logbook.visit(edit self, name: Str, id: Str, guess: Guess, turning: Int) {
   spec was = old @people[@current]
   claim only_moves(name, old self, self)
@@ -63,6 +95,18 @@ pub fn Logbook.go_on(edit self, name: Str) {
   claim only_moves(name, old self, self)
 
   @change_player(name, person => person.go_on())
+}
+
+pub fn Logbook.go_on_in_match(edit self, name: Str, seed: Int) {
+  claim only_moves(name, old self, self)
+
+  @change_player(name, person => person.go_on_in_match(seed))
+}
+
+pub fn Logbook.hear(edit self, name: Str, link: Link) {
+  claim only_moves(name, old self, self)
+
+  @change_player(name, person => person.hear(link))
 }
 
 pub fn Logbook.set_out(edit self, name: Str, seed: Int) {

@@ -1,7 +1,8 @@
-// All that's kept about one player: the journey that they're on, and their record.
+// All that's kept about one player: the journey that they're on, their matches and their record.
 import json { Json }
 import ./journey { round_count }
-import ./record { Sighting }
+import ./matches { Link, Match, Rivers, Scorecard, is_same_name }
+import ./record { Sighting, shortening }
 import ./score { Guess }
 
 pub type Name = Text where 1 <= it.char_count() <= 24, "A name has 1 to 24 characters."
@@ -30,10 +31,17 @@ pub type Person {
   pub readonly visits: Map<Text, Guess> = Map(),
   // By seed, their earlier journeys and those of their friends.
   other_journeys: Map<Int, Progress> = Map(),
+  // By the id of their rivers, oldest first. The player's own guesses are in the fields above.
+  pub readonly matches: Map<Text, Match> = Map(),
+  // This is none while they're on their first journey.
+  first_seed: Int? = none,
 }
   claim 0 <= @round <= @guesses.size <= min(@round + 1, round_count)
   claim not @other_journeys.has(@seed)
-  claim every method { keeps_guesses(old self, self) }
+  claim every method {
+    keeps_guesses(old self, self) and @number() == (old self).number()
+  }
+  claim every method except [hear] { identical(@matches, old @matches) }
   // Only a guess adds to the record, and only finishing a round can change the best journey.
   claim every pub method except [answer, answer_match, visit] {
     identical(@sightings, old @sightings)
@@ -76,12 +84,29 @@ pub fn Person.new(name: Name, seed: Int) -> Person {
 
 pub fn Person.rename(edit self, name: Name) { @name = name }
 
+// Whether they have a name that could go in a link.
+pub fn Person.is_named(self) -> Bool { not is_same_name(@name, "You") }
+
+// It marks their links. Seeds are random, so even a player from before there were matches has one.
+pub fn Person.number(self) -> Int { @first_seed else @seed }
+
 pub fn Person.is_finished(self) -> Bool { @round == round_count }
 
 // A seed has one set of guesses, whether its rivers are met on Play or in a match.
 pub fn Person.progress_on(self, seed: Int) -> Progress {
   if seed == @seed { return Progress { round: @round, guesses: @guesses } }
   @other_journeys.get(seed) else Progress {}
+}
+
+// A scribble has no round to go on to, so it's over once it has been guessed.
+pub fn Person.progress_in(self, rivers: Rivers) -> Progress {
+  match rivers {
+    :journey(seed) => @progress_on(seed)
+    :scribble(scribble) => Progress {
+      round: 1,
+      guesses: [@visits.get(scribble.id()) else return Progress {}],
+    }
+  }
 }
 
 // The present round is left out, so that the total doesn't give away its verdict.
@@ -215,7 +240,43 @@ pub fn Person.set_out(edit self, seed: Int) {
 
   if not @is_finished() or seed == @seed or @other_journeys.has(seed) { return }
   @other_journeys[@seed] = Progress { round: @round, guesses: @guesses }
+  @first_seed = @number()
   @seed = seed
   @round = 0
   @guesses = []
+}
+
+pub fn Person.card(self, rivers: Rivers) -> Scorecard {
+  Scorecard {
+    name: @name,
+    shortening: shortening(@sightings),
+    guesses: @progress_in(rivers).guesses,
+  }
+}
+
+// A link carries only the player's own result, once they have a name and have guessed every river.
+pub fn Person.link(self, rivers: Rivers) -> Link? {
+  card = @card(rivers)
+  if not @is_named() or card.guesses.size != rivers.round_count() { return none }
+  Link { rivers, sender: @number(), card }
+}
+
+// What a link is to a player. A `repeat` has the guesses that are kept under its name, and a
+// `clash` has others. An `invitation` is for rivers at which the player has made no guess.
+pub type News = invitation | own | newcomer | repeat | clash
+
+pub fn Person.news_in(self, link: Link) -> News {
+  guesses = @progress_in(link.rivers).guesses
+  if guesses.is_empty() { return :invitation }
+  if link.sender == @number() and link.card.guesses == guesses { return :own }
+  kept = @matches.get(link.rivers.id()) else return :newcomer
+  friend = kept.friend(link.card.name) else return :newcomer
+  if friend.guesses == link.card.guesses { :repeat } else { :clash }
+}
+
+pub fn Person.hear(edit self, link: Link) {
+  claim identical(self, Person { ..old self, matches: @matches })
+
+  if @news_in(link) != :newcomer { return }
+  @matches.get_or_insert(link.rivers.id(), Match(link)).add(link.card)
 }

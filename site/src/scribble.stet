@@ -1,6 +1,7 @@
 // A river that someone has drawn, and the code that carries it in a link.
 import codec
 import crc
+import json { Json }
 import math { tau }
 import ./banks {
   finest_gap, gap_for, hides_mouth, hides_source, seems_to_fork, shows_mouth, shows_source,
@@ -24,6 +25,7 @@ type Strides = List<u8> where it.size <= most_ink / stride_links
 const hand_wobble = 20.0
 
 pub type Scribble { pub readonly name: Name, strides: Strides }
+pub Scribble is Json
 
 // A scribble that has several flaws is refused for the first of these, so one that more drawing
 // can't mend is never hidden by one that it can.
