@@ -1,7 +1,7 @@
 // A match is some rivers, and the results that friends have sent for them.
 import json { Json }
 import unicode
-import ./journey { round_count }
+import ./journey { Round, round_count }
 import ./person { Name }
 import ./score { Guess }
 import ./scribble { Scribble }
@@ -19,6 +19,16 @@ pub fn Rivers.id(self) -> Text {
 
 pub fn Rivers.round_count(self) -> Int {
   if self is :journey(_) { round_count } else { 1 }
+}
+
+// This is none for a scribble that isn't a river.
+pub fn Rivers.rounds(self) -> List<Round>? {
+  claim if result is some(rounds) { rounds.size == @round_count() }
+
+  match self {
+    :journey(seed) => journey.rounds(seed)
+    :scribble(scribble) => [:single(scribble.river() catch _ { return none }, :ribbon)]
+  }
 }
 
 // A record's figure for tight curls, in percent. The least is for someone who sees a gentle river

@@ -112,7 +112,7 @@ pub fn Scribble.code(self) -> Text {
   "{body}.{checksum(body)}"
 }
 
-fn checksum(body: Str) -> Text { crc.crc32(0, body).hex(8) }
+pub fn checksum(body: Str) -> Text { crc.crc32(0, body).hex(8) }
 
 pub fn Scribble.read(code: Str) -> Scribble? {
   (body, sum) = code.cut_last('.')
