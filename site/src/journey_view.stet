@@ -3,6 +3,7 @@ import ./journey { Round, round_count }
 import ./person { Person }
 import ./round_view { RoundView }
 import ./score { Guess, full_marks }
+import ./send_view { MatchLink }
 import ./sketch_view { Sketch }
 import ./state
 import ./wording
@@ -63,6 +64,10 @@ view Summary(player: Person) {
         <button class="primary" on.click={state.set_out()}>"Set out again"</button>
       </div>
     </header>
+    <section class="stack">
+      <h3>"Play a friend on these ten rivers"</h3>
+      <MatchLink rivers={:journey(player.seed)} rounds={@rounds}/>
+    </section>
     <ol class="log">
       for i, guess in player.guesses key i { <Entry round={@rounds[i]} guess={guess}/> }
     </ol>

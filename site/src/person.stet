@@ -7,6 +7,9 @@ import ./score { Guess }
 
 pub type Name = Text where 1 <= it.char_count() <= 24, "A name has 1 to 24 characters."
 
+// The first player in a browser is called this until they give a name.
+pub fn is_unnamed(name: Str) -> Bool { is_same_name(name, "You") }
+
 // How far a player has got with some rivers. `round` is how many rounds they've gone on from.
 pub type Progress { pub readonly round: Int = 0, pub readonly guesses: List<Guess> = [] }
   claim 0 <= @round <= @guesses.size <= min(@round + 1, round_count)
@@ -83,9 +86,6 @@ pub fn Person.new(name: Name, seed: Int) -> Person {
 }
 
 pub fn Person.rename(edit self, name: Name) { @name = name }
-
-// Whether they have a name that could go in a link.
-pub fn Person.is_named(self) -> Bool { not is_same_name(@name, "You") }
 
 // It marks their links. Seeds are random, so even a player from before there were matches has one.
 pub fn Person.number(self) -> Int { @first_seed else @seed }
@@ -257,7 +257,7 @@ pub fn Person.card(self, rivers: Rivers) -> Scorecard {
 // A link carries only the player's own result, once they have a name and have guessed every river.
 pub fn Person.link(self, rivers: Rivers) -> Link? {
   card = @card(rivers)
-  if not @is_named() or card.guesses.size != rivers.round_count() { return none }
+  if is_unnamed(@name) or card.guesses.size != rivers.round_count() { return none }
   Link { rivers, sender: @number(), card }
 }
 

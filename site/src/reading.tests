@@ -94,3 +94,11 @@ pub fn logbook_at(seed: Int, round: Int) -> Text {
 
   json.encode(book)
 }
+
+// The address in the box, as another tab would visit it.
+pub fn match_link(tab: BrowserTab) -> Text { "/#{tab.value("Your match link").cut('#').1 else ""}" }
+
+pub fn give_name(tab: BrowserTab, name: Str) {
+  tab.type("Your name", name)
+  tab.click("Get my link")
+}

@@ -1,5 +1,4 @@
 // The screen where a river is scribbled for a friend.
-import browser
 import icons { Icon }
 import unicode
 import ./desk
@@ -8,6 +7,7 @@ import ./paths
 import ./person { Name }
 import ./point { Point }
 import ./scribble { Flaw, Scribble, most_ink }
+import ./send_view { LinkBox }
 import ./snag { Snag }
 
 const usual_name = "Scribble"
@@ -163,26 +163,11 @@ view Diamond(at: Point) {
 }
 
 view Sharing(code: Text) {
-  var page_address = window.location.href
-  var notice = "The whole river is in the link. Nothing is uploaded."
-
-  link = "{@page_address.cut('#').0}#river={code}"
-
-  <label>"Its link" <input readonly value={link}/></label>
-  <div class="row">
-    <button
-      class="primary"
-      on.click={
-        @notice = if await Clipboard.write(link) {
-          "Copied. Send it to a friend."
-        } else {
-          "This browser wouldn't copy it, so copy it from the box."
-        }
-      }
-    >
-      <Icon name={icons.link}/>"Copy link"
-    </button>
+  <LinkBox
+    fragment="river={code}"
+    label="Its link"
+    hint="The whole river is in the link. Nothing is uploaded."
+  >
     <a class="button" href="#river={code}">"Try it yourself"</a>
-  </div>
-  <p class="muted" role="status">{@notice}</p>
+  </LinkBox>
 }

@@ -2,18 +2,20 @@
 import ./river { River }
 import ./round_view { RoundView }
 import ./scribble { Scribble }
+import ./send_view { SendButton }
 import ./state
 
-fn read_river(code: Str) -> (Text, River)? {
+fn read_river(code: Str) -> (Scribble, River)? {
   scribble = try Scribble.read(code)
   river = scribble.river() catch _ { return none }
-  (scribble.id(), river)
+  (scribble, river)
 }
 
 pub view VisitView(code: Text) {
   live found = read_river(code)
 
-  if @found is some((id, river)) {
+  if @found is some((scribble, river)) {
+    id = scribble.id()
     <main class="game">
       <RoundView
         key={(id, state.player.seed)}
@@ -21,6 +23,7 @@ pub view VisitView(code: Text) {
         answer={state.player.visits.get(id)}
         on.answer={state.visit(id, value, river.turning())}
       >
+        <SendButton rivers={:scribble(scribble)} rounds={[:single(river, :ribbon)]}/>
         <a class="button primary" href="#scribble" autofocus>"Scribble a river"</a>
       </RoundView>
       <p class="cartouche">{standings(id)}</p>
