@@ -6,6 +6,7 @@ import widgets/dialog
 import ./desk
 import ./journey_view { JourneyView }
 import ./logbook { Logbook }
+import ./match_view { LinkedMatch }
 import ./people_view { PlayerButton }
 import ./record_view { RecordView }
 import ./scribble_view { ScribbleView }
@@ -22,6 +23,9 @@ claim never uses Storage.set except [
   state.answer,
   state.visit,
   state.go_on,
+  state.answer_match,
+  state.go_on_in_match,
+  state.hear,
   state.set_out,
   state.choose,
   state.rename,
@@ -37,12 +41,16 @@ claim never uses Storage.set except [
   desk.set_name,
 ]
 
-type Screen = journey | scribble | record | visit(code: Text)
+type Screen = journey | scribble | record | visit(code: Text) | linked_match(code: Text)
 
 live screen: Screen = match router.fragment() {
   "scribble" => :scribble
   "record" => :record
-  other => if other.strip_prefix("river=") is some(code) { :visit(code) } else { :journey }
+  other => match other.cut('=') {
+    ("river", some(code)) => :visit(code)
+    ("match", some(code)) => :linked_match(code)
+    else => :journey
+  }
 }
 
 view Page() {
@@ -73,6 +81,7 @@ view Page() {
       :scribble => <ScribbleView/>
       :record => <RecordView/>
       :visit(code) => <VisitView code={code}/>
+      :linked_match(code) => <LinkedMatch code={code}/>
     }
     <dialog.ConfirmDialog/>
   </div>

@@ -47,3 +47,8 @@ pub const old_logbook = `{"people":[{"name":"Dee","seed":41,"round":10,"guesses"
   + `"visits":{}},{"name":"Eli","seed":42,"round":0,"guesses":[],`
   + `"sightings":[{"turning":0,"given":540,"actual":600}],`
   + `"visits":{"395d7a27":{"kind":"ribbon","given":540,"actual":600}}}],"current":0}`
+
+// A link from someone who got full marks on every river of a journey.
+pub fn exact_link(name: Name, seed: Int) -> Link {
+  link_with(name, :journey(seed), exact_guesses(journey.rounds(seed)))
+}

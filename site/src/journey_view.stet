@@ -35,13 +35,17 @@ pub view JourneyView() {
 
 view Progress(player: Person) {
   <p class="cartouche">
-    <span class="stops" aria-hidden="true">
-      for stop in 0..round_count {
-        <i class.passed={stop < player.round} class.here={stop == player.round}></i>
-      }
-    </span>
+    <Stops round={player.round}/>
     "Round {player.round + 1} of {round_count} · {player.total()} points"
   </p>
+}
+
+pub view Stops(round: Int) {
+  <span class="stops" aria-hidden="true">
+    for stop in 0..round_count {
+      <i class.passed={stop < round} class.here={stop == round}></i>
+    }
+  </span>
 }
 
 view Summary(player: Person) {

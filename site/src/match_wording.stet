@@ -1,27 +1,31 @@
 // What the page says about a match.
 import ./links { Refusal }
-import ./matches { Rivers, Scorecard, Shortening }
+import ./matches { Scorecard, Shortening }
 import ./person { Progress }
 import ./standings { Standing, running_total }
 
-pub fn title(rivers: Rivers) -> Text {
-  if rivers is :scribble(scribble) { "The {scribble.name}" } else { "Ten rivers" }
-}
-
 pub fn running_totals(own: Scorecard, friends: [Scorecard], progress: Progress) -> Text {
   var text = "You {running_total(own, progress)}"
-  for friend in friends { text.add(" · {friend.name} {running_total(friend, progress)}") }
+  for friend in friends {
+    text.add(" · {friend.name} {running_total(friend, progress)}")
+  }
+
   text
 }
 
 // The player is always "You", since a friend may have their name.
-pub fn called(row: Standing) -> Text { if row.is_own { "You" } else { row.card.name } }
+pub fn called(row: Standing) -> Text {
+  if row.is_own { "You" } else { row.card.name }
+}
 
 pub fn winners(rows: [Standing]) -> Text {
   if rows.size == 1 { return "Nobody has answered yet" }
   var first = rows.filter(row => row.place == 1)
   last = first.pop() else return "No winner, since the tools differ"
-  if first.is_empty() { return if last.is_own { "You win" } else { "{last.card.name} wins" } }
+  if first.is_empty() {
+    return if last.is_own { "You win" } else { "{last.card.name} wins" }
+  }
+
   "{first.map(called).join(", ")} and {called(last)} share first place"
 }
 

@@ -28,11 +28,17 @@ pub view Choices(pair: Pair, draft: Guess?, on.pick: Guess) {
   </div>
 }
 
-pub view Tools(tool: Kind, on.take_up: Kind, on.nudge: Int) {
-  <div class="segmented" role="group" aria-label="Guess with">
-    <button aria-pressed={tool == :ribbon} on.click={on.take_up(:ribbon)}>"Ribbon"</button>
-    <button aria-pressed={tool == :flag} on.click={on.take_up(:flag)}>"Flag"</button>
-  </div>
+pub view Tools(tool: Kind, is_fixed: Bool, on.take_up: Kind, on.nudge: Int) {
+  if is_fixed {
+    <span class="badge">
+      if tool == :flag { "Flag only" } else { "Ribbon only" }
+    </span>
+  } else {
+    <div class="segmented" role="group" aria-label="Guess with">
+      <button aria-pressed={tool == :ribbon} on.click={on.take_up(:ribbon)}>"Ribbon"</button>
+      <button aria-pressed={tool == :flag} on.click={on.take_up(:flag)}>"Flag"</button>
+    </div>
+  }
   <div class="nudges">
     <button class="icon" aria-label="A little less" on.click={on.nudge(-1)}>
       <Icon name={icons.minus}/>

@@ -66,10 +66,11 @@ pub fn add_player(tab: BrowserTab, name: Str) {
   tab.click("Add player")
 }
 
-pub fn saved_sightings(tab: BrowserTab) -> List<Sighting> {
-  book = json.try_decode<Logbook>(tab.stored(:local, "logbook") else "") else panic("none is saved")
-  book.player().sightings
+pub fn saved_book(tab: BrowserTab) -> Logbook {
+  json.try_decode<Logbook>(tab.stored(:local, "logbook") else "") else panic("none is saved")
 }
+
+pub fn saved_sightings(tab: BrowserTab) -> List<Sighting> { saved_book(tab).player().sightings }
 
 // A logbook in which this many others have each scored 80 on a scribble that's new to the player.
 pub fn logbook_after_visits(id: Str, others: Int) -> Text {
@@ -101,4 +102,43 @@ pub fn match_link(tab: BrowserTab) -> Text { "/#{tab.value("Your match link").cu
 pub fn give_name(tab: BrowserTab, name: Str) {
   tab.type("Your name", name)
   tab.click("Get my link")
+}
+
+// Guesses this percentage of the right answer with the keys, or picks the longer river, and pulls.
+pub fn guess_percent(tab: BrowserTab, percent: Int) {
+  links = drawn(tab, ".stream-0 .current").size - 1
+  if tab.count(css(".stream-1")) == 1 {
+    tab.press(if links >= drawn(tab, ".stream-1 .current").size { "up" } else { "down" })
+    tab.press("enter")
+  } else if headline(tab).starts_with("Where is halfway") {
+    guess_links(tab, (links * percent + 100) / 200)
+  } else {
+    guess_links(tab, (links * percent + 50) / 100)
+  }
+}
+
+// Stretches the ribbon to this many links, or plants the flag that far from the source, and pulls.
+pub fn guess_links(tab: BrowserTab, links: Int) {
+  tab.press_in("Your guess", "right")
+  var at = if headline(tab).starts_with("Where is halfway") {
+    10
+  } else {
+    number(tab.attribute("Your guess", "aria-valuenow")).to_int_clamped(1, 4000)
+  }
+
+  for (step, more, less) in [(100, "shift+right", "shift+left"), (10, "right", "left"), (1, ".", ",")] {
+    while (links - at).abs() >= step {
+      tab.press(if links > at { more } else { less })
+      at += if links > at { step } else { -step }
+    }
+  }
+
+  tab.press("enter")
+}
+
+// Each row of the standings, as its place, its player and their total.
+pub fn standing_rows(tab: BrowserTab) -> List<Text> {
+  (places, totals) = (tab.texts(css(".place")), tab.texts(css(".total")))
+  names = tab.texts(css(".who"))
+  List.filled_by(names.size, i => "{places.get(i) else "-"} {names[i]} {totals[i]}")
 }

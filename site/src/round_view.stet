@@ -23,10 +23,16 @@ task measure {
 }
 
 // The caller keeps the answer, and the river is pulled once there is one. `children` are the ways
-// to go on from the verdict.
-pub view RoundView(round: Round, answer: Guess?, on.answer: Guess, children: view()) {
+// to go on from the verdict. A match allows `only_tool`.
+pub view RoundView(
+  round: Round,
+  answer: Guess?,
+  on.answer: Guess,
+  children: view(),
+  only_tool: Kind? = none,
+) {
   var playhead = Playhead { act: if answer is none { :writing } else { :settled } }
-  var tool = round.first_tool()
+  var tool = only_tool else round.first_tool()
   var draft: Guess? = none
   var held_pointer: Int? = none
 
@@ -162,7 +168,12 @@ pub view RoundView(round: Round, answer: Guess?, on.answer: Guess, children: vie
       if round is :pair(pair) {
         <Choices pair={pair} draft={@draft} on.pick={pick(value)}/>
       } else {
-        <Tools tool={@tool} on.take_up={take_up(value)} on.nudge={nudge(value)}/>
+        <Tools
+          tool={@tool}
+          is_fixed={only_tool is not none}
+          on.take_up={take_up(value)}
+          on.nudge={nudge(value)}
+        />
       }
       <button class="primary" disabled={@draft is none} on.click={pull()}>
         if round is :pair(_) { "Pull them straight" } else { "Pull it straight" }

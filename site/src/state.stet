@@ -2,6 +2,7 @@
 import json { Json }
 import storage
 import ./logbook { Logbook }
+import ./matches { Link, Rivers }
 import ./person { Name }
 import ./score { Guess }
 
@@ -53,6 +54,29 @@ pub fn visit(id: Text, guess: Guess, turning: Int) {
 pub fn go_on() {
   name = copy @player.name
   @saved.change(it => it.go_on(name))
+}
+
+// The first guess saves the link that it was made from, in the same change.
+pub fn answer_match(rivers: Rivers, link: Link?, round: Int, guess: Guess, turning: Int) {
+  name = copy @player.name
+  @saved.change(it => {
+    match rivers {
+      :journey(seed) => it.answer_match(name, seed, round, guess, turning)
+      :scribble(scribble) => it.visit(name, scribble.id(), guess, turning)
+    }
+
+    if link is some(came) { it.hear(name, came) }
+  })
+}
+
+pub fn go_on_in_match(seed: Int) {
+  name = copy @player.name
+  @saved.change(it => it.go_on_in_match(name, seed))
+}
+
+pub fn hear(link: Link) {
+  name = copy @player.name
+  @saved.change(it => it.hear(name, link))
 }
 
 pub fn set_out() {

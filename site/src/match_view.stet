@@ -1,0 +1,106 @@
+// Plays a match, whether it came in a link or was kept, and then shows its standings.
+import ./journey { Round, round_count }
+import ./journey_view { Stops }
+import ./links { Refusal }
+import ./match_wording
+import ./matches { Link, Rivers, Scorecard }
+import ./person { News }
+import ./round_view { RoundView }
+import ./send_view { SendButton }
+import ./standings_view { Standings }
+import ./state
+
+type Opened = accepted(Link, List<Round>) | refused(Refusal)
+
+fn open(code: Str) -> Opened {
+  (link, rounds) = links.open(code) catch why { return :refused(why) }
+  :accepted(link, rounds)
+}
+
+pub view LinkedMatch(code: Text) {
+  live opened = open(code)
+
+  match @opened {
+    :accepted(link, rounds) => <MatchView
+      key={(code, state.player.number())}
+      rivers={link.rivers}
+      rounds={rounds}
+      link={link}
+    />
+    :refused(why) => <NoMatch
+      headline="This match can't be played"
+      detail="{match_wording.refusal(why)} Nothing here has changed."
+    />
+  }
+}
+
+view NoMatch(headline: Str, detail: Str) {
+  <main class="sheet">
+    <hgroup><h2>{headline}</h2><p>{detail}</p></hgroup>
+    <div class="row"><a class="button primary" href="#play">"Play another river"</a></div>
+  </main>
+}
+
+view MatchView(rivers: Rivers, rounds: List<Round>, link: Link?) {
+  // A scribble is over once it's guessed, so this holds the standings back for its verdict.
+  var holds_verdict = rivers is :scribble(_) and state.player.progress_in(rivers).round == 0
+
+  live progress = state.player.progress_in(rivers)
+  live news = link.map(came => state.player.news_in(came))
+  live kept = state.player.matches.get(rivers.id())
+  live friends = match link {
+    some(came) if @news == News.invitation or @news == News.newcomer =>
+      (@kept?.friends else []) + [came.card]
+    else => @kept?.friends else []
+  }
+
+  live notice = if link is some(came) and @news == News.clash {
+    @kept?.friend(came.card.name).map(match_wording.clash)
+  } else {
+    none
+  }
+
+  task hear {
+    run while @news == News.newcomer
+    restart on state.player.name
+
+    state.hear(link else return)
+  }
+
+  fn go_on() {
+    if rivers is :journey(seed) { state.go_on_in_match(seed) } else { @holds_verdict = false }
+  }
+
+  number = if @holds_verdict { 0 } else { @progress.round }
+
+  if rounds.get(number) is some(round) and @friends.first() is some(first) {
+    tool = first.guesses[number].kind
+    <main class="game">
+      <RoundView
+        key={(number, tool)}
+        round={round}
+        only_tool={tool}
+        answer={@progress.guesses.get(number)}
+        on.answer={state.answer_match(rivers, link, number, value, round.rivers()[0].turning())}
+      >
+        if rivers is :scribble(_) { <SendButton rivers={rivers} rounds={rounds}/> }
+        <button class="primary" autofocus on.click={go_on()}>
+          if number + 1 < rounds.size { "Next river" } else { "See standings" }
+        </button>
+      </RoundView>
+      <p class="cartouche">
+        <strong>"A match from {link?.card.name else first.name}"</strong>
+        if rivers is :journey(_) {
+          <Stops round={number}/>
+          <span>"Round {number + 1} of {round_count}"</span>
+          <span class="totals">
+            {match_wording.running_totals(state.player.card(rivers), @friends, @progress)}
+          </span>
+        }
+        if @notice is some(words) { <span class="notice" role="alert">{words}</span> }
+      </p>
+    </main>
+  } else {
+    <Standings rivers={rivers} rounds={rounds} friends={@friends} notice={@notice}/>
+  }
+}

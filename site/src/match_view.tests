@@ -1,0 +1,102 @@
+import test_tabs { BrowserTab, css, open_tab }
+import ./friends { address_of, exact_link, hook, hook_answered, old_logbook }
+import ./reading {
+  add_player, guess_links, guess_percent, headline, logbook_at, play_rounds, saved_book,
+  saved_sightings, standing_rows, still_tab,
+}
+
+with test_tabs
+
+fn play_exactly(tab: BrowserTab, rounds: Int) {
+  for _ in 0..rounds {
+    guess_percent(tab, 100)
+    tab.press("enter")
+  }
+}
+
+fn totals(tab: BrowserTab) -> Text { tab.texts(css(".totals")).join("") }
+
+test "a link says whose it is, and nothing is kept until the first guess" {
+  tab = still_tab(address_of(exact_link("Ann", 7)))
+  expect tab.is_visible("A match from Ann") and tab.is_visible("Ribbon only")
+  expect not tab.is_visible("Flag") and tab.stored(:local, "logbook") is none
+  guess_percent(tab, 90)
+  expect totals(tab) == "You 0 · Ann 0" and saved_book(tab).player().matches.size == 1
+  tab.click("Next river")
+  expect totals(tab) == "You 80 · Ann 100"
+}
+
+test "partway through, a second friend is added and play carries on, beside another match" {
+  (anns, cys, dees) = (exact_link("Ann", 7), exact_link("Cy", 7), exact_link("Dee", 8))
+  tab = still_tab(address_of(anns))
+  play_exactly(tab, 2)
+  tab.visit(address_of(dees))
+  play_exactly(tab, 1)
+  tab.visit(address_of(cys))
+  expect tab.is_visible("A match from Cy") and tab.is_visible("Round 3 of 10")
+  tab.visit(address_of(anns))
+  tab.reload()
+  expect totals(tab) == "You 200 · Ann 200 · Cy 200" and not tab.is_visible(css(".notice"))
+
+  var other = copy cys
+  other.card.guesses[9].given = 1
+  tab.visit(address_of(other))
+  expect tab.has_text(css(".notice"), "Cy already has a result")
+  tab.visit(address_of(dees))
+  expect totals(tab) == "You 100 · Dee 100" and saved_sightings(tab).size == 3
+}
+
+test "two tabs on one match end with one guess, even if one missed it" {
+  first = still_tab(address_of(exact_link("Ann", 7)))
+  play_exactly(first, 1)
+  unanswered = first.stored(:local, "logbook")
+  second = still_tab(address_of(exact_link("Cy", 7)))
+  guess_percent(first, 90)
+  expect headline(second) == "10% short" and totals(first) == "You 100 · Ann 100 · Cy 100"
+  second.close()
+
+  answered = first.stored(:local, "logbook")
+  first.store(:local, "logbook", unanswered)
+  first.store(:local, "logbook", answered, is_heard: false)
+  guess_percent(first, 100)
+  expect headline(first) == "10% short" and first.stored(:local, "logbook") == answered
+}
+
+test "a link for the journey that's on Play carries that on, and doesn't start it again" {
+  tab = still_tab("/#record")
+  tab.store(:local, "logbook", logbook_at(7, 2))
+  tab.visit(address_of(exact_link("Ann", 7)))
+  expect tab.is_visible("Round 3 of 10") and totals(tab) == "You 200 · Ann 200"
+  play_exactly(tab, 1)
+  tab.click("Play")
+  expect tab.texts(css(".cartouche")) == ["Round 4 of 10 · 300 points"]
+}
+
+test "a scribble's match has a verdict once, and then standings, for each player by themselves" {
+  tab = still_tab(address_of(hook_answered("Bob", :flag, 315)))
+  expect tab.is_visible("Flag only") and headline(tab) == "Where is halfway down the Hook?"
+  guess_links(tab, 300)
+  expect headline(tab) == "Spot on!" and tab.is_visible("Send as a match")
+  if each(true, false) { tab.click("See standings") } else { tab.reload() }
+  expect standing_rows(tab) == ["1 You 100", "2 Bob 90"] and tab.is_visible("You win")
+  expect tab.texts(css(".curls")) == ["No figure yet", "No figure yet"]
+  add_player(tab, "Cy")
+  expect headline(tab) == "Where is halfway down the Hook?"
+}
+
+test "a match goes on when nothing can be saved" {
+  tab = still_tab("/#record")
+  tab.set_storage_full(true)
+  tab.visit(address_of(exact_link("Ann", 7)))
+  play_exactly(tab, 1)
+  expect totals(tab) == "You 100 · Ann 100"
+}
+
+test "a player's own link, before anyone has answered, shows only their own row" {
+  tab = open_tab("/")
+  tab.store(:local, "logbook", old_logbook)
+  tab.visit(reading.match_link(tab))
+  expect standing_rows(tab) == ["1 Dee that's you 884"]
+    and tab.is_visible("Nobody has answered yet")
+  expect tab.stored(:local, "logbook") == old_logbook
+}
