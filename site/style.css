@@ -15,6 +15,7 @@
   --deep-water: light-dark(#1b5878, #b4e0f5);
   --ribbon: light-dark(#c2412d, #ee7b62);
   --silk: light-dark(#f2a18a, #8f4334);
+  --friend: light-dark(#5b3f94, #c3aef0);
   --gold: light-dark(#d9a441, #d9b25f);
 }
 

@@ -9,13 +9,22 @@ import ./motion { eased }
 import ./pair { is_picked }
 import ./playhead { Playhead }
 import ./point { Point }
+import ./rival_view { RivalGuess }
 import ./river { River }
 import ./score { Guess, Kind }
+import ./standings { Rival }
 import ./stream_view { Stream }
 import ./wording { km }
 
-pub view Board(rivers: List<River>, layout: Layout, playhead: Playhead, tool: Kind, guess: Guess?) {
-  live frame = Frame(rivers, layout, playhead, guess)
+pub view Board(
+  rivers: List<River>,
+  layout: Layout,
+  playhead: Playhead,
+  tool: Kind,
+  guess: Guess?,
+  rival: Rival?,
+) {
+  live frame = Frame(rivers, layout, playhead, guess, rival: rival?.guess)
 
   // The rivers of a pair are drawn alike, so both are as narrow as the curlier needs.
   live clearance =
@@ -24,9 +33,14 @@ pub view Board(rivers: List<River>, layout: Layout, playhead: Playhead, tool: Ki
   stage = layout.stage
   loosened = playhead.done(:loosening)
 
+  // A friend's guess goes under the river, so what's above it has less room, or takes its place.
+  has_rival = rival is not none and playhead.is_past(:guessing)
+  headroom = if has_rival { 3.0 + 56.0 * playhead.done(:lifting) } else { 3.0 }
+  is_ribbon_labeled_above = has_rival and tool == :ribbon
+
   // The flag stays on its own link of the river, and so it rides along with the pull.
   pole = if tool == :flag and playhead.is_past(:loosening) and guess is some(flag) {
-    Flagpole(@frame.streams[0].at(min(flag.given, rivers[0].length())), stage)
+    Flagpole(@frame.streams[0].at(min(flag.given, rivers[0].length())), stage, headroom)
   } else {
     none
   }
@@ -40,7 +54,23 @@ pub view Board(rivers: List<River>, layout: Layout, playhead: Playhead, tool: Ki
     if tool == :flag and playhead.is_past(:lifting) and guess is some(flag) {
       <Ribbon pin={@frame.pin} width={@frame.ribbon_width(flag.given)}/>
     } else if tool == :ribbon and playhead.is_past(:loosening) {
-      <Stretched layout={layout} frame={@frame} playhead={playhead} guess={guess}/>
+      <Stretched
+        layout={layout}
+        frame={@frame}
+        playhead={playhead}
+        guess={guess}
+        is_labeled_above={is_ribbon_labeled_above}
+      />
+    }
+    if playhead.is_past(:lifting) and rival is some(friend) {
+      <RivalGuess
+        rival={friend}
+        own={tool}
+        rivers={rivers}
+        frame={@frame}
+        stage={stage}
+        is_settled={playhead.act == :settled}
+      />
     }
     for i, stream in @frame.streams key i {
       if playhead.is_past(:loosening) and is_picked(rivers[i], guess) { <Picked stream={stream}/> }
@@ -51,7 +81,15 @@ pub view Board(rivers: List<River>, layout: Layout, playhead: Playhead, tool: Ki
         written={min(playhead.done(:writing) * 1.15, 1.0)}
         wetness={eased(loosened)}
       />
-      <Name river={rivers[i]} stream={stream} stage={stage} playhead={playhead} pole={pole}/>
+      <Name
+        river={rivers[i]}
+        stream={stream}
+        stage={stage}
+        playhead={playhead}
+        pole={pole}
+        is_raised={is_ribbon_labeled_above}
+        is_own_pick={has_rival and is_picked(rivers[i], guess)}
+      />
     }
     if pole is some(planted) and guess is some(flag) {
       <Planted
@@ -60,6 +98,7 @@ pub view Board(rivers: List<River>, layout: Layout, playhead: Playhead, tool: Ki
         guess={flag}
         stage={stage}
         playhead={playhead}
+        has_rival={has_rival}
       />
     } else if playhead.act == :guessing and tool == :flag {
       <Label
@@ -72,8 +111,17 @@ pub view Board(rivers: List<River>, layout: Layout, playhead: Playhead, tool: Ki
 }
 
 // The name is over the river's course, and then at its mouth, along with its length. It makes way
-// for a flag, by going under the course, and then over the flag's own label.
-view Name(river: River, stream: Placed, stage: Stage, playhead: Playhead, pole: Flagpole?) {
+// for a flag, by going under the course, and then over the flag's own label. `is_raised` puts it
+// over the ribbon's.
+view Name(
+  river: River,
+  stream: Placed,
+  stage: Stage,
+  playhead: Playhead,
+  pole: Flagpole?,
+  is_raised: Bool,
+  is_own_pick: Bool,
+) {
   if playhead.act == :guessing {
     bounds = stream.bounds()
     y = if pole is none { bounds.top - 16.0 } else { bounds.bottom + 28.0 }
@@ -84,18 +132,24 @@ view Name(river: River, stream: Placed, stage: Stage, playhead: Playhead, pole: 
       tone="river-name"
     />
   } else if playhead.act == :settled {
-    words = "{river.name}, {km(F64(river.length()))}"
-    is_covered = pole is some(flag) and flag.is_in_front_of(Lettering(stream.mouth(), words, stage))
-    <Label
-      at={stream.mouth() - Point { y: if is_covered { 94.0 } else { 26.0 } }}
-      words={words}
-      stage={stage}
-      tone="river-name"
-    />
+    words = "{river.name}, {km(F64(river.length()))}{if is_own_pick { " · your pick" } else { "" }}"
+    rise = match pole {
+      some(flag) if flag.is_in_front_of(Lettering(stream.mouth(), words, stage)) =>
+        flag.height + 40.0
+      else => if is_raised { 52.0 } else { 26.0 }
+    }
+
+    <Label at={stream.mouth() - Point { y: rise }} words={words} stage={stage} tone="river-name"/>
   }
 }
 
-view Stretched(layout: Layout, frame: Frame, playhead: Playhead, guess: Guess?) {
+view Stretched(
+  layout: Layout,
+  frame: Frame,
+  playhead: Playhead,
+  guess: Guess?,
+  is_labeled_above: Bool,
+) {
   links = guess?.given else layout.slack_ribbon()
   width = frame.ribbon_width(links)
   end = frame.pin + Point { x: width }
@@ -105,7 +159,7 @@ view Stretched(layout: Layout, frame: Frame, playhead: Playhead, guess: Guess?) 
     <Grip at={end} is_untouched={guess is none}/>
   } else {
     <Label
-      at={end + Point { y: 39.0 }}
+      at={end + Point { y: if is_labeled_above { -26.0 } else { 39.0 } }}
       words="Your ribbon, {km(F64(links))}"
       stage={layout.stage}
       tone="of-guess"
@@ -113,15 +167,22 @@ view Stretched(layout: Layout, frame: Frame, playhead: Playhead, guess: Guess?) 
   }
 }
 
-view Planted(stream: Placed, pole: Flagpole, guess: Guess, stage: Stage, playhead: Playhead) {
+view Planted(
+  stream: Placed,
+  pole: Flagpole,
+  guess: Guess,
+  stage: Stage,
+  playhead: Playhead,
+  has_rival: Bool,
+) {
   if playhead.act == :settled {
     middle = stream.source.toward(stream.mouth(), 0.5)
     words = "Halfway, {km(F64(guess.actual) / 2.0)}"
-    below = Lettering(middle + Point { y: 62.0 }, words, stage).at
+    below = Lettering(middle + Point { y: if has_rival { 39.0 } else { 62.0 } }, words, stage).at
     <Stake at={middle} depth={below.y - 20.0 - middle.y}/>
     <Label at={below} words={words} stage={stage} tone="of-water"/>
     <Label
-      at={pole.foot - Point { y: 66.0 }}
+      at={pole.foot - Point { y: pole.height + 12.0 }}
       words="Your flag, {km(F64(guess.given))}"
       stage={stage}
       tone="of-guess"

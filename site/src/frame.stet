@@ -1,6 +1,7 @@
 // What the stage shows at one moment of a round. The rivers and the guess share one scale.
 import ./layout { Layout, Placed, Stage }
 import ./line { Length, Line, lies_straight }
+import ./marks { rival_depth }
 import ./motion { eased }
 import ./playhead { Playhead }
 import ./point { Bounds, Point }
@@ -23,8 +24,14 @@ pub fn Frame.ribbon_width(self, links: Length) -> F64 {
   F64(links) * @scale
 }
 
-// `layout` has the rivers' courses.
-pub fn Frame.new(rivers: [River], layout: Layout, playhead: Playhead, guess: Guess?) -> Frame {
+// `layout` has the rivers' courses. `rival` is a friend's guess, which the pull makes room for.
+pub fn Frame.new(
+  rivers: [River],
+  layout: Layout,
+  playhead: Playhead,
+  guess: Guess?,
+  rival: Guess? = none,
+) -> Frame {
   claim result.streams.size == rivers.size
   claim every i, river in rivers { result.streams[i].shape.length() == river.length() }
 
@@ -49,9 +56,15 @@ pub fn Frame.new(rivers: [River], layout: Layout, playhead: Playhead, guess: Gue
   }
 
   lifted = eased(playhead.done(:lifting))
-  scale = scale_for(shapes, layout, guess, lifted)
+  beside = if playhead.is_past(:guessing) { rival } else { none }
+  scale = with_room_for(beside, scale_for(shapes, layout, guess, lifted), layout.stage, lifted)
   lanes = List.filled_by(shapes.size, i => {
-    kept_in_view(layout.stage.lane(shapes.size - 1 - i), shapes[i].bounds(), scale, layout.stage)
+    var lane = layout.stage.lane(shapes.size - 1 - i)
+    if beside is not none and guess is some(own) {
+      lane.y = min(lane.y, layout.stage.height - rival_depth(own.kind))
+    }
+
+    kept_in_view(lane, shapes[i].bounds(), scale, layout.stage)
   })
 
   streams = List.filled_by(shapes.size, i => {
@@ -82,6 +95,12 @@ fn scale_for(shapes: [Line], layout: Layout, guess: Guess?, lifted: F64) -> F64 
 
   longest = shapes.map(shape => shape.length()).max() else 1
   layout.scale + (min(layout.scale, room / F64(longest)) - layout.scale) * lifted
+}
+
+// The map draws back for a friend's long ribbon as the river is lifted.
+fn with_room_for(rival: Guess?, scale: F64, stage: Stage, lifted: F64) -> F64 {
+  guess = rival else return scale
+  scale + (min(scale, stage.room() / F64(guess.given)) - scale) * lifted
 }
 
 // A river may reach west of its source, or far to the north or south. Its lane then gives way,

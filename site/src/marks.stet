@@ -1,8 +1,9 @@
 // How the flag and the labels fit on the stage, in its pixels.
 import ./layout { Stage }
 import ./point { Point }
+import ./score { Kind }
 
-const type_size = 19.0
+pub const type_size = 19.0
 const margin = 8.0
 
 // A label's words are centered on `at`, which is on their baseline.
@@ -10,10 +11,10 @@ pub data Lettering { at: Point, size: F64, half_width: F64 }
 
 // It's as near to `at` as the stage's edges allow, and in smaller type if it's wider than the
 // stage.
-pub fn Lettering.new(at: Point, words: Str, stage: Stage) -> Lettering {
+pub fn Lettering.new(at: Point, words: Str, stage: Stage, largest: F64 = type_size) -> Lettering {
   var ems = 0.0
   for letter in words.chars { ems += ems_wide(letter) }
-  size = min(type_size, (stage.width - 2.0 * margin) / ems)
+  size = min(largest, (stage.width - 2.0 * margin) / ems)
   half_width = size * ems / 2.0
   x = max(margin + half_width, min(at.x, stage.width - margin - half_width))
   Lettering { at: Point { x, y: at.y.clamp(type_size, stage.height - margin) }, size, half_width }
@@ -35,14 +36,28 @@ const pennant_width = 34.0
 // `way` is 1 if the pennant flies east, and -1 if it flies west.
 pub data Flagpole { foot: Point, height: F64, way: F64 }
 
-// The pole is shorter at the top of the map, and the pennant flies west at its eastern edge.
-pub fn Flagpole.new(foot: Point, stage: Stage) -> Flagpole {
+// The pole is shorter at the top of the map, where it leaves `headroom` above it, and the pennant
+// flies west at its eastern edge.
+pub fn Flagpole.new(foot: Point, stage: Stage, headroom: F64) -> Flagpole {
   way = if foot.x + pennant_width < stage.width { 1.0 } else { -1.0 }
-  Flagpole { foot, height: (foot.y - 3.0).clamp(least_pole, full_pole), way }
+  Flagpole { foot, height: (foot.y - headroom).clamp(least_pole, full_pole), way }
 }
 
-// Whether the flag would stand in front of these words, if they were level with it.
+// Whether the flag would stand in front of these words, if they were level with it. On a short
+// pole, its own label comes down to their level too.
 pub fn Flagpole.is_in_front_of(self, words: Lettering) -> Bool {
+  if @height < full_pole { return true }
   middle = @foot.x + @way * pennant_width / 2.0
   (middle - words.at.x).abs() < pennant_width / 2.0 + words.half_width + margin
 }
+
+// How far under the river a friend's guess lies, by the kind of the player's. It's next to their
+// ribbon, but under the label of the halfway stake, and a pick is on the river itself.
+pub table rival_drop(own: Kind) -> F64 {
+  :ribbon => 31.0
+  :flag   => 56.0
+  :pick   => 7.0
+}
+
+// How much of the map a friend's guess needs under the river, with two lines of words.
+pub fn rival_depth(own: Kind) -> F64 { rival_drop(own) + 48.0 }

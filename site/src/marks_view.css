@@ -27,6 +27,7 @@
 .centered { text-anchor: middle }
 .of-water, .river-name { fill: var(--deep-water) }
 .of-guess { fill: var(--ribbon) }
+.of-rival { fill: var(--friend) }
 
 .pennant { fill: var(--ribbon) }
 .pole { stroke: var(--ink); stroke-width: 2.5; stroke-linecap: round }

@@ -1,6 +1,6 @@
 // Draws what's laid on the map: the ribbon, and the names and measurements.
 import ./layout { Placed, Stage }
-import ./marks { Flagpole, Lettering, full_pole }
+import ./marks { Flagpole, Lettering, full_pole, type_size }
 import ./paths { spot, through }
 import ./point { Point }
 
@@ -45,8 +45,14 @@ pub view Stake(at: Point, depth: F64) {
 }
 
 // A label that's centered on a point, but is kept inside the stage.
-pub view Label(at: Point, words: Str, stage: Stage, tone: Literal = "plain") {
-  fit = Lettering(at, words, stage)
+pub view Label(
+  at: Point,
+  words: Str,
+  stage: Stage,
+  tone: Literal = "plain",
+  largest: F64 = type_size,
+) {
+  fit = Lettering(at, words, stage, largest: largest)
 
   <text class="label centered {tone}" x={fit.at.x} y={fit.at.y} style.font-size="{fit.size}px">
     {words}

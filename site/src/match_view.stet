@@ -7,6 +7,7 @@ import ./matches { Link, Rivers, Scorecard }
 import ./person { News }
 import ./round_view { RoundView }
 import ./send_view { SendButton }
+import ./standings { rival_in }
 import ./standings_view { Standings }
 import ./state
 
@@ -80,6 +81,7 @@ view MatchView(rivers: Rivers, rounds: List<Round>, link: Link?) {
         key={(number, tool)}
         round={round}
         only_tool={tool}
+        rival={rival_in(number, first, @progress)}
         answer={@progress.guesses.get(number)}
         on.answer={state.answer_match(rivers, link, number, value, round.rivers()[0].turning())}
       >

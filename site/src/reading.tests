@@ -126,7 +126,9 @@ pub fn guess_links(tab: BrowserTab, links: Int) {
     number(tab.attribute("Your guess", "aria-valuenow")).to_int_clamped(1, 4000)
   }
 
-  for (step, more, less) in [(100, "shift+right", "shift+left"), (10, "right", "left"), (1, ".", ",")] {
+  for (step, more, less) in [
+    (100, "shift+right", "shift+left"), (10, "right", "left"), (1, ".", ","),
+  ] {
     while (links - at).abs() >= step {
       tab.press(if links > at { more } else { less })
       at += if links > at { step } else { -step }

@@ -9,6 +9,7 @@ import ./panel_view { Choices, Panel, Points, Tools }
 import ./playhead { Playhead }
 import ./point { Point }
 import ./score { Guess, Kind }
+import ./standings { Rival }
 import ./wording
 
 // This outlasts a round, so that the next one starts at the right size.
@@ -23,13 +24,15 @@ task measure {
 }
 
 // The caller keeps the answer, and the river is pulled once there is one. `children` are the ways
-// to go on from the verdict. A match allows `only_tool`.
+// to go on from the verdict. A match allows `only_tool`, and has a `rival` once there's an
+// answer.
 pub view RoundView(
   round: Round,
   answer: Guess?,
   on.answer: Guess,
   children: view(),
   only_tool: Kind? = none,
+  rival: Rival? = none,
 ) {
   var playhead = Playhead { act: if answer is none { :writing } else { :settled } }
   var tool = only_tool else round.first_tool()
@@ -155,6 +158,7 @@ pub view RoundView(
       playhead={@playhead}
       tool={answer?.kind else @tool}
       guess={answer else @draft}
+      rival={rival}
     />
     if @shows_keys {
       <p id="keys" class="keys">"Arrow keys move 1 km; comma and period, 100 m."</p>
@@ -163,6 +167,9 @@ pub view RoundView(
   <Panel words={@words}>
     if @verdict is some(guess) {
       <Points guess={guess}/>
+      if rival is some(friend) {
+        <p class="sr-only">"{friend.name}'s {wording.of_rival(@rivers, friend.guess)}"</p>
+      }
       children()
     } else if answer is none {
       if round is :pair(pair) {

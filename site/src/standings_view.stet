@@ -16,7 +16,11 @@ pub view Standings(rivers: Rivers, rounds: List<Round>, friends: List<Scorecard>
     <hgroup>
       <h2>{match_wording.winners(@rows)}</h2>
       <p>
-        if rivers is :scribble(scribble) { "A match on the {scribble.name}." } else { "A match of ten rivers." }
+        if rivers is :scribble(scribble) {
+          "A match on the {scribble.name}."
+        } else {
+          "A match of ten rivers."
+        }
         if @rows[0].place is none {
           " The flag scores more easily than the ribbon, so there are no places."
         }
@@ -42,7 +46,13 @@ view Results(standings: List<Standing>, round_count: Int) {
     data_table.column("name", "Player", cell_class: "wrap", has_data: false),
     data_table.column("place", "Place", hidden: not @has_places, width: 72, has_data: false),
     data_table.column("total", "Total", width: 80, has_data: false),
-    data_table.column("rounds", "Points by round", hidden: not @is_journey, width: 420, has_data: false),
+    data_table.column(
+      "rounds",
+      "Points by round",
+      hidden: not @is_journey,
+      width: 420,
+      has_data: false,
+    ),
     data_table.column("tool", "Tool", hidden: @is_journey or @has_places, has_data: false),
     data_table.column("curls", "Tight curls", cell_class: "wrap", has_data: false),
   ]
@@ -73,7 +83,9 @@ view Results(standings: List<Standing>, round_count: Int) {
 view Who(standing: Standing) {
   <span class="who" class.own={standing.is_own}>
     {standing.card.name}
-    if standing.is_own and not is_unnamed(standing.card.name) { " " <span class="badge primary">"that's you"</span> }
+    if standing.is_own and not is_unnamed(standing.card.name) {
+      " " <span class="badge primary">"that's you"</span>
+    }
   </span>
 }
 

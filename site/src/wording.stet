@@ -3,6 +3,7 @@ import ./journey { Round }
 import ./line { Line, max_length }
 import ./pair { Pair, is_picked }
 import ./point { Point }
+import ./river { River }
 import ./score { Guess, Kind }
 
 pub data Words { headline: Text, detail: Text }
@@ -102,4 +103,15 @@ pub fn outcome(guess: Guess) -> Text {
     :flag => "{percent}% {if guess.is_short() { "short of" } else { "past" }} halfway"
     :pick => "Picked the {if guess.is_short() { "shorter" } else { "longer" }}"
   }
+}
+
+// A friend's guess and its points, to follow their name.
+pub fn of_rival(rivers: [River], guess: Guess) -> Text {
+  what = if rivers.first_where(river => is_picked(river, guess)) is some(picked) {
+    "the {picked.name}"
+  } else {
+    km(F64(guess.given))
+  }
+
+  "{guess.kind.name}, {what} · {guess.points()} points"
 }
