@@ -6,7 +6,7 @@ import widgets/dialog
 import ./desk
 import ./journey_view { JourneyView }
 import ./logbook { Logbook }
-import ./match_view { LinkedMatch }
+import ./match_view { KeptMatch, LinkedMatch }
 import ./people_view { PlayerButton }
 import ./record_view { RecordView }
 import ./scribble_view { ScribbleView }
@@ -41,7 +41,7 @@ claim never uses Storage.set except [
   desk.set_name,
 ]
 
-type Screen = journey | scribble | record | visit(code: Text) | linked_match(code: Text)
+type Screen = journey | scribble | record | visit(code: Text) | linked_match(code: Text) | kept_match(id: Text)
 
 live screen: Screen = match router.fragment() {
   "scribble" => :scribble
@@ -49,6 +49,7 @@ live screen: Screen = match router.fragment() {
   other => match other.cut('=') {
     ("river", some(code)) => :visit(code)
     ("match", some(code)) => :linked_match(code)
+    ("kept", some(id)) => :kept_match(id)
     else => :journey
   }
 }
@@ -82,6 +83,7 @@ view Page() {
       :record => <RecordView/>
       :visit(code) => <VisitView code={code}/>
       :linked_match(code) => <LinkedMatch code={code}/>
+      :kept_match(id) => <KeptMatch id={id}/>
     }
     <dialog.ConfirmDialog/>
   </div>

@@ -35,6 +35,21 @@ pub view LinkedMatch(code: Text) {
   }
 }
 
+// `id` is that of the match's rivers.
+pub view KeptMatch(id: Text) {
+  live rivers = state.player.matches.get(id)?.rivers
+  live rounds = @rivers?.rounds()
+
+  if @rivers is some(rivers) and @rounds is some(rounds) {
+    <MatchView key={(id, state.player.number())} rivers={rivers} rounds={rounds} link={none}/>
+  } else {
+    <NoMatch
+      headline="This match isn't here"
+      detail="This address only opens a match for the player who kept it. To play a friend, ask for the link under their standings."
+    />
+  }
+}
+
 view NoMatch(headline: Str, detail: Str) {
   <main class="sheet">
     <hgroup><h2>{headline}</h2><p>{detail}</p></hgroup>
@@ -60,6 +75,9 @@ view MatchView(rivers: Rivers, rounds: List<Round>, link: Link?) {
   } else {
     none
   }
+
+  // It may have been opened from far down Record.
+  task start_at_top { Window.scroll("html", 0, 0) }
 
   task hear {
     run while @news == News.newcomer

@@ -89,7 +89,7 @@ view Player(name: Text, on.choose) {
 action remove(name: Text) {
   skip if running
 
-  detail = "Their journey and their record will be gone for good."
+  detail = "Their journey, their matches and their record will be gone for good."
   if await dialog.confirm(
     "Remove {name}?",
     detail: detail,

@@ -1,6 +1,7 @@
 // Shows how much tight curls shorten a river in the player's mind, and in everyone else's.
 import fields
 import extra/data_table
+import ./match_list_view { MatchList }
 import ./person { Person }
 import ./record { fewest_sightings, percent, shares, shortening, typical_share }
 import ./record_figures { Chart, Specimens }
@@ -27,6 +28,7 @@ pub view RecordView() {
         </p>
       </section>
     </div>
+    <MatchList player={player}/>
     <Everyone people={state.book.people}/>
   </main>
 }
