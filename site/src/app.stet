@@ -41,7 +41,13 @@ claim never uses Storage.set except [
   desk.set_name,
 ]
 
-type Screen = journey | scribble | record | visit(code: Text) | linked_match(code: Text) | kept_match(id: Text)
+type Screen =
+  | journey
+  | scribble
+  | record
+  | visit(code: Text)
+  | linked_match(code: Text)
+  | kept_match(id: Text)
 
 live screen: Screen = match router.fragment() {
   "scribble" => :scribble

@@ -75,6 +75,20 @@ pub fn Frame.new(
   Frame { scale, map_scale: scale, pin: layout.stage.pin().toward(lanes[0], lifted), streams }
 }
 
+// Until the river is lifted, a friend's guess changes nothing that's drawn, not even the scale.
+pub proof fn hides_rival(
+  rivers: [River],
+  layout: Layout,
+  playhead: Playhead,
+  draft: Guess?,
+  rival: Guess,
+) {
+  require playhead.act is :writing | :loosening | :guessing
+  claim if Frame(rivers, layout, playhead, draft) returns alone {
+    identical(Frame(rivers, layout, playhead, draft, rival: rival), alone)
+  }
+}
+
 fn shape_of(river: River, playhead: Playhead) -> Line {
   claim result.length() == river.length()
 

@@ -49,6 +49,7 @@ fn fingerprint(rounds: [Round]) -> Text {
 
 // The link, and its rivers as they come out here.
 pub fn open(code: Str) -> (Link, List<Round>) fails Refusal {
+  claim if succeeds { identical(result.0.rivers.rounds(), some(result.1)) }
   claim if succeeds { are_about(result.0.card.guesses, result.1) }
 
   (link, theirs) = parse(code) else fail Refusal.damaged

@@ -2,15 +2,18 @@
 import json { Json }
 import unicode
 import ./matches { Link }
-import ./person { Name, Person, begins_with, keeps_guesses, records_once }
+import ./person { Name, Person, begins_with, keeps_friends, keeps_guesses, records_once }
 import ./score { Guess }
 
 pub type Logbook { pub readonly people: List<Person>, current: Int = 0 }
   claim 0 <= @current < @people.size
-  // Nothing but removing a player takes back a guess of theirs, or a ribbon from their record.
+  // Nothing but removing a player takes back a guess of theirs or a friend's, or a ribbon from
+  // their record.
   claim every pub method except [remove] {
     @people.size >= old @people.size and every i, was in old @people {
-      keeps_guesses(was, @people[i]) and begins_with(@people[i].sightings, was.sightings)
+      keeps_guesses(was, @people[i])
+        and keeps_friends(was, @people[i])
+        and begins_with(@people[i].sightings, was.sightings)
     }
   }
   // A method that changes a player has to be listed here, and to claim `only_moves` itself.

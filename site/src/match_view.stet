@@ -3,7 +3,7 @@ import ./journey { Round, round_count }
 import ./journey_view { Stops }
 import ./links { Refusal }
 import ./match_wording
-import ./matches { Link, Rivers, Scorecard }
+import ./matches { Link, Rivers, is_same_name }
 import ./person { News }
 import ./round_view { RoundView }
 import ./send_view { SendButton }
@@ -63,15 +63,14 @@ view MatchView(rivers: Rivers, rounds: List<Round>, link: Link?) {
 
   live progress = state.player.progress_in(rivers)
   live news = link.map(came => state.player.news_in(came))
-  live kept = state.player.matches.get(rivers.id())
+  live kept = state.player.friends_in(rivers.id())
   live friends = match link {
-    some(came) if @news == News.invitation or @news == News.newcomer =>
-      (@kept?.friends else []) + [came.card]
-    else => @kept?.friends else []
+    some(came) if @news == News.invitation or @news == News.newcomer => @kept + [came.card]
+    else => @kept
   }
 
   live notice = if link is some(came) and @news == News.clash {
-    @kept?.friend(came.card.name).map(match_wording.clash)
+    @kept.first_where(friend => is_same_name(friend.name, came.card.name)).map(match_wording.clash)
   } else {
     none
   }

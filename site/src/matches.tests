@@ -72,3 +72,48 @@ test "a scribble under another name is the same match, which is saved and read b
   play(edit ann, 8, 900, rounds: 2)
   expect json.try_decode<Person>(json.encode(ann)) == ann
 }
+
+type Who = bob | loud_bob | cy | own
+type Journey = first | second | third
+type Step = open(Who, Journey, is_exact: Bool) | guess(Journey) | go_on(Journey) | finish | set_out
+
+// The model is just lists of what has counted, in order.
+test "in any order of links and moves, first guesses and first results stand" (steps: List<Step>) {
+  var ann = Person("Ann", 0)
+  var guessed = List<(Int, Guess)>(), heard = List<(Int, Name, line.Length)>()
+  for at, step in steps {
+    mine = ribbon(1 + at % 800)
+    match step {
+      :open(:own, journey, _) => ann.hear(ann.link(:journey(Int(journey))) else continue)
+      :open(who, journey, is_exact) => {
+        seed = Int(journey)
+        given: line.Length = if is_exact { 1000 } else { 900 }
+        name: Name = if who == :cy { "Cy" } else if who == :bob { "Bob" } else { "BOB" }
+        card = Scorecard { name, shortening: none, guesses: List.filled(10, ribbon(given)) }
+        ann.hear(Link { rivers: :journey(seed), sender: 99, card })
+        is_new = not heard.any(one => one.0 == seed and one.1.lower_ascii() == name.lower_ascii())
+        if is_new and guessed.any(one => one.0 == seed) { heard.push((seed, name, given)) }
+      }
+      :guess(journey) => try_guess(edit ann, edit guessed, Int(journey), mine)
+      :go_on(journey) => ann.go_on_in_match(Int(journey))
+      :finish => for _ in 0..10 {
+        try_guess(edit ann, edit guessed, copy ann.seed, mine)
+        ann.go_on()
+      }
+      :set_out => ann.set_out(at % 3)
+    }
+
+    expect ann.sightings.map(seen => seen.given) == guessed.map(one => one.1.given)
+    for seed in 0..3 {
+      expect ann.progress_on(seed).guesses == guessed.filter(one => one.0 == seed).map(one => one.1)
+      expect ann.friends_in("journey-{seed}").map(card => (seed, card.name, card.guesses[0].given))
+        == heard.filter(one => one.0 == seed)
+    }
+  }
+}
+
+fn try_guess(edit person: Person, edit guessed: List<(Int, Guess)>, seed: Int, guess: Guess) {
+  round = person.progress_on(seed).round
+  if round < 10 and guessed.count(one => one.0 == seed) == round { guessed.push((seed, guess)) }
+  person.answer_match(seed, round, guess, 700)
+}

@@ -45,6 +45,7 @@ pub type Person {
     keeps_guesses(old self, self) and @number() == (old self).number()
   }
   claim every method except [hear] { identical(@matches, old @matches) }
+  claim every method { keeps_friends(old self, self) }
   // Only a guess adds to the record, and only finishing a round can change the best journey.
   claim every pub method except [answer, answer_match, visit] {
     identical(@sightings, old @sightings)
@@ -59,6 +60,11 @@ pub spec fn keeps_guesses(was: Person, now: Person) -> Bool {
     and (every seed: Int { carries_on(was.progress_on(seed), now.progress_on(seed)) })
     and (was.round == round_count
       or now.seed == was.seed and now.round >= was.round and begins_with(now.guesses, was.guesses))
+}
+
+// A friend's result stays as it came, and in its turn.
+pub spec fn keeps_friends(was: Person, now: Person) -> Bool {
+  every id: Text { begins_with(now.friends_in(id), was.friends_in(id)) }
 }
 
 spec fn carries_on(was: Progress, now: Progress) -> Bool {
@@ -231,6 +237,7 @@ pub fn Person.set_out(edit self, seed: Int) {
       round: 0,
       guesses: [],
       other_journeys: @other_journeys,
+      first_seed: @first_seed,
     })
   } else {
     identical(self, old self)
@@ -239,8 +246,8 @@ pub fn Person.set_out(edit self, seed: Int) {
   claim every any_seed: Int { @progress_on(any_seed) == (old self).progress_on(any_seed) }
 
   if not @is_finished() or seed == @seed or @other_journeys.has(seed) { return }
-  @other_journeys[@seed] = Progress { round: @round, guesses: @guesses }
   @first_seed = @number()
+  @other_journeys[@seed] = Progress { round: @round, guesses: @guesses }
   @seed = seed
   @round = 0
   @guesses = []
@@ -256,10 +263,22 @@ pub fn Person.card(self, rivers: Rivers) -> Scorecard {
 
 // A link carries only the player's own result, once they have a name and have guessed every river.
 pub fn Person.link(self, rivers: Rivers) -> Link? {
+  spec guesses = @progress_in(rivers).guesses
+  claim (result is none) == (is_unnamed(@name) or guesses.size != rivers.round_count())
+  claim if result is some(link) {
+    link.rivers == rivers
+      and link.sender == @number()
+      and link.card.name == @name
+      and link.card.guesses == guesses
+  }
+
   card = @card(rivers)
   if is_unnamed(@name) or card.guesses.size != rivers.round_count() { return none }
   Link { rivers, sender: @number(), card }
 }
+
+// `id` is that of a match's rivers.
+pub fn Person.friends_in(self, id: Str) -> List<Scorecard> { @matches.get(id)?.friends else [] }
 
 // What a link is to a player. A `repeat` has the guesses that are kept under its name, and a
 // `clash` has others. An `invitation` is for rivers at which the player has made no guess.
@@ -274,9 +293,39 @@ pub fn Person.news_in(self, link: Link) -> News {
   if friend.guesses == link.card.guesses { :repeat } else { :clash }
 }
 
+// Whatever a link holds, it changes no guess, no record and no other match.
 pub fn Person.hear(edit self, link: Link) {
+  spec id = link.rivers.id()
+  spec guesses = (old self).progress_in(link.rivers).guesses
+  spec friends = (old self).friends_in(id)
+  spec is_own = link.sender == (old self).number() and link.card.guesses == guesses
+  spec is_known = any friend in friends { is_same_name(friend.name, link.card.name) }
   claim identical(self, Person { ..old self, matches: @matches })
+  claim if guesses.is_empty() or is_own or is_known {
+    identical(self, old self)
+  } else {
+    @friends_in(id) == friends + [link.card]
+  }
+
+  claim every other: Text {
+    other == id or @friends_in(other) == (old self).friends_in(other)
+  }
+
+  // So hearing it again changes nothing.
+  claim @news_in(link) != :newcomer
 
   if @news_in(link) != :newcomer { return }
   @matches.get_or_insert(link.rivers.id(), Match(link)).add(link.card)
+}
+
+// `later` is the same player after any moves, under any name, since every method keeps these.
+pub proof fn own_link_adds_nobody(sender: Person, later: Person, rivers: Rivers) {
+  require keeps_guesses(sender, later) and later.number() == sender.number()
+  claim if sender.link(rivers) is some(link) { identical(having_heard(later, link), later) }
+}
+
+fn having_heard(take person: Person, link: Link) -> Person {
+  var after = person
+  after.hear(link)
+  after
 }

@@ -6,7 +6,8 @@ import ./score { Guess }
 // Only the rounds that the player has gone on from count, so that a total gives no verdict away.
 pub fn running_total(card: Scorecard, progress: Progress) -> Int {
   require progress.round <= card.guesses.size
-  claim result == card.guesses[..progress.round].sum(guess => guess.points())
+  claim result == range_list(0, progress.round).sum(round => card.guesses[round].points())
+  claim 0 <= result <= 100 * progress.round
 
   card.guesses[..progress.round].sum(guess => guess.points())
 }
@@ -30,6 +31,20 @@ pub data Standing { card: Scorecard, is_own: Bool, total: Int, place: Int? }
 // The rows are in the order of their places. Otherwise the player is first, and then the friends as
 // their links came.
 pub fn standings(own: Scorecard, friends: [Scorecard]) -> List<Standing> {
+  spec has_places = every friend in friends { used_same_tools(friend, own) }
+  claim is_permutation(result.map(row => row.card), [own] + friends)
+  claim result.count(row => row.is_own) == 1
+  claim every row in result {
+    row.total == row.card.guesses.sum(guess => guess.points())
+      and (if row.is_own { row.card == own })
+      and (row.place is not none) == has_places
+      and (if row.place is some(place) {
+        place == 1 + result.count(other => other.total > row.total)
+      })
+  }
+
+  claim every i in 1..result.size { (result[i - 1].place else 0) <= (result[i].place else 0) }
+
   cards = [own] + friends
   totals = cards.map(card => card.guesses.sum(guess => guess.points()))
 
@@ -43,6 +58,23 @@ pub fn standings(own: Scorecard, friends: [Scorecard]) -> List<Standing> {
   })
 
   rows.sorted_by(row => row.place else 0)
+}
+
+spec fn used_same_tools(one: Scorecard, other: Scorecard) -> Bool {
+  one.guesses.size == other.guesses.size
+    and every i, guess in one.guesses { guess.kind == other.guesses[i].kind }
+}
+
+// Nobody is placed behind someone who scored no more than they did, or level with someone who
+// scored less.
+pub proof fn places_follow_totals(own: Scorecard, friends: [Scorecard], i: Size, j: Size) {
+  spec rows = standings(own, friends)
+
+  require i < rows.size and j < rows.size
+
+  claim if rows[i].place is some(one) and rows[j].place is some(other) {
+    (one < other) == (rows[i].total > rows[j].total)
+  }
 }
 
 fn has_same_tools(one: Scorecard, other: Scorecard) -> Bool {
