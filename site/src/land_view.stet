@@ -26,8 +26,9 @@ pub view Land(layout: Layout, scale: F64, clearance: F64) {
         <ellipse class="lake" cx={lake.x} cy={lake.y} rx="17" ry="12"/>
       }
     </g>
-    // On a narrow or a low map, it would be under the verdict's labels.
-    if not layout.stage.is_narrow() and layout.stage.height >= 350.0 {
+    // On a narrow or a low map, it would be under the verdict's labels. A pair's reach higher.
+    least_height = if layout.lines.size == 1 { 350.0 } else { 440.0 }
+    if not layout.stage.is_narrow() and layout.stage.height >= least_height {
       <Compass at={Point { x: layout.stage.width - 70.0, y: 84.0 }}/>
     }
   </svg>

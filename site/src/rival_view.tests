@@ -117,3 +117,23 @@ test "through the pull, a friend's ribbon keeps the river's scale, and its point
   wait(5s)
   expect tab.texts(css(".of-rival")) == ["Ann's ribbon, 400.0 km · 0 points"]
 }
+
+test "on a map that's wide but not high, the northern river's label is clear of the compass" {
+  set_time_limit(120s)
+  seed = List.filled_by(20, i => i).first_where(seed => {
+    rivers = journey.rounds(seed)[2].rivers()
+    rivers[0].length() > rivers[1].length()
+  }) else panic("the northern river is sometimes the longer")
+
+  tab = still_tab("/#record")
+  tab.store(:local, "logbook", logbook_at(seed, 2))
+  tab.visit(address_of(exact_link("Ann", seed)))
+  guess_percent(tab, 100)
+  expect tab.count(css(".compass")) == 1
+  for height in 540..=640 by 20 {
+    tab.resize(900, height)
+    wait(100ms)
+    marks = tab.bounding_boxes(css(".label, .compass, .rival"))
+    for i, mark in marks { expect not marks[..i].any(other => other.overlaps(mark)) }
+  }
+}
