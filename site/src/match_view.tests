@@ -100,3 +100,11 @@ test "a player's own link, before anyone has answered, shows only their own row"
     and tab.is_visible("Nobody has answered yet")
   expect tab.stored(:local, "logbook") == old_logbook
 }
+
+test "pressing things at random in a match never breaks the page" {
+  set_time_limit(120s)
+  link = each(exact_link("Ann", 7), hook_answered("Bob", :flag, 315))
+  tab = still_tab(address_of(link))
+  guess_percent(tab, 90)
+  tab.run_random_steps(40)
+}
