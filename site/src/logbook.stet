@@ -2,19 +2,23 @@
 import json { Json }
 import unicode
 import ./matches { Link }
-import ./person { Name, Person, begins_with, keeps_friends, keeps_guesses, records_once }
+import ./person {
+  Name, Person, begins_with, keeps_friends, keeps_guesses, loses_only_match, records_once,
+}
 import ./score { Guess }
 
 pub type Logbook { pub readonly people: List<Person>, current: Int = 0 }
   claim 0 <= @current < @people.size
-  // Nothing but removing a player takes back a guess of theirs or a friend's, or a ribbon from
-  // their record.
+  // Nothing but removing a player takes back a guess of theirs, or a ribbon from their record.
   claim every pub method except [remove] {
     @people.size >= old @people.size and every i, was in old @people {
-      keeps_guesses(was, @people[i])
-        and keeps_friends(was, @people[i])
-        and begins_with(@people[i].sightings, was.sightings)
+      keeps_guesses(was, @people[i]) and begins_with(@people[i].sightings, was.sightings)
     }
+  }
+  // A friend's result only goes with its match, or with the player.
+  claim every pub method except [remove, remove_match] {
+    @people.size >= old @people.size
+      and every i, was in old @people { keeps_friends(was, @people[i]) }
   }
   // A method that changes a player has to be listed here, and to claim `only_moves` itself.
   claim every pub method except [
@@ -25,6 +29,7 @@ pub type Logbook { pub readonly people: List<Person>, current: Int = 0 }
     go_on_in_match,
     set_out,
     hear,
+    remove_match,
     rename,
     remove,
   ] {
@@ -110,6 +115,14 @@ pub fn Logbook.hear(edit self, name: Str, link: Link) {
   claim only_moves(name, old self, self)
 
   @change_player(name, person => person.hear(link))
+}
+
+pub fn Logbook.remove_match(edit self, name: Str, id: Str) {
+  spec was = old @people[@current]
+  claim only_moves(name, old self, self)
+  claim if was.name == name { loses_only_match(was, @player(), id) }
+
+  @change_player(name, person => person.remove_match(id))
 }
 
 pub fn Logbook.set_out(edit self, name: Str, seed: Int) {

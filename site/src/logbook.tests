@@ -1,3 +1,4 @@
+import ./friends { hook_answered }
 import ./score { Kind }
 
 fn names(book: Logbook) -> List<Text> { book.people.map(person => person.name) }
@@ -34,6 +35,21 @@ test "there's always someone to play" {
   var book = three()
   for name in ["Bo", "You", "Éva", "Éva"] { book.remove(name, 9) }
   expect book == Logbook(9)
+}
+
+test "a match is removed only for the player who asked, and only on their turn" {
+  var book = three()
+  link = hook_answered("Cy", :ribbon, 540)
+  for name in ["Éva", "Bo"] {
+    book.choose(name)
+    book.visit(name, friends.hook().id(), link.card.guesses[0], 0)
+    book.hear(name, link)
+  }
+
+  book.remove_match("Éva", link.rivers.id())
+  expect book.people.map(person => person.matches.size) == [0, 1, 1]
+  book.remove_match("Bo", link.rivers.id())
+  expect book.people.map(person => person.matches.size) == [0, 1, 0]
 }
 
 // Each of two tabs acts on the logbook as it last saw it, which may be long out of date.

@@ -73,9 +73,29 @@ test "a scribble under another name is the same match, which is saved and read b
   expect json.try_decode<Person>(json.encode(ann)) == ann
 }
 
+test "a link brings a removed match back with only its own friend, and with no second guess" {
+  var ann = Person("Ann", each(1, 5))
+  play(edit ann, 5, 1000, rounds: 3)
+  unmatched = copy ann
+  ann.hear(link_from("Bob", 3, 900))
+  ann.hear(link_from("Cy", 4, 800))
+  ann.remove_match("journey-5")
+  expect ann == unmatched
+  ann.hear(link_from("Cy", 4, 800))
+  play(edit ann, 5, 700, rounds: 1)
+  expect friends(ann) == [("Cy", 800)] and ann.progress_on(5) == unmatched.progress_on(5)
+}
+
 type Who = bob | loud_bob | cy | own
 type Journey = first | second | third
-type Step = open(Who, Journey, is_exact: Bool) | guess(Journey) | go_on(Journey) | finish | set_out
+
+type Step =
+  | open(Who, Journey, is_exact: Bool)
+  | guess(Journey)
+  | go_on(Journey)
+  | finish
+  | set_out
+  | remove(Journey)
 
 // The model is just lists of what has counted, in order.
 test "in any order of links and moves, first guesses and first results stand" (steps: List<Step>) {
@@ -101,9 +121,15 @@ test "in any order of links and moves, first guesses and first results stand" (s
         ann.go_on()
       }
       :set_out => ann.set_out(at % 3)
+      :remove(journey) => {
+        ann.remove_match("journey-{Int(journey)}")
+        heard.retain(one => one.0 != Int(journey))
+      }
     }
 
     expect ann.sightings.map(seen => seen.given) == guessed.map(one => one.1.given)
+    firsts = heard.filter(one => heard.first_where(other => other.0 == one.0) == one)
+    expect ann.matches.keys() == firsts.map(one => "journey-{one.0}")
     for seed in 0..3 {
       expect ann.progress_on(seed).guesses == guessed.filter(one => one.0 == seed).map(one => one.1)
       expect ann.friends_in("journey-{seed}").map(card => (seed, card.name, card.guesses[0].given))

@@ -44,8 +44,8 @@ pub type Person {
   claim every method {
     keeps_guesses(old self, self) and @number() == (old self).number()
   }
-  claim every method except [hear] { identical(@matches, old @matches) }
-  claim every method { keeps_friends(old self, self) }
+  claim every method except [hear, remove_match] { identical(@matches, old @matches) }
+  claim every method except [remove_match] { keeps_friends(old self, self) }
   // Only a guess adds to the record, and only finishing a round can change the best journey.
   claim every pub method except [answer, answer_match, visit] {
     identical(@sightings, old @sightings)
@@ -316,6 +316,21 @@ pub fn Person.hear(edit self, link: Link) {
 
   if @news_in(link) != :newcomer { return }
   @matches.get_or_insert(link.rivers.id(), Match(link)).add(link.card)
+}
+
+// Only the friends' results go. The player's guesses stay, or the rivers could be played again.
+pub fn Person.remove_match(edit self, id: Str) {
+  claim loses_only_match(old self, self, id)
+
+  @matches.retain((other, _) => other != id)
+}
+
+// That match is gone, the others are as they were and in their order, and nothing else has changed.
+pub spec fn loses_only_match(was: Person, now: Person, id: Str) -> Bool {
+  not now.matches.has(id)
+    and (every other: Text { other == id or now.matches.get(other) == was.matches.get(other) })
+    and now.matches.keys() == was.matches.keys().filter(other => other != id)
+    and identical(now, Person { ..was, matches: now.matches })
 }
 
 // `later` is the same player after any moves, under any name, since every method keeps these.
