@@ -8,6 +8,7 @@ import ./journey_view { JourneyView }
 import ./logbook { Logbook }
 import ./match_view { KeptMatch, LinkedMatch }
 import ./people_view { PlayerButton }
+import ./person { Person }
 import ./record_view { RecordView }
 import ./scribble_view { ScribbleView }
 import ./state
@@ -15,9 +16,11 @@ import ./visit_view { VisitView }
 
 const config = site.Config { base: "./" }
 
-// No screen removes a player without asking, or writes to the browser's storage by itself.
+// No screen removes a player or a match without asking, or writes to the browser's storage by itself.
 claim before state.remove(_) { dialog.confirm returned true }
 claim before Logbook.remove(_, _, _) { dialog.confirm returned true }
+claim before Logbook.remove_match(_, _, _) { dialog.confirm returned true }
+claim before Person.remove_match(_, _) { dialog.confirm returned true }
 
 claim never uses Storage.set except [
   state.answer,
@@ -26,6 +29,7 @@ claim never uses Storage.set except [
   state.answer_match,
   state.go_on_in_match,
   state.hear,
+  state.remove_match,
   state.set_out,
   state.choose,
   state.rename,

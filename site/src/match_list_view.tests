@@ -1,6 +1,12 @@
-import test_tabs { css, open_tab }
+import json
+import test_tabs { BrowserTab, css, open_tab, role }
 import ./friends { address_of, exact_link, hook_answered, old_logbook }
-import ./reading { add_player, guess_links, guess_percent, headline, standing_rows, still_tab }
+import ./logbook { Logbook }
+import ./person { Name }
+import ./reading {
+  add_player, choose_player, guess_links, guess_percent, headline, listed, remove_match, saved_book,
+  standing_rows, still_tab,
+}
 
 with test_tabs
 
@@ -47,7 +53,7 @@ test "the list and the standings fit a phone, with many friends who have long na
   tab.store(:local, "logbook", old_logbook)
   var link = exact_link("Ann", 41)
   for friend in 10..40 {
-    link.card.name = person.Name("WWWWWWWWWWWWWWWWWWWWWW{friend}")
+    link.card.name = Name("WWWWWWWWWWWWWWWWWWWWWW{friend}")
     tab.visit(address_of(link))
   }
 
@@ -57,4 +63,93 @@ test "the list and the standings fit a phone, with many friends who have long na
   expect not tab.overflows_horizontally(css("html"))
   tab.click(css(".matches a"))
   expect tab.bounding_box(css("h2")).y >= 0.0
+}
+
+// Eve and Fay each have a match under way with each of these friends. It's Eve's turn.
+fn shared_logbook(friends: [Name]) -> Text {
+  var book = Logbook(100)
+  book.rename("You", "Eve")
+  book.join("Fay", 101)
+  for name in ["Fay", "Eve"] {
+    book.choose(name)
+    for seed, friend in friends {
+      link = exact_link(friend, seed)
+      book.answer_match(name, seed, 0, link.card.guesses[0], 700)
+      book.hear(name, link)
+    }
+  }
+
+  json.encode(book)
+}
+
+fn record_with(friends: [Name]) -> BrowserTab {
+  tab = still_tab("/#record")
+  tab.store(:local, "logbook", shared_logbook(friends))
+  tab
+}
+
+fn friends_listed(tab: BrowserTab) -> Text {
+  listed(tab).join(" ").replace("Ten rivers, with ", "")
+}
+
+test "a yes removes one match, the rest keep their order, and the focus goes to a neighbor" {
+  (removed, rest, focused) = each(
+    ("Di", "Cy Bo Al", "Cy"),
+    ("Cy", "Di Bo Al", "Bo"),
+    ("Bo", "Di Cy Al", "Al"),
+    ("Al", "Di Cy Bo", "Bo"),
+  )
+
+  tab = record_with(["Al", "Bo", "Cy", "Di"])
+  remove_match(tab, "Ten rivers, with {removed}")
+  expect friends_listed(tab) == rest and tab.is_focused("Carry on: Ten rivers, with {focused}")
+  tab.reload()
+  expect friends_listed(tab) == rest
+}
+
+test "without a yes the match stays, and the focus goes back to its button" {
+  tab = record_with(["Al", "Bo"])
+  tab.click("Remove: Ten rivers, with Al")
+  expect tab.has_text(css("dialog"), "Ten rivers, with Al")
+  expect tab.has_text(css("dialog"), "Round 1 of 10 · You 0 · Al 0")
+  match each(0..3) {
+    0 => tab.click("Cancel")
+    1 => tab.press("escape")
+    else => tab.press("enter")
+  }
+
+  expect friends_listed(tab) == "Bo Al" and tab.is_focused("Remove: Ten rivers, with Al")
+  expect tab.stored(:local, "logbook") == shared_logbook(["Al", "Bo"])
+}
+
+test "the question goes if another tab changes the player, or removes that match" {
+  (tab, other) = (record_with(["Al", "Bo"]), still_tab("/#record"))
+  tab.click("Remove: Ten rivers, with Al")
+  expect tab.is_visible("Remove this match?")
+  choose_player(other, "Fay")
+  expect not tab.is_visible("Remove this match?")
+  choose_player(other, "Eve")
+  expect tab.stored(:local, "logbook") == shared_logbook(["Al", "Bo"])
+
+  tab.click("Remove: Ten rivers, with Al")
+  remove_match(other, "Ten rivers, with Al")
+  expect not tab.is_visible("Remove this match?") and friends_listed(tab) == "Bo"
+}
+
+test "two tabs that ask at once each remove their own match" {
+  (tab, other) = (record_with(["Al", "Bo", "Cy"]), still_tab("/#record"))
+  tab.click("Remove: Ten rivers, with Cy")
+  remove_match(other, "Ten rivers, with Bo")
+  tab.click(css("dialog button", text: "Remove"))
+  expect friends_listed(other) == "Al" and tab.is_focused("Carry on: Ten rivers, with Al")
+}
+
+test "a yes removes nothing in a tab that missed a change of player" {
+  tab = record_with(["Al"])
+  var book = saved_book(tab)
+  book.choose("Fay")
+  tab.click("Remove: Ten rivers, with Al")
+  tab.store(:local, "logbook", json.encode(book), is_heard: false)
+  tab.click(css("dialog button", text: "Remove"))
+  expect saved_book(tab) == book
 }

@@ -45,7 +45,7 @@ pub view KeptMatch(id: Text) {
   } else {
     <NoMatch
       headline="This match isn't here"
-      detail="This address only opens a match for the player who kept it. To play a friend, ask for the link under their standings."
+      detail="This address only opens a match for the player who kept it, and until they remove it. To play a friend, ask for the link under their standings."
     />
   }
 }

@@ -144,3 +144,16 @@ pub fn standing_rows(tab: BrowserTab) -> List<Text> {
   names = tab.texts(css(".who"))
   List.filled_by(names.size, i => "{places.get(i) else "-"} {names[i]} {totals[i]}")
 }
+
+// The titles of the matches on Record, from the top.
+pub fn listed(tab: BrowserTab) -> List<Text> { tab.texts(css(".matches strong")) }
+
+pub fn remove_match(tab: BrowserTab, title: Str) {
+  tab.click("Remove: {title}")
+  tab.click(css("dialog button", text: "Remove"))
+}
+
+pub fn choose_player(tab: BrowserTab, name: Str) {
+  tab.click(css(".player"))
+  tab.click(css(".choice", text: name))
+}

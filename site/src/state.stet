@@ -79,6 +79,9 @@ pub fn hear(link: Link) {
   @saved.change(it => it.hear(name, link))
 }
 
+// `name` is whose list it was when they were asked, which may be long before their answer.
+pub fn remove_match(name: Text, id: Text) { @saved.change(it => it.remove_match(name, id)) }
+
 pub fn set_out() {
   (name, seed) = (copy @player.name, new_seed())
   @saved.change(it => it.set_out(name, seed))
