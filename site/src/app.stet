@@ -92,7 +92,7 @@ view Page() {
       :scribble => <ScribbleView/>
       :record => <RecordView/>
       :visit(code) => <VisitView code={code}/>
-      :linked_match(code) => <LinkedMatch code={code}/>
+      :linked_match(code) => <LinkedMatch key={code} code={code}/>
       :kept_match(id) => <KeptMatch id={id}/>
     }
     <dialog.ConfirmDialog/>

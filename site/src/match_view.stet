@@ -19,11 +19,34 @@ fn open(code: Str) -> Opened {
 }
 
 pub view LinkedMatch(code: Text) {
+  // The numbers of the players who have had this match on their list while its link was showing.
+  var listed_for = Set<Int>()
+
   live opened = open(code)
+  live accepted = if @opened is :accepted(link, _) { some(link) } else { none }
+  live is_listed = @accepted is some(link) and state.player.matches.has(link.rivers.id())
+  live is_removed = not @is_listed and @listed_for.has(state.player.number())
+
+  task note_listing {
+    run while @is_listed
+    restart on state.player.number()
+
+    @listed_for.add(state.player.number())
+  }
+
+  // Once the match is removed, the link is news again, but hearing it would undo the removal.
+  task hear {
+    run while @accepted is some(link)
+      and state.player.news_in(link) == News.newcomer
+      and not @is_removed
+    restart on state.player.name
+
+    state.hear(@accepted else return)
+  }
 
   match @opened {
     :accepted(link, rounds) => <MatchView
-      key={(code, state.player.number())}
+      key={state.player.number()}
       rivers={link.rivers}
       rounds={rounds}
       link={link}
@@ -77,13 +100,6 @@ view MatchView(rivers: Rivers, rounds: List<Round>, link: Link?) {
 
   // It may have been opened from far down Record.
   task start_at_top { Window.scroll("html", 0, 0) }
-
-  task hear {
-    run while @news == News.newcomer
-    restart on state.player.name
-
-    state.hear(link else return)
-  }
 
   fn go_on() {
     if rivers is :journey(seed) { state.go_on_in_match(seed) } else { @holds_verdict = false }

@@ -1,8 +1,8 @@
 import test_tabs { BrowserTab, css, open_tab }
 import ./friends { address_of, exact_link, hook, hook_answered, old_logbook }
 import ./reading {
-  add_player, guess_links, guess_percent, headline, logbook_at, play_rounds, saved_book,
-  saved_sightings, standing_rows, still_tab,
+  add_player, choose_player, guess_links, guess_percent, headline, listed, logbook_at, play_rounds,
+  remove_match, saved_book, saved_sightings, standing_rows, still_tab,
 }
 
 with test_tabs
@@ -99,6 +99,47 @@ test "a player's own link, before anyone has answered, shows only their own row"
   expect standing_rows(tab) == ["1 Dee that's you 884"]
     and tab.is_visible("Nobody has answered yet")
   expect tab.stored(:local, "logbook") == old_logbook
+}
+
+test "a tab that's still showing a link doesn't put its removed match back" {
+  set_time_limit(120s)
+  record = still_tab("/#record")
+  record.store(:local, "logbook", old_logbook)
+  bobs = exact_link("Bob", 41)
+  var clashing = copy bobs
+  clashing.card.guesses[9].given = 1
+  (first, second) = (still_tab(address_of(bobs)), still_tab(address_of(clashing)))
+  if each(false, true) { first.hide() }
+  remove_match(record, "Ten rivers, with Bob")
+  expect listed(record).is_empty()
+
+  choose_player(record, "Eli")
+  choose_player(record, "Dee")
+  first.show()
+  record.reload()
+  expect listed(record).is_empty()
+  expect first.is_visible("Bob wins") and second.is_visible("Bob wins")
+
+  second.close()
+  first.reload()
+  expect listed(record) == ["Ten rivers, with Bob"]
+}
+
+test "a link or a guess brings a removed match back, from where the player had got to" {
+  set_time_limit(120s)
+  (anns, cys) = (address_of(exact_link("Ann", 7)), address_of(exact_link("Cy", 7)))
+  tab = still_tab(anns)
+  play_exactly(tab, 1)
+  tab.visit(cys)
+  record = still_tab("/#record")
+  remove_match(record, "Ten rivers, with Ann, Cy")
+  expect listed(record).is_empty()
+
+  is_by_link = each(true, false)
+  if is_by_link { tab.visit(anns) } else { guess_percent(tab, 90) }
+  expect record.texts(css(".matches small"))
+    == ["Round 2 of 10 · You 100 · {if is_by_link { "Ann" } else { "Cy" }} 100"]
+  expect saved_sightings(tab).size == if is_by_link { 1 } else { 2 }
 }
 
 test "pressing things at random in a match never breaks the page" {
