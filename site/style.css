@@ -22,6 +22,9 @@
 body { background: var(--paper); color: var(--ink) }
 h1, h2, h3 { font-family: var(--font-heading); font-weight: 500; letter-spacing: 0 }
 
+/* A question may quote a name that's wider than a phone. */
+dialog p { overflow-wrap: anywhere }
+
 .app { display: grid; grid-template: auto auto 1fr / minmax(0, 1fr); min-height: 100dvh }
 .app > main { grid-row: 3 }
 

@@ -153,3 +153,34 @@ test "a yes removes nothing in a tab that missed a change of player" {
   tab.click(css("dialog button", text: "Remove"))
   expect saved_book(tab) == book
 }
+
+test "on a phone, both buttons and both answers are whole and clear of the longest names" {
+  set_time_limit(120s)
+  tab = still_tab("/#record")
+  tab.store(:local, "logbook", old_logbook)
+  tab.resize(320, 568)
+  var link = exact_link("Ann", 41)
+  for friend in 0..each(1, 4, 30) {
+    link.card.name = Name("WWWWWWWWWWWWWWWWWWWWWW{10 + friend}")
+    tab.visit(address_of(link))
+  }
+
+  tab.click("Record")
+  parts = tab.bounding_boxes(css(".matches :is(strong, small, a, button)"))
+  expect parts.size == 4 and not tab.overflows_horizontally(css("html, .matches, .matches *"))
+  for i, part in parts {
+    expect part.x >= 0.0 and part.x + part.width <= 320.0
+    expect not parts[..i].any(other => other.overlaps(part))
+  }
+
+  for answer in ["Cancel", "Remove"] {
+    tab.click(css(".matches button"))
+    expect not tab.overflows_horizontally(css("html, dialog, dialog *"))
+    box = tab.bounding_box(css("dialog button", text: answer))
+    expect box.x >= 0.0 and box.x + box.width <= 320.0
+    expect box.y >= 0.0 and box.y + box.height <= 568.0
+    tab.click(css("dialog button", text: answer))
+  }
+
+  expect listed(tab).is_empty()
+}
