@@ -16,7 +16,8 @@ import ./visit_view { VisitView }
 
 const config = site.Config { base: "./" }
 
-// No screen removes a player or a match without asking, or writes to the browser's storage by itself.
+// No screen removes a player or a match without asking, or writes to the browser's storage by
+// itself.
 claim before state.remove(_) { dialog.confirm returned true }
 claim before Logbook.remove(_, _, _) { dialog.confirm returned true }
 claim before state.remove_match(_, _) { dialog.confirm returned true }

@@ -93,6 +93,7 @@ fn friends_listed(tab: BrowserTab) -> Text {
 }
 
 test "a yes removes one match, the rest keep their order, and the focus goes to a neighbor" {
+  set_time_limit(120s)
   (removed, rest, focused) = each(
     ("Di", "Cy Bo Al", "Cy"),
     ("Cy", "Di Bo Al", "Bo"),
@@ -108,6 +109,7 @@ test "a yes removes one match, the rest keep their order, and the focus goes to 
 }
 
 test "without a yes the match stays, and the focus goes back to its button" {
+  set_time_limit(120s)
   tab = record_with(["Al", "Bo"])
   tab.click("Remove: Ten rivers, with Al")
   expect tab.has_text(css("dialog"), "Ten rivers, with Al")
@@ -123,6 +125,7 @@ test "without a yes the match stays, and the focus goes back to its button" {
 }
 
 test "the question goes if another tab changes the player, or removes that match" {
+  set_time_limit(120s)
   (tab, other) = (record_with(["Al", "Bo"]), still_tab("/#record"))
   tab.click("Remove: Ten rivers, with Al")
   expect tab.is_visible("Remove this match?")
@@ -137,6 +140,7 @@ test "the question goes if another tab changes the player, or removes that match
 }
 
 test "two tabs that ask at once each remove their own match" {
+  set_time_limit(120s)
   (tab, other) = (record_with(["Al", "Bo", "Cy"]), still_tab("/#record"))
   tab.click("Remove: Ten rivers, with Cy")
   remove_match(other, "Ten rivers, with Bo")

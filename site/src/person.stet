@@ -328,7 +328,9 @@ pub fn Person.remove_match(edit self, id: Str) {
 // That match is gone, the others are as they were and in their order, and nothing else has changed.
 pub spec fn loses_only_match(was: Person, now: Person, id: Str) -> Bool {
   not now.matches.has(id)
-    and (every other: Text { other == id or now.matches.get(other) == was.matches.get(other) })
+    and (every other: Text {
+      other == id or now.matches.get(other) == was.matches.get(other)
+    })
     and now.matches.keys() == was.matches.keys().filter(other => other != id)
     and identical(now, Person { ..was, matches: now.matches })
 }

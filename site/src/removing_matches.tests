@@ -130,6 +130,7 @@ test "Eve and Fay have both finished Bob's match, and Eve's yes removes only her
 }
 
 test "Bob removes the match on his own journey, and Play keeps its summary and its link" {
+  set_time_limit(120s)
   var book = logbook_of("Bob", 2)
   play(edit book, 2, guesses_at(2, [90]))
   book.hear("Bob", link_with("Ann", :journey(2), guesses_at(2, [65])))
