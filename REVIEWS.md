@@ -56,3 +56,59 @@ README.md allows or names the first five. I saw each of these happen.
    looks like a loop with a tail. The rule for hidden ends allows for the water, but not the pond.
 7. **A yes can remove more than was asked about.** If Cy's reply is opened in another tab while the
    question is showing, the question still names only Bob, and a yes removes Cy's result too.
+
+## 2027-01-09, again, of 755a3a1
+
+The code is the same, so the two bugs above stand. That review looked mostly at tabs and removals,
+so I looked at touch screens, scrolling and hosting, with the built page in Chromium and phones
+emulated. These held up: the labels and flags in 1,230 views at six sizes, a journey's points with
+the window resized during the pulls, a double tap or a held Enter on removing a player, forged links
+with extreme seeds and names, standings that gain a friend with the other tool, blocked storage, a
+host's subfolder, plain HTTP, a name typed with an IME, sorting Record, 10,000 ribbons, dense
+doodles, and forced colors.
+
+### Bugs
+
+**1. If Scribble has been scrolled down, the sheet jumps under the pen, and the river gets a reach
+that nobody drew.**
+
+- *Input:* On a touch screen of 390 by 844, open Scribble. Halfway down the sheet, draw a level line
+  from 5% to 60% of its width. Scroll to the foot of the page, where Copy link is. The whole sheet
+  is still in view. Press the ring, and carry the line on, level, to 90%.
+- *Right answer:* One straight river of 34.0 km, which is what the same strokes give without the
+  scroll. The page says that "you can carry on from the ring at its end".
+- *What it did:* As the finger came down, the sheet dropped 157 pixels, and it went back when the
+  finger lifted. The line got a step of 17 km to the north, and was saved. It had a link and no
+  warning, and the verdict said "The Scribble is 51.0 km long".
+- It happened at all four sizes of phone where the ring was still in view, and with a mouse in a
+  window of 800 by 900. Scrolling just far enough to see Copy link gives a step of 7 km. Scrolling
+  down to "That's only a brook. Carry on from the ring", and doing so, gives one of 5 km. A new line
+  starts with such a step too. Undo takes the stroke off.
+
+**2. On a narrow touch screen, "Pull it straight" is cut off, and the page scrolls sideways.**
+
+- *Input:* Open Play as a new player at 320 by 568, with touch emulated, so that the pointer is
+  coarse. A scribble's link does the same.
+- *Right answer:* The game's main button is whole. That size of phone is one that README.md and
+  TICKET.md provide for, and app.tests expects this button to fit at that width.
+- *What it did:* The page was 348 pixels wide, and the button read "Pull it strai", with 28 of its
+  103 pixels off the screen. What's left can be tapped. At 344 wide, 8 are off, and at 360 it fits.
+  At 320, the pair Meldawell and Gullawell (seed 25, round 6) puts "Pull them straight" 10 pixels
+  off. With a mouse at 320, "Pull it straight" fits.
+- Larger type does it on an ordinary phone. At 390 wide, with the browser's font size at 20 pixels,
+  42 of the button's 127 pixels are off. At 24 pixels, 124 of its 150 are.
+
+**3. A river that runs due south is given a wrong figure.**
+
+- *Input:* With the mouse, scribble a line of 37.5 km straight down the sheet. Try it, and guess.
+- *Right answer:* No multiple of its span, which README.md defines from west to east, and so is 0.
+- *What it did:* "The Scribble is 37.5 km long, which is 375.0 times its span." The points don't
+  depend on it.
+
+### For the owner to decide
+
+1. **A browser that's killed takes back guesses without a word.** I played six rounds in about 40
+   seconds, killed Chromium, and started it again. Play was on round 2, not 7, with no notice, so
+   five rivers whose lengths had been shown were open to a second guess. That was 2 tries out of 2.
+   `stet doc storage.slot` warns that up to a minute of saves can go, but README.md doesn't have
+   this among the ways to lose a guess.
