@@ -40,6 +40,16 @@ pub fn still_tab(address: Str = "/", browser: Str = "tab") -> BrowserTab {
   tab
 }
 
+// The same, on a touch screen.
+pub fn phone_tab(address: Str, width: Int, height: Int) -> BrowserTab {
+  tab = open_blank_tab()
+  tab.add_touch_screen()
+  tab.set_reduced_motion(true)
+  tab.resize(width, height)
+  tab.visit(address)
+  tab
+}
+
 pub fn press_map(tab: BrowserTab, at: Point) {
   tab.point_at(css(".stage"), at.x, at.y)
   tab.pointer_down()
