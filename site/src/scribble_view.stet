@@ -1,5 +1,7 @@
 // The screen where a river is scribbled for a friend.
+import browser
 import icons { Icon }
+import page
 import unicode
 import ./desk
 import ./pad { reach }
@@ -35,6 +37,10 @@ fn advice(flaw: Flaw, ink_left: F64) -> Str {
 pub view ScribbleView() {
   var held_pointer: Int? = none
 
+  // What's under the sheet keeps the room that it had when the pen came down. A page that got
+  // shorter would scroll back, and move the sheet under the pen.
+  var room_below = 0.0
+
   // Nothing is judged while the pen is down.
   live is_ready = @held_pointer is none and not desk.pad.path.is_empty()
   live scribble =
@@ -42,6 +48,10 @@ pub view ScribbleView() {
   live flaw = @scribble.flaw()
   live is_forked = @flaw == Flaw.doubles_back
   live snag = if @is_forked { Snag.of(desk.pad.path) } else { none }
+
+  fn keep_room() {
+    @room_below = page.rect("#below")?.height else panic("it's always drawn")
+  }
 
   // The button goes with the fork, and the arrows carry on from the ring.
   fn cut_back(snag: Snag) {
@@ -57,8 +67,8 @@ pub view ScribbleView() {
       </p>
     </hgroup>
     <div class="desk">
-      <Sheet held_pointer={edit @held_pointer} flaw={@flaw} snag={@snag}/>
-      <div class="stack">
+      <Sheet held_pointer={edit @held_pointer} flaw={@flaw} snag={@snag} on.press={keep_room()}/>
+      <div id="below" class="stack" style.min-height="{@room_below}px">
         <div class="ink">
           <label>"Ink" <progress max={most_ink} value={desk.pad.ink_left()}></progress></label>
           <button disabled={not desk.pad.can_undo()} on.click={desk.undo()}>"Undo"</button>
@@ -96,13 +106,21 @@ pub view ScribbleView() {
   </main>
 }
 
-view Sheet(edit held_pointer: Int?, flaw: Flaw?, snag: Snag?) {
+view Sheet(edit held_pointer: Int?, flaw: Flaw?, snag: Snag?, on.press) {
+  // A stroke may leave the sheet, so this listens to the whole window.
+  task hold_wheel {
+    run while @held_pointer is not none
+
+    window.on_wheel(event => event.prevent_default(), passive: false)
+  }
+
   fn place(event: PointerEvent) -> Point {
     Point { x: event.x, y: event.y } * (desk.size.x / event.width)
   }
 
   fn press(event: PointerEvent) {
     if event.button != 0 or @held_pointer is not none { return }
+    on.press()
     @held_pointer = event.id
     desk.press(place(event))
   }
@@ -114,7 +132,10 @@ view Sheet(edit held_pointer: Int?, flaw: Flaw?, snag: Snag?) {
   }
 
   fn hear_key(event: KeyEvent) {
-    if event.ctrl or event.alt or event.meta or @held_pointer is not none { return }
+    if event.ctrl or event.alt or event.meta { return }
+
+    // A key could scroll the page under the pen.
+    if @held_pointer is not none { return event.prevent_default() }
     turn = if event.shift { 45.0 } else { 15.0 }
     match event.key {
       "ArrowUp" => desk.steer(0.0)
