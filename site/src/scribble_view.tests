@@ -47,6 +47,18 @@ test "a friend who opens the link gets the river that was drawn" {
   )
 }
 
+test "a line straight down the sheet is given its length, and no multiple of its span" {
+  (east, words) = each(
+    (0.0, "The Scribble is 40.0 km long."),
+    (40.0, "The Scribble is 40.0 km long, which is 10.2 times its span."),
+  )
+  tab = still_tab("/#scribble")
+  draw(tab, [(300.0, 20.0), (300.0 + east, 421.5)])
+  tab.click("Try it yourself")
+  guess_anything(tab)
+  expect tab.texts(css(".caption p")) == [words]
+}
+
 test "each player gets one guess at a scribble, which goes in their record" {
   tab = still_tab("/#scribble")
   draw(tab, hook)
