@@ -58,6 +58,9 @@ fn flag_reading(course: Line, link: Int) -> Reading {
   Reading { value: east, most: 100, words: "{east}% east, {south}% south" }
 }
 
+// A multiple of a span under 1 km would mean nothing.
+const least_told_span = 10.0
+
 pub fn verdict(round: Round, guess: Guess) -> Words {
   length = F64(guess.actual)
   match round {
@@ -65,8 +68,12 @@ pub fn verdict(round: Round, guess: Guess) -> Words {
       headline: outcome(guess),
       detail: "The {river.name} is {km(length)} long, so halfway is {km(length / 2.0)} from its source.",
     }
+    :single(river, _) if river.span() < least_told_span => Words {
+      headline: outcome(guess),
+      detail: "The {river.name} is {km(length)} long.",
+    }
     :single(river, _) => {
-      times = (length / max(river.span(), 1.0)).to_fixed(1)
+      times = (length / river.span()).to_fixed(1)
       Words {
         headline: outcome(guess),
         detail: "The {river.name} is {km(length)} long, which is {times} times its span.",
