@@ -1,10 +1,12 @@
 // Replies that are open in several tabs. A test's tabs take turns, so `overwrite` stands in for a
 // save at the same moment.
 import json
+import random
 import test_tabs { BrowserTab, open_tab, wait }
 import ./friends { address_of, exact_guesses, exact_link }
 import ./journey
 import ./logbook { Logbook }
+import ./person { Name }
 import ./reading { choose_player, listed, remove_match, saved_book, standing_rows }
 
 with test_tabs
@@ -48,10 +50,10 @@ test "a reply is saved again if another tab's save has gone over it" {
 test "replies that were opened on Fay's turn are Eve's once it's hers" {
   set_time_limit(120s)
   record = record_for("Fay")
-  replies = [exact_link("Bob", 1), exact_link("Cy", 2)].map(link => open_tab(address_of(link)))
+  tabs = [exact_link("Bob", 1), exact_link("Cy", 2)].map(link => open_tab(address_of(link)))
   choose_player(record, "Eve")
   wait(2s)
-  for reply in replies { reply.close() }
+  for tab in tabs { tab.close() }
   record.reload()
   expect listed(record).sorted() == ["Ten rivers, with Bob", "Ten rivers, with Cy"]
   choose_player(record, "Fay")
@@ -72,4 +74,70 @@ test "Dee's reply doesn't bring back Bob, whose tab was left open, until that's 
   record.click("Record")
   bobs.reload()
   expect listed(record) == ["Ten rivers, with Dee, Bob"]
+}
+
+data Reply { friend: Name, seed: Int }
+
+const replies = [
+  Reply { friend: "Bob", seed: 1 },
+  Reply { friend: "Cy", seed: 2 },
+  Reply { friend: "Dee", seed: 1 },
+]
+
+fn eves_friends(tab: BrowserTab) -> List<Name> {
+  matches = saved_book(tab).people[0].matches.values()
+  matches.flat_map(kept => kept.friends.map(card => card.name)).sorted()
+}
+
+// Each reply has a tab, which is never closed. Any save that a tab makes by itself may be lost.
+test "in any order, Eve has just the replies that were opened since she last removed their match" {
+  set_time_limit(240s)
+  var rng = random.new(each(0..4)), opened = Set<Name>(), turn = "Eve"
+  record = record_for(turn)
+  tabs = replies.map(_ => open_tab("/#record"))
+  addresses = replies.map(reply => address_of(exact_link(reply.friend, reply.seed)))
+  for _ in 0..20 {
+    which = rng.below(replies.size)
+    var unaware = saved_book(record)
+    rivals = replies.filter(other => other.seed == replies[which].seed)
+    title = listed(record).first_where(title => title.contains(replies[which].friend))
+    if rng.chance(if turn == "Eve" { 0.15 } else { 0.4 }) {
+      turn = if turn == "Eve" { "Fay" } else { "Eve" }
+      choose_player(record, turn)
+      unaware.choose(turn)
+    } else if title is some(removed) and rng.chance(0.7) {
+      remove_match(record, removed)
+      for rival in rivals { _ = opened.swap_remove(rival.friend) }
+      unaware = saved_book(record)
+    } else {
+      tabs[which].click("Record")
+      tabs[which].visit(addresses[which])
+      opened.add(replies[which].friend)
+    }
+
+    for _ in 0..rng.below(3) { overwrite(record, unaware) }
+    wait(2s)
+    if turn == "Eve" {
+      expect eves_friends(record)
+        == replies.map(reply => reply.friend).filter(name => opened.has(name))
+    }
+
+    expect saved_book(record).people[1].matches.is_empty()
+  }
+}
+
+test "a tab that slept through its match's listing and removal doesn't bring it back" {
+  set_time_limit(120s)
+  address = address_of(exact_link("Bob", 1))
+  record = record_for("Fay")
+  sleeper = open_tab("/#record", browser: "one that hears nothing")
+  overwrite(sleeper, saved_book(record))
+  sleeper.visit(address)
+
+  choose_player(record, "Eve")
+  open_tab(address).close()
+  remove_match(record, "Ten rivers, with Bob")
+  overwrite(sleeper, saved_book(record))
+  wait(10s)
+  expect sleeper.is_visible("Playing as Eve") and eves_friends(sleeper).is_empty()
 }
