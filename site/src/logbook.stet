@@ -1,7 +1,7 @@
 // The people who play in this browser, and whose turn it is.
 import json { Json }
 import unicode
-import ./matches { Link }
+import ./matches { Link, Reply }
 import ./person {
   Name, Person, begins_with, keeps_friends, keeps_guesses, loses_only_match, records_once,
 }
@@ -29,6 +29,7 @@ pub type Logbook { pub readonly people: List<Person>, current: Int = 0 }
     go_on_in_match,
     set_out,
     hear,
+    hear_reply,
     remove_match,
     rename,
     remove,
@@ -115,6 +116,18 @@ pub fn Logbook.hear(edit self, name: Str, link: Link) {
   claim only_moves(name, old self, self)
 
   @change_player(name, person => person.hear(link))
+}
+
+// What a link that's opened now is to the player with this number, who may only join later.
+pub fn Logbook.reply_to(self, player: Int, link: Link) -> Reply {
+  person: read Person? = @people.first_where(one => one.number() == player)
+  Reply { link, player, removals: person?.times_removed(link.rivers.id()) else 0 }
+}
+
+pub fn Logbook.hear_reply(edit self, name: Str, reply: Reply) {
+  claim only_moves(name, old self, self)
+
+  if @player().lacks(reply) { @hear(name, reply.link) }
 }
 
 pub fn Logbook.remove_match(edit self, name: Str, id: Str) {

@@ -2,6 +2,7 @@
 import ./journey { Round, round_count }
 import ./journey_view { Stops }
 import ./links { Refusal }
+import ./logbook { Logbook }
 import ./match_wording
 import ./matches { Link, Rivers, is_same_name }
 import ./person { News }
@@ -19,29 +20,23 @@ fn open(code: Str) -> Opened {
 }
 
 pub view LinkedMatch(code: Text) {
-  // The numbers of the players who have had this match on their list while its link was showing.
-  var listed_for = Set<Int>()
+  var book_at_opening: Logbook? = none
 
   live opened = open(code)
-  live accepted = if @opened is :accepted(link, _) { some(link) } else { none }
-  live is_listed = @accepted is some(link) and state.player.matches.has(link.rivers.id())
-  live is_removed = not @is_listed and @listed_for.has(state.player.number())
-
-  task note_listing {
-    run while @is_listed
-    restart on state.player.number()
-
-    @listed_for.add(state.player.number())
+  live reply = if @opened is :accepted(link, _) and @book_at_opening is some(book) {
+    some(book.reply_to(state.player.number(), link))
+  } else {
+    none
   }
 
-  // Once the match is removed, the link is news again, but hearing it would undo the removal.
+  task note_opening { @book_at_opening = state.newest_book() }
+
+  // This runs again whenever another tab's save goes over the friend.
   task hear {
-    run while @accepted is some(link)
-      and state.player.news_in(link) == News.newcomer
-      and not @is_removed
+    run while @reply is some(reply) and state.player.lacks(reply)
     restart on state.player.name
 
-    state.hear(@accepted else return)
+    state.hear(@reply else return)
   }
 
   match @opened {

@@ -90,6 +90,9 @@ test "a match goes on when nothing can be saved" {
   tab.visit(address_of(exact_link("Ann", 7)))
   play_exactly(tab, 1)
   expect totals(tab) == "You 100 · Ann 100"
+  tab.click("Record")
+  tab.back()
+  expect totals(tab) == "You 100 · Ann 100"
 }
 
 test "a player's own link, before anyone has answered, shows only their own row" {

@@ -80,7 +80,8 @@ test "a link brings a removed match back with only its own friend, and with no s
   ann.hear(link_from("Bob", 3, 900))
   ann.hear(link_from("Cy", 4, 800))
   ann.remove_match("journey-5")
-  expect ann == unmatched
+  expect json.encode(ann)
+    == json.encode(unmatched).replace(`"removals":{}`, `"removals":{"journey-5":1}`)
   ann.hear(link_from("Cy", 4, 800))
   play(edit ann, 5, 700, rounds: 1)
   expect friends(ann) == [("Cy", 800)] and ann.progress_on(5) == unmatched.progress_on(5)

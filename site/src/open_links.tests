@@ -76,12 +76,12 @@ test "Dee's reply doesn't bring back Bob, whose tab was left open, until that's 
   expect listed(record) == ["Ten rivers, with Dee, Bob"]
 }
 
-data Reply { friend: Name, seed: Int }
+data Answer { friend: Name, seed: Int }
 
 const replies = [
-  Reply { friend: "Bob", seed: 1 },
-  Reply { friend: "Cy", seed: 2 },
-  Reply { friend: "Dee", seed: 1 },
+  Answer { friend: "Bob", seed: 1 },
+  Answer { friend: "Cy", seed: 2 },
+  Answer { friend: "Dee", seed: 1 },
 ]
 
 fn eves_friends(tab: BrowserTab) -> List<Name> {
@@ -140,4 +140,16 @@ test "a tab that slept through its match's listing and removal doesn't bring it 
   overwrite(sleeper, saved_book(record))
   wait(10s)
   expect sleeper.is_visible("Playing as Eve") and eves_friends(sleeper).is_empty()
+}
+
+test "a link that's opened after a removal is kept, even by a tab that missed the removal" {
+  set_time_limit(120s)
+  tab = record_for("Eve")
+  tab.visit(address_of(exact_link("Bob", 1)))
+  tab.click("Record")
+  var book = saved_book(tab)
+  book.remove_match("Eve", "journey-1")
+  tab.store(:local, "logbook", json.encode(book), is_heard: false)
+  tab.back()
+  expect eves_friends(tab) == ["Bob"]
 }

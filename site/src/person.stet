@@ -1,7 +1,7 @@
 // All that's kept about one player: the journey that they're on, their matches and their record.
 import json { Json }
 import ./journey { round_count }
-import ./matches { Link, Match, Rivers, Scorecard, is_same_name }
+import ./matches { Link, Match, Reply, Rivers, Scorecard, is_same_name }
 import ./record { Sighting, shortening }
 import ./score { Guess }
 
@@ -36,6 +36,8 @@ pub type Person {
   other_journeys: Map<Int, Progress> = Map(),
   // By the id of their rivers, oldest first. The player's own guesses are in the fields above.
   pub readonly matches: Map<Text, Match> = Map(),
+  // How often they've removed each match. It tells a removal from a save that was lost.
+  removals: Map<Text, Int> = Map(),
   // This is none while they're on their first journey.
   first_seed: Int? = none,
 }
@@ -46,6 +48,7 @@ pub type Person {
   }
   claim every method except [hear, remove_match] { identical(@matches, old @matches) }
   claim every method except [remove_match] { keeps_friends(old self, self) }
+  claim every method except [remove_match] { identical(@removals, old @removals) }
   // Only a guess adds to the record, and only finishing a round can change the best journey.
   claim every pub method except [answer, answer_match, visit] {
     identical(@sightings, old @sightings)
@@ -318,21 +321,35 @@ pub fn Person.hear(edit self, link: Link) {
   @matches.get_or_insert(link.rivers.id(), Match(link)).add(link.card)
 }
 
+pub fn Person.times_removed(self, id: Str) -> Int { @removals.get(id) else 0 }
+
+// Whether the reply is theirs to keep, and isn't kept yet.
+pub fn Person.lacks(self, reply: Reply) -> Bool {
+  reply.player == @number()
+    and @times_removed(reply.link.rivers.id()) <= reply.removals
+    and @news_in(reply.link) == :newcomer
+}
+
 // Only the friends' results go. The player's guesses stay, or the rivers could be played again.
 pub fn Person.remove_match(edit self, id: Str) {
   claim loses_only_match(old self, self, id)
 
   @matches.retain((other, _) => other != id)
+  @removals[id] = @times_removed(id) + 1
 }
 
-// That match is gone, the others are as they were and in their order, and nothing else has changed.
+// That match is gone, and its removal is counted. The others are as they were and in their order,
+// and nothing else has changed.
 pub spec fn loses_only_match(was: Person, now: Person, id: Str) -> Bool {
   not now.matches.has(id)
+    and now.times_removed(id) == was.times_removed(id) + 1
     and (every other: Text {
-      other == id or now.matches.get(other) == was.matches.get(other)
+      other == id
+        or now.matches.get(other) == was.matches.get(other)
+          and now.times_removed(other) == was.times_removed(other)
     })
     and now.matches.keys() == was.matches.keys().filter(other => other != id)
-    and identical(now, Person { ..was, matches: now.matches })
+    and identical(now, Person { ..was, matches: now.matches, removals: now.removals })
 }
 
 // `later` is the same player after any moves, under any name, since every method keeps these.

@@ -2,7 +2,7 @@
 import json { Json }
 import storage
 import ./logbook { Logbook }
-import ./matches { Link, Rivers }
+import ./matches { Link, Reply, Rivers }
 import ./person { Name }
 import ./score { Guess }
 
@@ -74,9 +74,15 @@ pub fn go_on_in_match(seed: Int) {
   @saved.change(it => it.go_on_in_match(name, seed))
 }
 
-pub fn hear(link: Link) {
+// A tab that was asleep may not have heard of the latest saves.
+pub fn newest_book() -> Logbook {
+  @saved.read_again()
+  @book
+}
+
+pub fn hear(reply: Reply) {
   name = copy @player.name
-  @saved.change(it => it.hear(name, link))
+  @saved.change(it => it.hear_reply(name, reply))
 }
 
 // `name` is whose list it was when they were asked, which may be long before their answer.
