@@ -13,6 +13,7 @@ import ./record_view { RecordView }
 import ./scribble_view { ScribbleView }
 import ./state
 import ./visit_view { VisitView }
+import ./inbox
 
 const config = site.Config { base: "./" }
 
@@ -39,6 +40,8 @@ claim never uses Storage.set except [
   state.remove,
   state.update_notice,
   state.dismiss_notice,
+  inbox.post,
+  inbox.discard,
   desk.lift,
   desk.steer,
   desk.clear,

@@ -1,4 +1,5 @@
 // Plays a match, whether it came in a link or was kept, and then shows its standings.
+import ./inbox
 import ./journey { Round, round_count }
 import ./journey_view { Stops }
 import ./links { Refusal }
@@ -31,12 +32,11 @@ pub view LinkedMatch(code: Text) {
 
   task note_opening { @book_at_opening = state.newest_book() }
 
-  // This runs again whenever another tab's save goes over the friend.
-  task hear {
+  task post_reply {
     run while @reply is some(reply) and state.player.lacks(reply)
-    restart on state.player.name
+    restart on @reply
 
-    state.hear(@reply else return)
+    inbox.post(@reply else return)
   }
 
   match @opened {

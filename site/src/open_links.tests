@@ -153,3 +153,33 @@ test "a link that's opened after a removal is kept, even by a tab that missed th
   tab.back()
   expect eves_friends(tab) == ["Bob"]
 }
+
+test "replies that were saved over as their tabs closed are all taken in by the next page" {
+  set_time_limit(120s)
+  record = record_for("Eve")
+  unaware = saved_book(record)
+  for reply in replies[..2] {
+    open_tab(address_of(exact_link(reply.friend, reply.seed))).close()
+  }
+
+  overwrite(record, unaware)
+  choose_player(record, "Fay")
+  record.reload()
+  wait(1h)
+  expect listed(record).is_empty()
+  choose_player(record, "Eve")
+  expect eves_friends(record) == ["Bob", "Cy"]
+  wait(10s)
+  expect record.stored_keys(:local) == ["logbook"]
+}
+
+test "a reply that's still in the inbox doesn't outlast its match" {
+  set_time_limit(120s)
+  record = record_for("Eve")
+  open_tab(address_of(exact_link("Bob", 1))).close()
+  remove_match(record, "Ten rivers, with Bob")
+  expect record.stored_keys(:local).size == 2
+  record.reload()
+  wait(10s)
+  expect listed(record).is_empty() and record.stored_keys(:local) == ["logbook"]
+}

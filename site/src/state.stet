@@ -1,8 +1,9 @@
 // The logbook, as it's kept in this browser. Every change to it is made here.
 import json { Json }
 import storage
+import ./inbox
 import ./logbook { Logbook }
-import ./matches { Link, Reply, Rivers }
+import ./matches { Link, Rivers }
 import ./person { Name }
 import ./score { Guess }
 
@@ -80,9 +81,30 @@ pub fn newest_book() -> Logbook {
   @book
 }
 
-pub fn hear(reply: Reply) {
-  name = copy @player.name
-  @saved.change(it => it.hear_reply(name, reply))
+// This runs again whenever another tab's save goes over a reply.
+task keep_replies {
+  run while inbox.replies.any((_, reply) => @player.lacks(reply))
+  restart on @player.name, inbox.replies
+
+  hear()
+}
+
+pub fn hear() {
+  inbox.read_again()
+  (name, replies) = (copy @player.name, inbox.replies.values())
+  @saved.change(it => for reply in replies { it.hear_reply(name, reply) })
+}
+
+live settled_replies =
+  inbox.replies.filter((_, reply) => not @book.people.any(person => person.lacks(reply))).keys()
+
+// The wait outlasts any save that set out before these were in the logbook.
+task empty_inbox {
+  run while not @settled_replies.is_empty()
+  restart on @settled_replies
+
+  await sleep(5s)
+  for key in copy @settled_replies { inbox.discard(key) }
 }
 
 // `name` is whose list it was when they were asked, which may be long before their answer.

@@ -99,7 +99,7 @@ class Tab:
     def visit(self, fragment, logbook=None):
         self.leave()
         if logbook:
-            self.run(f"localStorage.logbook = {json.dumps(json.dumps(logbook))}")
+            self.run(f"localStorage.clear(); localStorage.logbook = {json.dumps(json.dumps(logbook))}")
         self.call("Page.navigate", url=self.browser.site + fragment)
         self.wait_for("main")
 
