@@ -1,7 +1,7 @@
 // The people who play in this browser, and whose turn it is.
 import json { Json }
 import unicode
-import ./matches { Link, Reply }
+import ./matches { Link, Reply, is_same_name }
 import ./person {
   Name, Person, begins_with, keeps_friends, keeps_guesses, loses_only_match, records_once,
 }
@@ -125,9 +125,53 @@ pub fn Logbook.reply_to(self, player: Int, link: Link) -> Reply {
 }
 
 pub fn Logbook.hear_reply(edit self, name: Str, reply: Reply) {
+  spec was = old @people[@current]
+  spec id = reply.link.rivers.id()
   claim only_moves(name, old self, self)
+  claim if reply.player != was.number() { identical(self, old self) }
+  claim if was.name == name and was.lacks(reply) {
+    @player().friends_in(id) == was.friends_in(id) + [reply.link.card]
+  } else {
+    identical(self, old self)
+  }
 
   if @player().lacks(reply) { @hear(name, reply.link) }
+}
+
+// The rules below are about a link that was opened when the logbook was `opened`, and is still
+// showing `now`. The player who has the turn was then at `index`, and nobody else had their number.
+spec fn was_at(index: Int, opened: Logbook, now: Logbook) -> Bool {
+  0 <= index < opened.people.size and every i, person in opened.people {
+    (person.number() == now.player().number()) == (i == index)
+  }
+}
+
+// An open link never undoes a removal, whatever else has happened since.
+pub proof fn removed_friend_stays_away(opened: Logbook, now: Logbook, index: Int, link: Link) {
+  require was_at(index, opened, now)
+  require now.player().times_removed(link.rivers.id())
+    > opened.people[index].times_removed(link.rivers.id())
+  claim identical(with_open_link(opened, now, link), now)
+}
+
+// Without such a removal, a friend who answers rivers that the player has guessed at is kept.
+pub proof fn shown_reply_is_kept(opened: Logbook, now: Logbook, index: Int, link: Link) {
+  require was_at(index, opened, now)
+  require now.player().times_removed(link.rivers.id())
+    == opened.people[index].times_removed(link.rivers.id())
+  require link.sender != now.player().number()
+  require not now.player().progress_in(link.rivers).guesses.is_empty()
+  claim if with_open_link(opened, now, link) returns after {
+    any friend in after.player().friends_in(link.rivers.id()) {
+      is_same_name(friend.name, link.card.name)
+    }
+  }
+}
+
+fn with_open_link(opened: Logbook, now: Logbook, link: Link) -> Logbook {
+  var after = copy now
+  after.hear_reply(now.player().name, opened.reply_to(now.player().number(), link))
+  after
 }
 
 pub fn Logbook.remove_match(edit self, name: Str, id: Str) {
