@@ -1,0 +1,50 @@
+// A round's controls on a touch screen. Larger type is in test/rounds_on_phones.py.
+import test_tabs { BrowserTab, css, wait }
+import ./friends { address_of, exact_link, hook, hook_answered }
+import ./reading { logbook_at, phone_tab }
+
+with test_tabs
+
+fn expect_whole_controls(tab: BrowserTab) {
+  expect not tab.overflows_horizontally(css("html, .panel, .panel button"))
+  controls = tab.bounding_boxes(css(".stage, .caption, .panel :is(button, a, .badge, .points)"))
+  for i, box in controls {
+    expect box.x >= 0.0 and box.x + box.width <= 320.0 and box.y + box.height <= 568.0
+    expect not controls[..i].any(other => other.overlaps(box))
+  }
+}
+
+// The map keeps its size, though the controls may take two rows.
+fn play_round(tab: BrowserTab) {
+  expect_whole_controls(tab)
+  map = tab.bounding_box(css(".stage"))
+  tab.tap(css(".stage"))
+  tab.tap(css(".panel .primary"))
+  wait(1s)
+  expect_whole_controls(tab)
+  expect tab.is_visible(css(".points")) and tab.bounding_box(css(".stage")) == map
+}
+
+test "on a small touch screen, every round of a journey has whole buttons" {
+  set_time_limit(120s)
+  tab = phone_tab("/", 320, 568)
+  tab.store(:local, "logbook", logbook_at(25, 0))
+  for round in 1..=10 {
+    if round == 6 {
+      expect tab.texts(css(".segmented button")) == ["Meldawell", "Gullawell"]
+    }
+
+    play_round(tab)
+    tab.tap(css(".panel .primary"))
+  }
+}
+
+test "so does a scribble's link, and a round of a match" {
+  set_time_limit(120s)
+  address = each(
+    "/#river={hook().code()}",
+    address_of(exact_link("Ann", 25)),
+    address_of(hook_answered("Bob", :flag, 315)),
+  )
+  play_round(phone_tab(address, 320, 568))
+}
