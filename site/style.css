@@ -60,6 +60,11 @@ dialog p { overflow-wrap: anywhere }
 .game { display: grid; grid-template: minmax(12rem, 1fr) auto auto / minmax(0, 1fr) }
 .game .primary { min-height: 2.75rem; padding-inline: clamp(0.5rem, 8vw - 1rem, 1.25rem); font-size: clamp(0.875rem, 4vw, 1rem) }
 
+/* With large type, the panel's height depends on what wraps, so it's the stage that keeps its own. */
+@media (width < 20rem) {
+  .game { grid-template-rows: auto auto 1fr }
+}
+
 /* This has a row of its own under the map, so that it never hides a river. */
 .cartouche {
   grid-row: 2;
@@ -74,7 +79,7 @@ dialog p { overflow-wrap: anywhere }
   line-height: 1.2;
 
   @media (width < 56rem) { padding-inline: 1rem }
-  @media (width < 24rem) { padding-inline: 0.5rem }
+  @media (width < 26rem) { padding-inline: 0.5rem }
 }
 
 /* A screen that's read from top to bottom. */

@@ -22,12 +22,13 @@ HOOK = (
 )
 
 # Lists what's wrong with the page as it's laid out.
-FAULTS = """width => {
+FAULTS = """(width, rem) => {
   const faults = [], box = it => it.getBoundingClientRect()
   const all = selector => [...document.querySelectorAll(selector)]
   const name = it => it.ariaLabel || it.textContent || it.classList[0]
-  const rem = parseFloat(getComputedStyle(document.documentElement).fontSize)
+  const typeSize = it => parseFloat(getComputedStyle(it).fontSize)
   const map = box(document.querySelector(".stage"))
+  if (typeSize(document.documentElement) != rem) faults.push("the font size is ignored")
   if (document.documentElement.scrollWidth > width) faults.push("the page scrolls sideways")
 
   const parts = all("button, a, .badge, .points, .caption, .cartouche, .grip .knob, .keys")
@@ -39,7 +40,7 @@ FAULTS = """width => {
     if (part.matches(".knob") && one.bottom > map.bottom) fault("is off the map")
     if (part.matches(".panel :is(button, a)")) {
       if (one.width < 2.75 * rem || one.height < 2.75 * rem - 6) fault("is a small target")
-      if (parseFloat(getComputedStyle(part).fontSize) < 0.875 * rem) fault("is in small type")
+      if (typeSize(part) < 0.875 * rem) fault("is in small type")
     }
 
     for (const earlier of parts.slice(0, i)) {
@@ -57,7 +58,8 @@ FAULTS = """width => {
 class Phone(Tab):
     def __init__(self, browser, width, height, font_size):
         super().__init__(browser)
-        self.width, self.title = width, f"{width} by {height}, in type of {font_size}"
+        self.width, self.font_size = width, font_size
+        self.title = f"{width} by {height}, in type of {font_size}"
         self.call("Emulation.setTouchEmulationEnabled", enabled=True)
         self.call(
             "Emulation.setDeviceMetricsOverride",
@@ -75,7 +77,7 @@ class Phone(Tab):
     def check(self):
         """Returns the height of the map."""
         self.run("new Promise(done => requestAnimationFrame(() => requestAnimationFrame(done)))")
-        faults = self.run(f"({FAULTS})({self.width})")
+        faults = self.run(f"({FAULTS})({self.width}, {self.font_size})")
         assert not faults, f"At {self.title}, under {self.texts('.caption h2')}: {faults}"
         return self.run("document.querySelector('.stage').offsetHeight")
 
@@ -102,6 +104,11 @@ def logbook_at(seed, played):
 
 def try_phone(phone):
     phone.visit("#play", logbook_at(25, 0))
+    phone.wait_for(".stage.is-open")
+    phone.check()
+    assert not phone.texts(".keys"), "The keys are told of before one has been pressed"
+    phone.press("ArrowRight")
+    phone.wait_for(".keys")
     for _ in range(10):
         phone.play_round()
 

@@ -1,4 +1,4 @@
-.layer { position: absolute; inset: 0; width: 100%; height: 100%; pointer-events: none }
+.layer { position: absolute; inset: 0; width: 100%; height: 100%; overflow: hidden; pointer-events: none }
 
 /* The current moves at every frame, so it has a layer of its own, and the land isn't painted again. */
 .board { will-change: transform }

@@ -12,9 +12,10 @@ pub view Ribbon(pin: Point, width: F64) {
   </g>
 }
 
-// The grip at the ribbon's end, which invites a drag until it has had one.
+// The grip at the ribbon's end, which invites a drag until it has had one. On the very shortest
+// ribbons it stops where it's still whole.
 pub view Grip(at: Point, is_untouched: Bool) {
-  <g class="grip" transform="translate({spot(at)})">
+  <g class="grip" transform="translate({spot(Point { ..at, x: max(at.x, 22.0) })})">
     if is_untouched {
       <circle class="pulse" r="19"/>
       <text class="label" x="32" y="6">"Drag to stretch"</text>

@@ -8,6 +8,7 @@
   padding: 0 1.5rem 0.5rem;
 }
 
+.caption { overflow-wrap: anywhere }
 .caption h2 { margin: 0; font-size: 1.75rem; line-height: 1.2 }
 .caption p { margin: 0.2rem 0 0; color: var(--faint-ink) }
 
@@ -19,12 +20,23 @@
 @media (width < 56rem) {
   .panel { flex-direction: column; align-items: stretch; min-height: 11rem; padding: 0.25rem 1rem 0.75rem }
   .caption h2 { font-size: 1.35rem }
-  .controls { justify-content: space-between; gap: 0.5rem }
+  .controls { flex-wrap: wrap; justify-content: space-between; gap: 0.5rem }
+  .segmented { flex-wrap: wrap; max-width: 100% }
+}
+
+@media (width < 26rem) {
+  .panel { padding-inline: 0.5rem }
+  .controls { gap: 0.25rem }
 }
 
 @media (width < 24rem) {
-  .panel { min-height: 12rem; padding-inline: 0.5rem }
-  .controls { gap: 0.25rem }
+  .panel { min-height: 12rem }
+}
+
+/* Buttons are larger for a finger, so here the main one may need a row to itself. */
+@media (width < 23.25rem) and (pointer: coarse), (width < 20rem) {
+  .panel { min-height: 13.375rem; padding-bottom: 0.5rem }
+  .controls :global(.primary) { flex-grow: 1 }
 }
 
 /* A phone on its side has no height to spare. */

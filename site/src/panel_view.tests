@@ -48,3 +48,17 @@ test "so does a scribble's link, and a round of a match" {
   )
   play_round(phone_tab(address, 320, 568))
 }
+
+test "a touch screen has no line about the keys until one is pressed, outside a field" {
+  set_time_limit(120s)
+  line = "Arrow keys move 1 km; comma and period, 100 m."
+  tab = phone_tab("/#scribble", 320, 568)
+  tab.type("Its name", "Hook")
+  tab.tap("Play")
+  tab.tap("A little more")
+  expect not tab.is_visible(line)
+  tab.press_in("Your guess", each("right", "."))
+  expect tab.is_visible(line)
+  for _ in 0..2 { tab.press("enter") }
+  expect tab.has_text(css(".cartouche"), "Round 2 of 10") and tab.is_visible(line)
+}

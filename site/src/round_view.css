@@ -1,4 +1,4 @@
-.stage { position: relative; overflow: hidden; touch-action: none; user-select: none; outline: none }
+.stage { position: relative; touch-action: none; user-select: none; outline: none }
 .stage.is-open { cursor: pointer }
 .stage:focus-visible :global(.knob) { stroke-width: 5 }
 
@@ -14,4 +14,11 @@
   font-size: 0.75rem;
   line-height: 1.25;
   pointer-events: none;
+}
+
+/* Only large type makes a phone this narrow. The keys then take two lines, and go under the map. */
+@media (width < 20rem) {
+  .stage { height: max(12rem, 100dvh - 24rem) }
+  .stage.has-keys { margin-bottom: 2.25rem }
+  .keys { inset: 100% 0 auto; border-radius: 0; background: none }
 }

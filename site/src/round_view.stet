@@ -1,4 +1,5 @@
 // Plays one round: it runs the animation, takes the player's guess, and gives the verdict.
+import browser
 import page
 import ./aim { Step }
 import ./board_view { Board }
@@ -23,6 +24,18 @@ task measure {
   })
 }
 
+var has_keys = not Window.matches_media("(pointer: coarse)")
+
+// Typing in a field says nothing, since a phone does that with keys on its screen.
+task watch_for_keys {
+  run while not @has_keys
+
+  window.on_keydown(
+    event => if event.target?.as<HTMLInputElement>() is none { @has_keys = true },
+    capture: true,
+  )
+}
+
 // The caller keeps the answer, and the river is pulled once there is one. `children` are the ways
 // to go on from the verdict. A match allows `only_tool`, and has a `rival` once there's an
 // answer.
@@ -43,7 +56,7 @@ pub view RoundView(
   live layout = Layout(@rivers.map(river => river.course), @stage)
   live bends = @rivers.map(motion.bend_count).max() else 0
   live is_open = answer is none and @playhead.act == :guessing
-  live shows_keys = @is_open and @tool != :pick
+  live shows_keys = @has_keys and @is_open and @tool != :pick
   live verdict = if @playhead.act == :settled { answer } else { none }
   live reading = wording.reading(round, @draft)
   live words = if @verdict is some(guess) {
@@ -137,6 +150,7 @@ pub view RoundView(
   <div
     class="stage"
     class.is-open={@is_open}
+    class.has-keys={@has_keys}
     role="slider"
     aria-label="Your guess"
     aria-valuemin="0"
