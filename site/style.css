@@ -60,7 +60,7 @@ dialog p { overflow-wrap: anywhere }
 .game { display: grid; grid-template: minmax(12rem, 1fr) auto auto / minmax(0, 1fr) }
 .game .primary { min-height: 2.75rem; padding-inline: clamp(0.5rem, 8vw - 1rem, 1.25rem); font-size: clamp(0.875rem, 4vw, 1rem) }
 
-/* With large type, the panel's height depends on what wraps, so it's the stage that keeps its own. */
+/* With large type, the panel's height depends on what wraps, so the stage sets its own. */
 @media (width < 20rem) {
   .game { grid-template-rows: auto auto 1fr }
 }

@@ -4,6 +4,7 @@ import router
 import site
 import widgets/dialog
 import ./desk
+import ./inbox
 import ./journey_view { JourneyView }
 import ./logbook { Logbook }
 import ./match_view { KeptMatch, LinkedMatch }
@@ -13,7 +14,6 @@ import ./record_view { RecordView }
 import ./scribble_view { ScribbleView }
 import ./state
 import ./visit_view { VisitView }
-import ./inbox
 
 const config = site.Config { base: "./" }
 
