@@ -82,6 +82,7 @@ class Phone(Tab):
         return self.run("document.querySelector('.stage').offsetHeight")
 
     def play_round(self):
+        """Returns the height that the map kept throughout."""
         self.wait_for(".stage.is-open")
         heights = {self.check()}
         for choice in reversed(self.texts(".segmented button")):
@@ -95,6 +96,7 @@ class Phone(Tab):
         heights.add(self.check())
         assert len(heights) == 1, f"At {self.title}, a round's map has the heights {heights}"
         self.click(".panel .primary")
+        return heights.pop()
 
 
 def logbook_at(seed, played):
@@ -123,8 +125,17 @@ def try_phone(phone):
     phone.check()
 
 
+def large_type_leaves_a_map_of_known_height(browser):
+    phone = Phone(browser, 390, 844, 24)
+    phone.visit("#play", logbook_at(25, 0))
+    height = phone.play_round()
+    assert height == 288, f"At {phone.title}, the map is {height} pixels high"
+    phone.close()
+
+
 if __name__ == "__main__":
     with Browser() as browser:
+        large_type_leaves_a_map_of_known_height(browser)
         for size in PHONES:
             phone = Phone(browser, *size)
             try_phone(phone)

@@ -33,3 +33,23 @@ test "the longer river of a pair is sometimes the northern one, and sometimes th
     .count(two => two[0].length() > two[1].length())
   expect 0 < northern < 12
 }
+
+// Links and logbooks only hold a journey's seed, so its rivers must never change.
+test "seed 25 has the rivers that it has always had" {
+  told = rounds(25).map(round => {
+    round.rivers().map(river => "{river.name} {river.length()}").join(" north of ")
+  })
+
+  expect told == [
+    "Ellenne 1186",
+    "Ellaby 1205",
+    "Glenona 1133 north of Yellumel 961",
+    "Melledale 1471",
+    "Ebow 1701",
+    "Meldawell 1045 north of Gullawell 909",
+    "Fellen 979",
+    "Ebely 1632",
+    "Fellaby 1101 north of Dunade 1409",
+    "Ellely 1794",
+  ]
+}

@@ -1,7 +1,9 @@
 import test_tabs { css, open_tab }
 import ./point { Point }
 import ./record { Sighting }
-import ./reading { drawn, guess_anything, headline, number, press_map, saved_sightings, still_tab }
+import ./reading {
+  drawn, guess_anything, headline, number, press_map, saved_book, saved_sightings, still_tab,
+}
 
 with test_tabs
 
@@ -152,4 +154,26 @@ test "a journey that's short of the best says so, and says how each guess came o
     "Picked the longer",
     "Spot on!",
   ]
+}
+
+test "a pull on Play is dropped if a namesake with another journey has replaced the player" {
+  tab = still_tab()
+  tab.store(:local, "logbook", `{"people":[{"name":"Ann","seed":25}]}`)
+  press_map(tab, Point { x: 800.0, y: 480.0 })
+  tab.store(:local, "logbook", `{"people":[{"name":"Ann","seed":26}]}`, is_heard: false)
+  expect headline(tab) == "How long is the Ellenne?"
+  tab.click("Pull it straight")
+  expect headline(tab) == "How long is the Flowedale?"
+  ann = copy saved_book(tab).player()
+  expect [25, 26].all(seed => ann.progress_on(seed).guesses.is_empty())
+  expect ann.sightings.is_empty()
+}
+
+test "Next river moves the journey that's on Play, even from a tab that missed a change of it" {
+  guessed = `"guesses":[{"kind":"flag","given":500,"actual":1000}]}]}`
+  tab = still_tab()
+  tab.store(:local, "logbook", `{"people":[{"name":"Ann","seed":25,` + guessed)
+  tab.store(:local, "logbook", `{"people":[{"name":"Ann","seed":26,` + guessed, is_heard: false)
+  tab.click("Next river")
+  expect [25, 26].map(seed => saved_book(tab).player().progress_on(seed).round) == [0, 1]
 }

@@ -2,12 +2,15 @@
 // save at the same moment.
 import json
 import random
-import test_tabs { BrowserTab, open_tab, wait }
-import ./friends { address_of, exact_guesses, exact_link }
+import test_tabs { BrowserTab, css, open_tab, wait }
+import ./friends { address_of, exact_guesses, exact_link, link_with }
 import ./journey
 import ./logbook { Logbook }
 import ./person { Name }
-import ./reading { choose_player, listed, remove_match, saved_book, standing_rows }
+import ./point { Point }
+import ./reading { choose_player, headline, listed, remove_match, saved_book, standing_rows }
+import ./score { Guess }
+import ./scribble { Scribble }
 
 with test_tabs
 
@@ -56,6 +59,27 @@ test "replies that were opened on Fay's turn are Eve's once it's hers" {
   for tab in tabs { tab.close() }
   record.reload()
   expect listed(record).sorted() == ["Ten rivers, with Bob", "Ten rivers, with Cy"]
+  choose_player(record, "Fay")
+  expect listed(record).is_empty()
+}
+
+test "so is a reply about a scribble that Eve has guessed, though it asked Fay for a guess" {
+  set_time_limit(120s)
+  scribble = Scribble.traced("Scribble", [Point {}, Point { y: 400.0 }])
+  record = record_for("Eve")
+  var book = saved_book(record)
+  book.visit("Eve", scribble.id(), Guess { kind: :flag, given: 200, actual: 400 }, 0)
+  book.choose("Fay")
+  overwrite(record, book)
+  flag = Guess { kind: :flag, given: 180, actual: 400 }
+  bobs = open_tab(address_of(link_with("Bob", :scribble(scribble), [flag])))
+  expect headline(bobs) == "Where is halfway down the Scribble?"
+  choose_player(record, "Eve")
+  wait(2s)
+  bobs.close()
+  record.reload()
+  expect listed(record) == ["The Scribble, with Bob"]
+  expect record.texts(css(".matches small")) == ["You win · You 100 · Bob 80"]
   choose_player(record, "Fay")
   expect listed(record).is_empty()
 }

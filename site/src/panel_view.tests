@@ -49,6 +49,18 @@ test "so does a scribble's link, and a round of a match" {
   play_round(phone_tab(address, 320, 568))
 }
 
+test "the map has a known height on each of these phones, before and after the pull" {
+  set_time_limit(120s)
+  (width, height, map) =
+    each((320, 568, 236.0), (360, 740, 408.0), (390, 844, 550.0), (844, 390, 238.0))
+  tab = phone_tab("/", width, height)
+  tab.store(:local, "logbook", logbook_at(25, 0))
+  expect tab.bounding_box(css(".stage")).height.is_near(map, 1.0)
+  tab.tap(css(".stage"))
+  tab.tap("Pull it straight")
+  expect tab.is_visible("Next river") and tab.bounding_box(css(".stage")).height.is_near(map, 1.0)
+}
+
 test "a touch screen has no line about the keys until one is pressed, outside a field" {
   set_time_limit(120s)
   line = "Arrow keys move 1 km; comma and period, 100 m."

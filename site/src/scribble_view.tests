@@ -3,8 +3,8 @@ import ./banks { smallest_stage }
 import ./doodles { doodle, one_spur, through_km, two_spurs, zigzag }
 import ./pad { Pad }
 import ./reading {
-  add_player, drawn, guess_anything, headline, logbook_after_visits, measured, number, play_rounds,
-  saved_sightings, still_tab,
+  add_player, drawn, guess_anything, guess_links, headline, logbook_after_visits, measured, number,
+  play_rounds, saved_sightings, still_tab,
 }
 
 with test_tabs
@@ -57,6 +57,17 @@ test "a line straight down the sheet is given its length, and no multiple of its
   tab.click("Try it yourself")
   guess_anything(tab)
   expect tab.texts(css(".caption p")) == [words]
+}
+
+test "a flag on a line straight down the sheet is judged against half of its length" {
+  tab = still_tab("/#scribble")
+  draw(tab, [(300.0, 20.0), (300.0, 421.5)])
+  tab.click("Try it yourself")
+  tab.click("Flag")
+  guess_links(tab, 180)
+  expect headline(tab) == "10% short of halfway" and tab.texts(css(".points strong")) == ["80"]
+  expect tab.texts(css(".caption p"))
+    == ["The Scribble is 40.0 km long, so halfway is 20.0 km from its source."]
 }
 
 test "each player gets one guess at a scribble, which goes in their record" {
