@@ -22,8 +22,8 @@ fn anns_logbook() -> Logbook {
   var guesses = exact_guesses(rounds)
   (guesses[3].given, guesses[7].given) = (736, 816)
   for round, guess in guesses {
-    book.answer("Ann", 25, round, guess, rounds[round].rivers()[0].turning())
-    book.go_on("Ann")
+    book.answer("Ann", :on_play, 25, round, guess, rounds[round].rivers()[0].turning())
+    book.go_on("Ann", :on_play, 25)
   }
 
   book

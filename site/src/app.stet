@@ -29,8 +29,6 @@ claim never uses Storage.set except [
   state.answer,
   state.visit,
   state.go_on,
-  state.answer_match,
-  state.go_on_in_match,
   state.hear,
   state.remove_match,
   state.set_out,

@@ -17,6 +17,9 @@ pub fn Round.rivers(self) -> List<River> {
   }
 }
 
+// This goes in the record with a ribbon, which only a single river takes.
+pub fn Round.turning(self) -> Int { @rivers()[0].turning() }
+
 pub fn Round.first_tool(self) -> Kind {
   if self is :single(_, tool) { tool } else { :pick }
 }

@@ -13,31 +13,29 @@ live rounds = journey.rounds(@seed)
 
 pub view JourneyView() {
   player = state.player
+  progress = player.on_play()
+  number = progress.round
 
-  if @rounds.get(player.round) is some(round) {
+  if @rounds.get(number) is some(round) {
     <main class="game">
       <RoundView
-        key={(player.seed, player.round)}
+        key={(player.seed, number)}
         round={round}
-        answer={player.guesses.get(player.round)}
-        on.answer={state.answer(player.seed, player.round, value, round.rivers()[0].turning())}
+        answer={progress.guesses.get(number)}
+        on.answer={state.answer(:on_play, :journey(player.seed), number, value, round.turning())}
       >
-        <button class="primary" autofocus on.click={state.go_on()}>
-          if player.round + 1 < round_count { "Next river" } else { "See how you did" }
+        <button class="primary" autofocus on.click={state.go_on(:on_play, player.seed)}>
+          if number + 1 < round_count { "Next river" } else { "See how you did" }
         </button>
       </RoundView>
-      <Progress player={player}/>
+      <p class="cartouche">
+        <Stops round={number}/>
+        "Round {number + 1} of {round_count} · {progress.total()} points"
+      </p>
     </main>
   } else {
     <Summary player={player}/>
   }
-}
-
-view Progress(player: Person) {
-  <p class="cartouche">
-    <Stops round={player.round}/>
-    "Round {player.round + 1} of {round_count} · {player.total()} points"
-  </p>
 }
 
 pub view Stops(round: Int) {
@@ -49,14 +47,14 @@ pub view Stops(round: Int) {
 }
 
 view Summary(player: Person) {
-  best = player.best else 0
+  (progress, best) = (player.on_play(), player.best else 0)
 
   <main class="sheet">
     <header>
       <hgroup>
-        <h2>"{player.total()} points out of {round_count * full_marks}"</h2>
+        <h2>"{progress.total()} points out of {round_count * full_marks}"</h2>
         <p>
-          if player.total() == best {
+          if progress.total() == best {
             "That's your best journey so far."
           } else {
             "Your best is {best}."
@@ -73,7 +71,7 @@ view Summary(player: Person) {
       <MatchLink rivers={:journey(player.seed)} rounds={@rounds}/>
     </section>
     <ol class="log">
-      for i, guess in player.guesses key i { <Entry round={@rounds[i]} guess={guess}/> }
+      for i, guess in progress.guesses key i { <Entry round={@rounds[i]} guess={guess}/> }
     </ol>
   </main>
 }

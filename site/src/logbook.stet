@@ -23,10 +23,8 @@ pub type Logbook { pub readonly people: List<Person>, current: Int = 0 }
   // A method that changes a player has to be listed here, and to claim `only_moves` itself.
   claim every pub method except [
     answer,
-    answer_match,
     visit,
     go_on,
-    go_on_in_match,
     set_out,
     hear,
     hear_reply,
@@ -37,7 +35,7 @@ pub type Logbook { pub readonly people: List<Person>, current: Int = 0 }
     @people.size >= old @people.size and every i, was in old @people { identical(@people[i], was) }
   }
   // Nothing but a guess adds to a record.
-  claim every pub method except [answer, answer_match, visit, remove] {
+  claim every pub method except [answer, visit, remove] {
     every i, person in @people {
       person.sightings.size
         == if i < old @people.size { (old @people)[i].sightings.size } else { 0 }
@@ -50,26 +48,16 @@ pub fn Logbook.new(seed: Int) -> Logbook { Logbook { people: [Person("You", seed
 
 pub fn Logbook.player(self) -> read Person { @people[@current] }
 
+// Where a move in a journey was made. A match can move any journey, even the one that's on Play.
+pub type Venue = on_play | in_match
+
 // Each move comes with the name of whoever made it. If another tab has given someone else the turn
-// since then, the move is dropped, so that it doesn't become theirs.
-pub fn Logbook.answer(edit self, name: Str, seed: Int, round: Int, guess: Guess, turning: Int) {
-  spec was = old @people[@current]
-  claim only_moves(name, old self, self)
-  claim if was.name == name
-      and was.seed == seed
-      and was.round == round == was.guesses.size
-      and not was.is_finished() {
-    @player().guesses == was.guesses + [guess] and records_once(was, @player(), guess, turning)
-  } else {
-    identical(@player(), was)
-  }
-
-  @change_player(name, person => person.answer(seed, round, guess, turning))
-}
-
-pub fn Logbook.answer_match(
+// since then, the move is dropped, so that it doesn't become theirs. A guess on Play is also
+// dropped if its journey is no longer the one that's there.
+pub fn Logbook.answer(
   edit self,
   name: Str,
+  venue: Venue,
   seed: Int,
   round: Int,
   guess: Guess,
@@ -78,14 +66,27 @@ pub fn Logbook.answer_match(
   spec was = old @people[@current]
   spec progress = was.progress_on(seed)
   claim only_moves(name, old self, self)
-  claim if was.name == name and progress.awaits(round) {
+  claim if was.name == name
+      and (venue == :in_match or was.seed == seed)
+      and progress.round == round == progress.guesses.size
+      and not progress.is_finished() {
     @player().progress_on(seed).guesses == progress.guesses + [guess]
+      and @player().seed == was.seed
       and records_once(was, @player(), guess, turning)
   } else {
     identical(@player(), was)
   }
 
-  @change_player(name, person => person.answer_match(seed, round, guess, turning))
+  if venue == :on_play and seed != @player().seed { return }
+  @change_player(name, person => person.answer(seed, round, guess, turning))
+}
+
+// Play goes on in whichever journey is there, even if its tab was showing another.
+pub fn Logbook.go_on(edit self, name: Str, venue: Venue, seed: Int) {
+  claim only_moves(name, old self, self)
+
+  moved = if venue == :on_play { copy @player().seed } else { seed }
+  @change_player(name, person => person.go_on(moved))
 }
 
 pub fn Logbook.visit(edit self, name: Str, id: Str, guess: Guess, turning: Int) {
@@ -98,18 +99,6 @@ pub fn Logbook.visit(edit self, name: Str, id: Str, guess: Guess, turning: Int) 
   }
 
   @change_player(name, person => person.visit(id, guess, turning))
-}
-
-pub fn Logbook.go_on(edit self, name: Str) {
-  claim only_moves(name, old self, self)
-
-  @change_player(name, person => person.go_on())
-}
-
-pub fn Logbook.go_on_in_match(edit self, name: Str, seed: Int) {
-  claim only_moves(name, old self, self)
-
-  @change_player(name, person => person.go_on_in_match(seed))
 }
 
 pub fn Logbook.hear(edit self, name: Str, link: Link) {

@@ -52,6 +52,16 @@ test "a match is removed only for the player who asked, and only on their turn" 
   expect book.people.map(person => person.matches.size) == [0, 1, 0]
 }
 
+test "a guess at a journey that isn't on Play counts in a match, but not on Play" {
+  var book = Logbook(5)
+  guess = Guess { kind: :ribbon, given: 900, actual: 1000 }
+  book.answer("You", :on_play, 6, 0, guess, 700)
+  expect book == Logbook(5)
+  book.answer("You", :in_match, 6, 0, guess, 700)
+  expect book.player().progress_on(6).guesses == [guess]
+  expect book.player().on_play().guesses.is_empty()
+}
+
 // Each of two tabs acts on the logbook as it last saw it, which may be long out of date.
 type Tab = left | right
 type Who = you | ann
@@ -72,29 +82,30 @@ test "with two tabs, each player's first guess at a river counts once" (moves: L
     match move {
       :answer(kind) => {
         guess = Guess { kind, given: 1 + step % 999, actual: 1000 }
-        place = "{shown.seed}/{shown.round}"
-        if not shown.is_finished() { tried = Entry { name: shown.name, place, guess } }
-        book.answer(shown.name, shown.seed, shown.round, guess, 700)
+        place = "{shown.seed}/{shown.on_play().round}"
+        if not shown.on_play().is_finished() { tried = Entry { name: shown.name, place, guess } }
+        book.answer(shown.name, :on_play, shown.seed, shown.on_play().round, guess, 700)
       }
       :visit(scrawl, kind) => {
         guess = Guess { kind, given: 1 + step % 999, actual: 1000 }
         tried = Entry { name: shown.name, place: scrawl.name, guess }
         book.visit(shown.name, scrawl.name, guess, 700)
       }
-      :go_on => book.go_on(shown.name)
+      :go_on => book.go_on(shown.name, :on_play, shown.seed)
       :set_out => book.set_out(shown.name, step + 1)
       :join(who) => book.join(if who == :you { "you" } else { "Ann" }, step + 1)
       :refresh => {}
       // Single moves would seldom get to the end of a journey.
       :hurry => for _ in 0..6 {
         now = copy book.player()
-        guess = Guess { kind: :ribbon, given: 900 + now.round, actual: 1000 }
-        if now.guesses.size == now.round < 10 {
-          entries.push(Entry { name: now.name, place: "{now.seed}/{now.round}", guess })
+        round = now.on_play().round
+        guess = Guess { kind: :ribbon, given: 900 + round, actual: 1000 }
+        if now.on_play().guesses.size == round < 10 {
+          entries.push(Entry { name: now.name, place: "{now.seed}/{round}", guess })
         }
 
-        book.answer(now.name, now.seed, now.round, guess, 700)
-        book.go_on(now.name)
+        book.answer(now.name, :on_play, now.seed, round, guess, 700)
+        book.go_on(now.name, :on_play, now.seed)
       }
     }
 
@@ -112,7 +123,7 @@ fn expect_entries(person: Person, entries: [Entry]) {
   ribbons = own.filter(entry => entry.guess.kind == :ribbon)
   journey = own.filter(entry => entry.place.starts_with("{person.seed}/"))
   expect person.sightings.map(seen => seen.given) == ribbons.map(entry => entry.guess.given)
-  expect person.guesses == journey.map(entry => entry.guess)
+  expect person.on_play().guesses == journey.map(entry => entry.guess)
   for scrawl in Scrawl.all {
     expect person.visits.get(scrawl.name)
       == own.first_where(entry => entry.place == scrawl.name).map(entry => entry.guess)

@@ -74,7 +74,7 @@ fn shared_logbook(friends: [Name]) -> Text {
     book.choose(name)
     for seed, friend in friends {
       link = exact_link(friend, seed)
-      book.answer_match(name, seed, 0, link.card.guesses[0], 700)
+      book.answer(name, :in_match, seed, 0, link.card.guesses[0], 700)
       book.hear(name, link)
     }
   }

@@ -97,7 +97,7 @@ view MatchView(rivers: Rivers, rounds: List<Round>, link: Link?) {
   task start_at_top { Window.scroll("html", 0, 0) }
 
   fn go_on() {
-    if rivers is :journey(seed) { state.go_on_in_match(seed) } else { @holds_verdict = false }
+    if rivers is :journey(seed) { state.go_on(:in_match, seed) } else { @holds_verdict = false }
   }
 
   number = if @holds_verdict { 0 } else { @progress.round }
@@ -111,7 +111,7 @@ view MatchView(rivers: Rivers, rounds: List<Round>, link: Link?) {
         only_tool={tool}
         rival={rival_in(number, first, @progress)}
         answer={@progress.guesses.get(number)}
-        on.answer={state.answer_match(rivers, link, number, value, round.rivers()[0].turning())}
+        on.answer={state.answer(:in_match, rivers, number, value, round.turning(), link: link)}
       >
         if rivers is :scribble(_) { <SendButton rivers={rivers} rounds={rounds}/> }
         <button class="primary" autofocus on.click={go_on()}>

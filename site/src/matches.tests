@@ -6,8 +6,8 @@ fn ribbon(given: line.Length) -> Guess { Guess { kind: :ribbon, given, actual: 1
 
 fn play(edit person: Person, seed: Int, given: line.Length, rounds: Int = 10) {
   for round in 0..rounds {
-    person.answer_match(seed, round, ribbon(given), 700)
-    person.go_on_in_match(seed)
+    person.answer(seed, round, ribbon(given), 700)
+    person.go_on(seed)
   }
 }
 
@@ -116,10 +116,10 @@ test "in any order of links and moves, first guesses and first results stand" (s
         if is_new and guessed.any(one => one.0 == seed) { heard.push((seed, name, given)) }
       }
       :guess(journey) => try_guess(edit ann, edit guessed, Int(journey), mine)
-      :go_on(journey) => ann.go_on_in_match(Int(journey))
+      :go_on(journey) => ann.go_on(Int(journey))
       :finish => for _ in 0..10 {
         try_guess(edit ann, edit guessed, copy ann.seed, mine)
-        ann.go_on()
+        ann.go_on(ann.seed)
       }
       :set_out => ann.set_out(at % 3)
       :remove(journey) => {
@@ -142,5 +142,5 @@ test "in any order of links and moves, first guesses and first results stand" (s
 fn try_guess(edit person: Person, edit guessed: List<(Int, Guess)>, seed: Int, guess: Guess) {
   round = person.progress_on(seed).round
   if round < 10 and guessed.count(one => one.0 == seed) == round { guessed.push((seed, guess)) }
-  person.answer_match(seed, round, guess, 700)
+  person.answer(seed, round, guess, 700)
 }

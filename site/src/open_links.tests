@@ -20,8 +20,8 @@ fn record_for(player: Str) -> BrowserTab {
   book.rename("You", "Eve")
   for seed in 1..=2 {
     for round, guess in exact_guesses(journey.rounds(seed)) {
-      book.answer("Eve", seed, round, guess, 700)
-      book.go_on("Eve")
+      book.answer("Eve", :on_play, seed, round, guess, 700)
+      book.go_on("Eve", :on_play, seed)
     }
 
     book.set_out("Eve", seed + 1)

@@ -1,4 +1,5 @@
 // All that's kept about one player: the journey that they're on, their matches and their record.
+import format { Flat }
 import json { Json }
 import ./journey { round_count }
 import ./matches { Link, Match, Reply, Rivers, Scorecard, is_same_name }
@@ -10,7 +11,8 @@ pub type Name = Text where 1 <= it.char_count() <= 24, "A name has 1 to 24 chara
 // The first player in a browser is called this until they give a name.
 pub fn is_unnamed(name: Str) -> Bool { is_same_name(name, "You") }
 
-// How far a player has got with some rivers. `round` is how many rounds they've gone on from.
+// How far a player has got with some rivers. `round` is how many rounds they've gone on from, and
+// the next one has a guess while its verdict is showing.
 pub type Progress { pub readonly round: Int = 0, pub readonly guesses: List<Guess> = [] }
   claim 0 <= @round <= @guesses.size <= min(@round + 1, round_count)
 
@@ -21,13 +23,21 @@ pub fn Progress.awaits(self, round: Int) -> Bool {
   round == @round == @guesses.size and round < round_count
 }
 
-// `round` counts from 0, and is `round_count` once the journey is over. The round has a guess while
-// its verdict is showing.
+pub fn Progress.is_finished(self) -> Bool { @round == round_count }
+
+// The present round is left out, so that the total doesn't give away its verdict.
+pub fn Progress.total(self) -> Int {
+  claim 0 <= result <= 100 * @round
+
+  @guesses[..@round].sum(guess => guess.points())
+}
+
 pub type Person {
   pub readonly name: Name,
+  // The journey that's on Play. `Flat` saves its progress as members of the player's own, which is
+  // where every version of the page looks for it.
   pub readonly seed: Int,
-  pub readonly round: Int = 0,
-  pub readonly guesses: List<Guess> = [],
+  progress: Flat<Progress> = Flat(Progress {}),
   pub readonly best: Int? = none,
   pub readonly sightings: List<Sighting> = [],
   // Their guesses at scribbled rivers, by each scribble's id.
@@ -41,7 +51,6 @@ pub type Person {
   // This is none while they're on their first journey.
   first_seed: Int? = none,
 }
-  claim 0 <= @round <= @guesses.size <= min(@round + 1, round_count)
   claim not @other_journeys.has(@seed)
   claim every method {
     keeps_guesses(old self, self) and @number() == (old self).number()
@@ -50,10 +59,8 @@ pub type Person {
   claim every method except [remove_match] { keeps_friends(old self, self) }
   claim every method except [remove_match] { identical(@removals, old @removals) }
   // Only a guess adds to the record, and only finishing a round can change the best journey.
-  claim every pub method except [answer, answer_match, visit] {
-    identical(@sightings, old @sightings)
-  }
-  claim every method except [go_on, go_on_in_match] { @best == old @best }
+  claim every pub method except [answer, visit] { identical(@sightings, old @sightings) }
+  claim every method except [go_on] { @best == old @best }
 
 pub Person is Json
 
@@ -61,8 +68,7 @@ pub Person is Json
 pub spec fn keeps_guesses(was: Person, now: Person) -> Bool {
   (every id, guess in was.visits { now.visits.get(id) == guess })
     and (every seed: Int { carries_on(was.progress_on(seed), now.progress_on(seed)) })
-    and (was.round == round_count
-      or now.seed == was.seed and now.round >= was.round and begins_with(now.guesses, was.guesses))
+    and (was.on_play().is_finished() or now.seed == was.seed)
 }
 
 // A friend's result stays as it came, and in its turn.
@@ -89,7 +95,7 @@ pub spec fn records_once(was: Person, now: Person, guess: Guess, turning: Int) -
 }
 
 pub fn Person.new(name: Name, seed: Int) -> Person {
-  claim result.total() == 0 and result.best is none and result.sightings.is_empty()
+  claim result.on_play().total() == 0 and result.best is none and result.sightings.is_empty()
 
   Person { name, seed }
 }
@@ -99,11 +105,11 @@ pub fn Person.rename(edit self, name: Name) { @name = name }
 // It marks their links. Seeds are random, so even a player from before there were matches has one.
 pub fn Person.number(self) -> Int { @first_seed else @seed }
 
-pub fn Person.is_finished(self) -> Bool { @round == round_count }
+pub fn Person.on_play(self) -> read Progress { @progress.value }
 
 // A seed has one set of guesses, whether its rivers are met on Play or in a match.
 pub fn Person.progress_on(self, seed: Int) -> Progress {
-  if seed == @seed { return Progress { round: @round, guesses: @guesses } }
+  if seed == @seed { return @on_play() }
   @other_journeys.get(seed) else Progress {}
 }
 
@@ -118,44 +124,55 @@ pub fn Person.progress_in(self, rivers: Rivers) -> Progress {
   }
 }
 
-// The present round is left out, so that the total doesn't give away its verdict.
-pub fn Person.total(self) -> Int {
-  claim 0 <= result <= 100 * @round
-
-  @guesses[..@round].sum(guess => guess.points())
-}
-
 // The caller says which round it was showing, since another tab may have moved on.
 pub fn Person.answer(edit self, seed: Int, round: Int, guess: Guess, turning: Int) {
-  spec is_open =
-    seed == old @seed and round == old @round == old @guesses.size and round < round_count
-  claim if is_open { @guesses == old @guesses + [guess] } else { identical(self, old self) }
-  claim if is_open { records_once(old self, self, guess, turning) }
-  claim @round == old @round and @total() == (old self).total()
-  claim identical(@visits, old @visits)
-
-  if seed != @seed or round != @round or round != @guesses.size or @is_finished() { return }
-  @guesses.push(guess)
-  @note(guess, turning)
-}
-
-pub fn Person.answer_match(edit self, seed: Int, round: Int, guess: Guess, turning: Int) {
   spec was = (old self).progress_on(seed)
   claim if was.round == round == was.guesses.size and round < round_count {
     @progress_on(seed).guesses == was.guesses + [guess]
-      and @progress_on(seed).round == round
       and records_once(old self, self, guess, turning)
   } else {
     identical(self, old self)
   }
 
-  claim leaves_other_journeys(old self, self, seed)
+  claim @progress_on(seed).round == was.round and @progress_on(seed).total() == was.total()
+  claim leaves_other_journeys(old self, self, seed) and identical(@visits, old @visits)
 
-  if seed == @seed { return @answer(seed, round, guess, turning) }
   progress = @progress_on(seed)
   if not progress.awaits(round) { return }
-  @other_journeys[seed] = Progress { round, guesses: progress.guesses + [guess] }
+  @advance(seed, Progress { round, guesses: progress.guesses + [guess] })
   @note(guess, turning)
+}
+
+// Leaves a verdict for the next round.
+pub fn Person.go_on(edit self, seed: Int) {
+  spec was = (old self).progress_on(seed)
+  spec has_verdict = was.round < was.guesses.size
+  claim identical(@progress_on(seed).guesses, was.guesses)
+  claim if has_verdict {
+    @progress_on(seed).round == was.round + 1
+      and @progress_on(seed).total() == was.total() + was.guesses[was.round].points()
+  } else {
+    identical(self, old self)
+  }
+
+  claim leaves_other_journeys(old self, self, seed)
+  claim if has_verdict and was.round + 1 == round_count {
+    @best == max(old @best else 0, was.guesses.sum(guess => guess.points()))
+  } else {
+    @best == old @best
+  }
+
+  progress = @progress_on(seed)
+  if progress.round == progress.guesses.size { return }
+  next = Progress { ..progress, round: progress.round + 1 }
+  if next.is_finished() { @best = max(@best else 0, next.total()) }
+  @advance(seed, next)
+}
+
+fn Person.advance(edit self, seed: Int, take progress: Progress) {
+  proved require carries_on(@progress_on(seed), progress)
+
+  if seed == @seed { @progress = Flat(progress) } else { @other_journeys[seed] = progress }
 }
 
 // The same journey is on Play, and only the one with this seed has moved on.
@@ -170,7 +187,7 @@ pub fn Person.visit(edit self, id: Str, guess: Guess, turning: Int) {
   claim if old @visits.has(id) { identical(self, old self) } else { @visits.get(id) == guess }
   claim every other, _ in @visits { other == id or (old @visits).has(other) }
   claim if not old @visits.has(id) { records_once(old self, self, guess, turning) }
-  claim @seed == old @seed and @round == old @round and identical(@guesses, old @guesses)
+  claim @seed == old @seed and identical(@progress, old @progress)
 
   if @visits.has(id) { return }
   @visits[id] = guess
@@ -184,61 +201,16 @@ fn Person.note(edit self, guess: Guess, turning: Int) {
   }
 }
 
-pub fn Person.go_on(edit self) {
-  spec has_verdict = old @round < old @guesses.size
-  claim identical(@guesses, old @guesses)
-  claim if has_verdict {
-    @round == old @round + 1 and @total() == (old self).total() + @guesses[old @round].points()
-  } else {
-    identical(self, old self)
-  }
-
-  claim if has_verdict and @round == round_count {
-    @best == max(old @best else 0, @guesses.sum(guess => guess.points()))
-  } else {
-    @best == old @best
-  }
-
-  if @round == @guesses.size { return }
-  @round += 1
-  if @is_finished() { @best = max(@best else 0, @total()) }
-}
-
-pub fn Person.go_on_in_match(edit self, seed: Int) {
-  spec was = (old self).progress_on(seed)
-  spec has_verdict = was.round < was.guesses.size
-  claim @progress_on(seed).guesses == was.guesses
-  claim if has_verdict {
-    @progress_on(seed).round == was.round + 1
-  } else {
-    identical(self, old self)
-  }
-
-  claim leaves_other_journeys(old self, self, seed)
-  claim if has_verdict and was.round + 1 == round_count {
-    @best == max(old @best else 0, was.guesses.sum(guess => guess.points()))
-  } else {
-    @best == old @best
-  }
-
-  if seed == @seed { return @go_on() }
-  progress = @progress_on(seed)
-  if progress.round == progress.guesses.size { return }
-  @other_journeys[seed] = Progress { ..progress, round: progress.round + 1 }
-  if progress.round + 1 == round_count {
-    @best = max(@best else 0, progress.guesses.sum(guess => guess.points()))
-  }
-}
-
 // The finished journey is kept, since a friend may answer it at any time. A seed that has been
 // played is never played again.
 pub fn Person.set_out(edit self, seed: Int) {
-  claim if old @round == round_count and seed != old @seed and not old @other_journeys.has(seed) {
+  claim if (old self).on_play().round == round_count
+      and seed != old @seed
+      and not old @other_journeys.has(seed) {
     identical(self, Person {
       ..old self,
       seed,
-      round: 0,
-      guesses: [],
+      progress: Flat(Progress {}),
       other_journeys: @other_journeys,
       first_seed: @first_seed,
     })
@@ -248,12 +220,11 @@ pub fn Person.set_out(edit self, seed: Int) {
 
   claim every any_seed: Int { @progress_on(any_seed) == (old self).progress_on(any_seed) }
 
-  if not @is_finished() or seed == @seed or @other_journeys.has(seed) { return }
+  if not @on_play().is_finished() or seed == @seed or @other_journeys.has(seed) { return }
   @first_seed = @number()
-  @other_journeys[@seed] = Progress { round: @round, guesses: @guesses }
+  @other_journeys[@seed] = @on_play()
   @seed = seed
-  @round = 0
-  @guesses = []
+  @progress = Flat(Progress {})
 }
 
 pub fn Person.card(self, rivers: Rivers) -> Scorecard {

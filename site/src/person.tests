@@ -3,23 +3,22 @@ const tenth_short = Guess { kind: :ribbon, given: 900, actual: 1000 }
 fn travel(edit person: Person, guess: Guess) {
   for round in 0..round_count {
     person.answer(person.seed, round, guess, 700)
-    person.go_on()
+    person.go_on(person.seed)
   }
 }
 
 test "a round takes one guess, and only from a tab that's showing it" {
   var person = Person("Ada", 5)
-  person.go_on()
-  person.answer(6, 0, tenth_short, 700)
+  person.go_on(person.seed)
   person.answer(5, 1, tenth_short, 700)
-  expect person.round == 0 and person.guesses.is_empty()
+  expect person.on_play().round == 0 and person.on_play().guesses.is_empty()
   person.answer(5, 0, tenth_short, 700)
   person.answer(5, 0, Guess { ..tenth_short, given: 1000 }, 700)
-  expect person.guesses == [tenth_short] and person.total() == 0
+  expect person.on_play().guesses == [tenth_short] and person.on_play().total() == 0
   expect person.sightings == [Sighting { turning: 700, given: 900, actual: 1000 }]
-  person.go_on()
-  person.go_on()
-  expect person.round == 1 and person.total() == 80
+  person.go_on(person.seed)
+  person.go_on(person.seed)
+  expect person.on_play().round == 1 and person.on_play().total() == 80
 }
 
 test "a worse journey leaves the best alone, and flags stay out of the record" {
@@ -28,7 +27,7 @@ test "a worse journey leaves the best alone, and flags stay out of the record" {
   person.set_out(6)
   person.set_out(7)
   travel(edit person, Guess { kind: :flag, given: 400, actual: 1000 })
-  expect person.seed == 6 and person.total() == 600 and person.best == 800
+  expect person.seed == 6 and person.on_play().total() == 600 and person.best == 800
   expect person.sightings.size == 10
 }
 
@@ -52,16 +51,16 @@ test "a better journey becomes the best only once its last verdict has been seen
   for round in 0..round_count {
     person.answer(6, round, Guess { ..tenth_short, given: 1000 - 10 * round }, 700)
     expect person.best == 800
-    person.go_on()
+    person.go_on(person.seed)
   }
 
-  expect person.total() == 910 and person.best == 910
+  expect person.on_play().total() == 910 and person.best == 910
 }
 
 fn play_match(edit person: Person, seed: Int, guess: Guess, rounds: Int) {
   for round in 0..rounds {
-    person.answer_match(seed, round, guess, 700)
-    person.go_on_in_match(seed)
+    person.answer(seed, round, guess, 700)
+    person.go_on(seed)
   }
 }
 
@@ -73,7 +72,7 @@ test "a finished journey is kept through later ones, and can't be played again" 
   travel(edit person, tenth_short)
   person.set_out(each(5, 6))
   play_match(edit person, 5, exact, 10)
-  expect person.seed == 6 and person.is_finished() and person.sightings.size == 20
+  expect person.seed == 6 and person.on_play().is_finished() and person.sightings.size == 20
   expect person.progress_on(5) == Progress { round: 10, guesses: List.filled(10, tenth_short) }
 }
 
@@ -82,16 +81,29 @@ test "matches are played beside the player's own journey, and a finished one can
   person.answer(5, 0, tenth_short, 700)
   play_match(edit person, 8, tenth_short, 3)
   play_match(edit person, 9, tenth_short, 9)
-  person.answer_match(9, 9, tenth_short, 700)
+  person.answer(9, 9, tenth_short, 700)
   expect person.best is none
-  person.go_on_in_match(9)
+  person.go_on(9)
   expect person.best == 800 and person.sightings.size == 14 and person.progress_on(8).round == 3
-  expect person.seed == 5 and person.round == 0 and person.guesses == [tenth_short]
+  expect person.seed == 5
+    and person.on_play().round == 0
+    and person.on_play().guesses == [tenth_short]
 }
 
 test "a match on the rivers of the player's own journey shares its guesses" {
   var person = Person("Ada", 5)
   person.answer(5, 0, tenth_short, 700)
   play_match(edit person, 5, Guess { ..tenth_short, given: 1000 }, 2)
-  expect person.round == 2 and person.total() == 180 and person.sightings.size == 2
+  expect person.on_play().round == 2
+    and person.on_play().total() == 180
+    and person.sightings.size == 2
+}
+
+// A tab that's still running an older page reads the same logbook.
+test "the journey on Play is saved as it always was, and can't be ahead of its guesses" {
+  saved = `{"name":"Ada","seed":5,"round":1,"guesses":[{"kind":"flag","given":9,"actual":20}],`
+    + `"sightings":[],"visits":{},"other_journeys":[],"matches":{},"removals":{}}`
+  person = json.try_decode<Person>(saved) else panic("it should read")
+  expect person.on_play().total() == 80 and json.encode(person) == saved
+  expect json.try_decode<Person>(saved.replace(`"round":1`, `"round":2`)) is none
 }

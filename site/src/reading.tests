@@ -99,8 +99,8 @@ pub fn logbook_after_visits(id: Str, others: Int) -> Text {
 pub fn logbook_at(seed: Int, round: Int) -> Text {
   var book = Logbook(seed)
   for played in 0..round {
-    book.answer("You", seed, played, Guess { kind: :flag, given: 500, actual: 1000 }, 0)
-    book.go_on("You")
+    book.answer("You", :on_play, seed, played, Guess { kind: :flag, given: 500, actual: 1000 }, 0)
+    book.go_on("You", :on_play, seed)
   }
 
   json.encode(book)

@@ -24,8 +24,8 @@ fn guesses_at(seed: Int, percents: [Int]) -> List<Guess> {
 fn play(edit book: Logbook, seed: Int, guesses: [Guess]) {
   (name, rounds) = (copy book.player().name, journey.rounds(seed))
   for round, guess in guesses {
-    book.answer_match(name, seed, round, guess, rounds[round].rivers()[0].turning())
-    book.go_on_in_match(name, seed)
+    book.answer(name, :in_match, seed, round, guess, rounds[round].rivers()[0].turning())
+    book.go_on(name, :in_match, seed)
   }
 }
 

@@ -39,10 +39,10 @@ test "a round counts once the player has gone on, and a friend's guess shows onc
   (friend, rivers) = (card("Bob", [1000, 950]), matches.Rivers.journey(5))
   var ann = Person("Ann", 1)
   expect rival_in(0, friend, ann.progress_on(5)) is none
-  ann.answer_match(5, 0, Guess { kind: :ribbon, given: 900, actual: 1000 }, 0)
+  ann.answer(5, 0, Guess { kind: :ribbon, given: 900, actual: 1000 }, 0)
   expect rival_in(0, friend, ann.progress_on(5)) == Rival { name: "Bob", guess: friend.guesses[0] }
   expect running_totals(ann.card(rivers), [friend], ann.progress_on(5)) == "You 0 · Bob 0"
-  ann.go_on_in_match(5)
+  ann.go_on(5)
   expect rival_in(1, friend, ann.progress_on(5)) is none
   expect running_totals(ann.card(rivers), [friend], ann.progress_on(5)) == "You 80 · Bob 100"
 }

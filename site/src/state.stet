@@ -2,7 +2,7 @@
 import json { Json }
 import storage
 import ./inbox
-import ./logbook { Logbook }
+import ./logbook { Logbook, Venue }
 import ./matches { Link, Rivers }
 import ./person { Name }
 import ./score { Guess }
@@ -42,27 +42,19 @@ pub fn dismiss_notice() {
   @notice.set(if @saved.is_unreadable { :dismissed } else { :absent })
 }
 
-pub fn answer(seed: Int, round: Int, guess: Guess, turning: Int) {
-  name = copy @player.name
-  @saved.change(it => it.answer(name, seed, round, guess, turning))
-}
-
-pub fn visit(id: Text, guess: Guess, turning: Int) {
-  name = copy @player.name
-  @saved.change(it => it.visit(name, id, guess, turning))
-}
-
-pub fn go_on() {
-  name = copy @player.name
-  @saved.change(it => it.go_on(name))
-}
-
-// The first guess saves the link that it was made from, in the same change.
-pub fn answer_match(rivers: Rivers, link: Link?, round: Int, guess: Guess, turning: Int) {
+// Every guess that's made from a link adds the link's friend, in the same change.
+pub fn answer(
+  venue: Venue,
+  rivers: Rivers,
+  round: Int,
+  guess: Guess,
+  turning: Int,
+  link: Link? = none,
+) {
   name = copy @player.name
   @saved.change(it => {
     match rivers {
-      :journey(seed) => it.answer_match(name, seed, round, guess, turning)
+      :journey(seed) => it.answer(name, venue, seed, round, guess, turning)
       :scribble(scribble) => it.visit(name, scribble.id(), guess, turning)
     }
 
@@ -70,9 +62,14 @@ pub fn answer_match(rivers: Rivers, link: Link?, round: Int, guess: Guess, turni
   })
 }
 
-pub fn go_on_in_match(seed: Int) {
+pub fn go_on(venue: Venue, seed: Int) {
   name = copy @player.name
-  @saved.change(it => it.go_on_in_match(name, seed))
+  @saved.change(it => it.go_on(name, venue, seed))
+}
+
+pub fn visit(id: Text, guess: Guess, turning: Int) {
+  name = copy @player.name
+  @saved.change(it => it.visit(name, id, guess, turning))
 }
 
 // A tab that was asleep may not have heard of the latest saves.
