@@ -29,7 +29,7 @@ claim never uses Storage.set except [
   state.answer,
   state.visit,
   state.go_on,
-  state.hear,
+  state.deliver,
   state.remove_match,
   state.set_out,
   state.choose,

@@ -1,7 +1,7 @@
 // The people who play in this browser, and whose turn it is.
 import json { Json }
 import unicode
-import ./matches { Link, Reply, is_same_name }
+import ./matches { Link }
 import ./person {
   Name, Person, begins_with, keeps_friends, keeps_guesses, loses_only_match, records_once,
 }
@@ -26,8 +26,7 @@ pub type Logbook { pub readonly people: List<Person>, current: Int = 0 }
     visit,
     go_on,
     set_out,
-    hear,
-    hear_reply,
+    add_friend,
     remove_match,
     rename,
     remove,
@@ -101,66 +100,10 @@ pub fn Logbook.visit(edit self, name: Str, id: Str, guess: Guess, turning: Int) 
   @change_player(name, person => person.visit(id, guess, turning))
 }
 
-pub fn Logbook.hear(edit self, name: Str, link: Link) {
+pub fn Logbook.add_friend(edit self, name: Str, link: Link) {
   claim only_moves(name, old self, self)
 
-  @change_player(name, person => person.hear(link))
-}
-
-// What a link that's opened now is to the player with this number, who may only join later.
-pub fn Logbook.reply_to(self, player: Int, link: Link) -> Reply {
-  person: read Person? = @people.first_where(one => one.number() == player)
-  Reply { link, player, removals: person?.times_removed(link.rivers.id()) else 0 }
-}
-
-pub fn Logbook.hear_reply(edit self, name: Str, reply: Reply) {
-  spec was = old @people[@current]
-  spec id = reply.link.rivers.id()
-  claim only_moves(name, old self, self)
-  claim if reply.player != was.number() { identical(self, old self) }
-  claim if was.name == name and was.lacks(reply) {
-    @player().friends_in(id) == was.friends_in(id) + [reply.link.card]
-  } else {
-    identical(self, old self)
-  }
-
-  if @player().lacks(reply) { @hear(name, reply.link) }
-}
-
-// The rules below are about a link that was opened when the logbook was `opened`, and is still
-// showing `now`. The player who has the turn was then at `index`, and nobody else had their number.
-spec fn was_at(index: Int, opened: Logbook, now: Logbook) -> Bool {
-  0 <= index < opened.people.size and every i, person in opened.people {
-    (person.number() == now.player().number()) == (i == index)
-  }
-}
-
-// An open link never undoes a removal, whatever else has happened since.
-pub proof fn removed_friend_stays_away(opened: Logbook, now: Logbook, index: Int, link: Link) {
-  require was_at(index, opened, now)
-  require now.player().times_removed(link.rivers.id())
-    > opened.people[index].times_removed(link.rivers.id())
-  claim identical(with_open_link(opened, now, link), now)
-}
-
-// Without such a removal, a friend who answers rivers that the player has guessed at is kept.
-pub proof fn shown_reply_is_kept(opened: Logbook, now: Logbook, index: Int, link: Link) {
-  require was_at(index, opened, now)
-  require now.player().times_removed(link.rivers.id())
-    == opened.people[index].times_removed(link.rivers.id())
-  require link.sender != now.player().number()
-  require not now.player().progress_in(link.rivers).guesses.is_empty()
-  claim if with_open_link(opened, now, link) returns after {
-    any friend in after.player().friends_in(link.rivers.id()) {
-      is_same_name(friend.name, link.card.name)
-    }
-  }
-}
-
-fn with_open_link(opened: Logbook, now: Logbook, link: Link) -> Logbook {
-  var after = copy now
-  after.hear_reply(now.player().name, opened.reply_to(now.player().number(), link))
-  after
+  @change_player(name, person => person.add_friend(link))
 }
 
 pub fn Logbook.remove_match(edit self, name: Str, id: Str) {
@@ -178,7 +121,7 @@ pub fn Logbook.set_out(edit self, name: Str, seed: Int) {
 }
 
 // Nobody changes unless they have this name and it's their turn, and the turn stays where it was.
-spec fn only_moves(name: Str, was: Logbook, now: Logbook) -> Bool {
+pub spec fn only_moves(name: Str, was: Logbook, now: Logbook) -> Bool {
   now.current == was.current
     and now.people.size == was.people.size
     and every i, person in was.people {

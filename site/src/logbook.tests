@@ -43,7 +43,7 @@ test "a match is removed only for the player who asked, and only on their turn" 
   for name in ["Éva", "Bo"] {
     book.choose(name)
     book.visit(name, friends.hook().id(), link.card.guesses[0], 0)
-    book.hear(name, link)
+    book.add_friend(name, link)
   }
 
   book.remove_match("Éva", link.rivers.id())

@@ -75,7 +75,7 @@ fn shared_logbook(friends: [Name]) -> Text {
     for seed, friend in friends {
       link = exact_link(friend, seed)
       book.answer(name, :in_match, seed, 0, link.card.guesses[0], 700)
-      book.hear(name, link)
+      book.add_friend(name, link)
     }
   }
 

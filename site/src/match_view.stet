@@ -1,9 +1,8 @@
 // Plays a match, whether it came in a link or was kept, and then shows its standings.
-import ./inbox
+import ./inbox { OpenLink }
 import ./journey { Round, round_count }
 import ./journey_view { Stops }
 import ./links { Refusal }
-import ./logbook { Logbook }
 import ./match_wording
 import ./matches { Link, Rivers, is_same_name }
 import ./person { News }
@@ -21,24 +20,9 @@ fn open(code: Str) -> Opened {
 }
 
 pub view LinkedMatch(code: Text) {
-  var book_at_opening: Logbook? = none
-
   live opened = open(code)
-  live reply = if @opened is :accepted(link, _) and @book_at_opening is some(book) {
-    some(book.reply_to(state.player.number(), link))
-  } else {
-    none
-  }
 
-  task note_opening { @book_at_opening = state.newest_book() }
-
-  task post_reply {
-    run while @reply is some(reply) and state.player.lacks(reply)
-    restart on @reply
-
-    inbox.post(@reply else return)
-  }
-
+  <OpenLink link={if @opened is :accepted(link, _) { some(link) } else { none }}/>
   match @opened {
     :accepted(link, rounds) => <MatchView
       key={state.player.number()}

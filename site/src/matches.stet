@@ -43,11 +43,6 @@ pub Scorecard is Json
 pub data Link { rivers: Rivers, sender: Int, card: Scorecard }
   where card.guesses.size == rivers.round_count()
 
-// A link that was shown to the player with this number. They had removed its match `removals` times
-// when it was opened, and it lapses when they next do.
-pub data Reply { link: Link, player: Int, removals: Int }
-pub Reply is Json { is_saved = true }
-
 // The friends are in the order that their links came.
 pub type Match { pub readonly rivers: Rivers, pub readonly friends: List<Scorecard> }
   claim @friends.size >= 1

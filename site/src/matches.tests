@@ -34,11 +34,11 @@ test "there's no link without a name and a guess at every river" {
 
 test "a link is kept only from the first guess, and the first under a name stands" {
   var ann = Person("Ann", each(1, 5))
-  ann.hear(link_from("Dee", 2, 700))
+  ann.add_friend(link_from("Dee", 2, 700))
   expect ann.matches.is_empty()
   play(edit ann, 5, 1000, rounds: 1)
   for link in [link_from("Éva", 3, 900), link_from("Cy", 4, 800), link_from("ÉVA", 6, 950)] {
-    ann.hear(link)
+    ann.add_friend(link)
   }
 
   expect friends(ann) == [("Éva", 900), ("Cy", 800)]
@@ -52,9 +52,9 @@ test "a player's own link adds nobody, but a namesake's does, even with the same
   own = ann.link(:journey(5)) else panic("she has finished")
   ann.set_out(6)
   ann.rename("Anna")
-  ann.hear(own)
+  ann.add_friend(own)
   expect ann.matches.is_empty()
-  ann.hear(link_from("Anna", 7, 1000))
+  ann.add_friend(link_from("Anna", 7, 1000))
   expect friends(ann) == [("Anna", 1000)]
 }
 
@@ -65,7 +65,7 @@ test "a scribble under another name is the same match, which is saved and read b
     var friend = Person(Name(name), 6)
     friend.visit(scribble.id(), ribbon(900), 0)
     ann.visit(scribble.id(), ribbon(1000), 0)
-    ann.hear(friend.link(:scribble(scribble)) else panic("they have guessed"))
+    ann.add_friend(friend.link(:scribble(scribble)) else panic("they have guessed"))
   }
 
   expect ann.matches.size == 1 and friends(ann) == [("Bob", 900), ("Cy", 900)]
@@ -77,12 +77,12 @@ test "a link brings a removed match back with only its own friend, and with no s
   var ann = Person("Ann", each(1, 5))
   play(edit ann, 5, 1000, rounds: 3)
   unmatched = copy ann
-  ann.hear(link_from("Bob", 3, 900))
-  ann.hear(link_from("Cy", 4, 800))
+  ann.add_friend(link_from("Bob", 3, 900))
+  ann.add_friend(link_from("Cy", 4, 800))
   ann.remove_match("journey-5")
   expect json.encode(ann)
     == json.encode(unmatched).replace(`"removals":{}`, `"removals":{"journey-5":1}`)
-  ann.hear(link_from("Cy", 4, 800))
+  ann.add_friend(link_from("Cy", 4, 800))
   play(edit ann, 5, 700, rounds: 1)
   expect friends(ann) == [("Cy", 800)] and ann.progress_on(5) == unmatched.progress_on(5)
 }
@@ -105,13 +105,13 @@ test "in any order of links and moves, first guesses and first results stand" (s
   for at, step in steps {
     mine = ribbon(1 + at % 800)
     match step {
-      :open(:own, journey, _) => ann.hear(ann.link(:journey(Int(journey))) else continue)
+      :open(:own, journey, _) => ann.add_friend(ann.link(:journey(Int(journey))) else continue)
       :open(who, journey, is_exact) => {
         seed = Int(journey)
         given: line.Length = if is_exact { 1000 } else { 900 }
         name: Name = if who == :cy { "Cy" } else if who == :bob { "Bob" } else { "BOB" }
         card = Scorecard { name, shortening: none, guesses: List.filled(10, ribbon(given)) }
-        ann.hear(Link { rivers: :journey(seed), sender: 99, card })
+        ann.add_friend(Link { rivers: :journey(seed), sender: 99, card })
         is_new = not heard.any(one => one.0 == seed and one.1.lower_ascii() == name.lower_ascii())
         if is_new and guessed.any(one => one.0 == seed) { heard.push((seed, name, given)) }
       }

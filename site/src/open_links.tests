@@ -41,7 +41,7 @@ test "a reply is saved again if another tab's save has gone over it" {
   set_time_limit(120s)
   record = record_for("Eve")
   var unaware = saved_book(record)
-  unaware.hear("Eve", exact_link("Cy", 2))
+  unaware.add_friend("Eve", exact_link("Cy", 2))
   bobs = open_tab(address_of(exact_link("Bob", 1)))
   overwrite(record, unaware)
   wait(2s)

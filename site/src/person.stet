@@ -2,7 +2,7 @@
 import format { Flat }
 import json { Json }
 import ./journey { round_count }
-import ./matches { Link, Match, Reply, Rivers, Scorecard, is_same_name }
+import ./matches { Link, Match, Rivers, Scorecard, is_same_name }
 import ./record { Sighting, shortening }
 import ./score { Guess }
 
@@ -55,7 +55,7 @@ pub type Person {
   claim every method {
     keeps_guesses(old self, self) and @number() == (old self).number()
   }
-  claim every method except [hear, remove_match] { identical(@matches, old @matches) }
+  claim every method except [add_friend, remove_match] { identical(@matches, old @matches) }
   claim every method except [remove_match] { keeps_friends(old self, self) }
   claim every method except [remove_match] { identical(@removals, old @removals) }
   // Only a guess adds to the record, and only finishing a round can change the best journey.
@@ -268,7 +268,7 @@ pub fn Person.news_in(self, link: Link) -> News {
 }
 
 // Whatever a link holds, it changes no guess, no record and no other match.
-pub fn Person.hear(edit self, link: Link) {
+pub fn Person.add_friend(edit self, link: Link) {
   spec id = link.rivers.id()
   spec guesses = (old self).progress_in(link.rivers).guesses
   spec friends = (old self).friends_in(id)
@@ -285,7 +285,7 @@ pub fn Person.hear(edit self, link: Link) {
     other == id or @friends_in(other) == (old self).friends_in(other)
   }
 
-  // So hearing it again changes nothing.
+  // So adding it again changes nothing.
   claim @news_in(link) != :newcomer
 
   if @news_in(link) != :newcomer { return }
@@ -293,13 +293,6 @@ pub fn Person.hear(edit self, link: Link) {
 }
 
 pub fn Person.times_removed(self, id: Str) -> Int { @removals.get(id) else 0 }
-
-// Whether the reply is theirs to keep, and isn't kept yet.
-pub fn Person.lacks(self, reply: Reply) -> Bool {
-  reply.player == @number()
-    and @times_removed(reply.link.rivers.id()) <= reply.removals
-    and @news_in(reply.link) == :newcomer
-}
 
 // Only the friends' results go. The player's guesses stay, or the rivers could be played again.
 pub fn Person.remove_match(edit self, id: Str) {
@@ -326,11 +319,11 @@ pub spec fn loses_only_match(was: Person, now: Person, id: Str) -> Bool {
 // `later` is the same player after any moves, under any name, since every method keeps these.
 pub proof fn own_link_adds_nobody(sender: Person, later: Person, rivers: Rivers) {
   require keeps_guesses(sender, later) and later.number() == sender.number()
-  claim if sender.link(rivers) is some(link) { identical(having_heard(later, link), later) }
+  claim if sender.link(rivers) is some(link) { identical(with_link_added(later, link), later) }
 }
 
-fn having_heard(take person: Person, link: Link) -> Person {
+fn with_link_added(take person: Person, link: Link) -> Person {
   var after = person
-  after.hear(link)
+  after.add_friend(link)
   after
 }

@@ -47,11 +47,11 @@ fn anns_logbook() -> Logbook {
   var book = logbook_of("Ann", 1)
   play(edit book, 1, guesses_at(1, [90, 90])[..4])
   play(edit book, 2, guesses_at(2, [65]))
-  book.hear("Ann", link_with("Bob", :journey(2), guesses_at(2, [90])))
+  book.add_friend("Ann", link_with("Bob", :journey(2), guesses_at(2, [90])))
   play(edit book, 3, guesses_at(3, [])[..2])
-  book.hear("Ann", link_with("Cy", :journey(3), guesses_at(3, [90, 90])))
+  book.add_friend("Ann", link_with("Cy", :journey(3), guesses_at(3, [90, 90])))
   book.visit("Ann", hook().id(), Guess { kind: :ribbon, given: 660, actual: 600 }, 90)
-  book.hear("Ann", hook_answered("Bob", :ribbon, 540))
+  book.add_friend("Ann", hook_answered("Bob", :ribbon, 540))
   book
 }
 
@@ -111,10 +111,10 @@ test "Eve and Fay have both finished Bob's match, and Eve's yes removes only her
   set_time_limit(120s)
   var book = logbook_of("Fay", 1)
   play(edit book, 3, guesses_at(3, [90]))
-  book.hear("Fay", exact_link("Bob", 3))
+  book.add_friend("Fay", exact_link("Bob", 3))
   book.join("Eve", 2)
   play(edit book, 3, guesses_at(3, [65]))
-  book.hear("Eve", exact_link("Bob", 3))
+  book.add_friend("Eve", exact_link("Bob", 3))
   (tab, other) = (record_of(book), still_tab("/#record"))
   tab.click("Remove: Ten rivers, with Bob")
   expect tab.has_text(css("dialog"), "Bob wins · You 930 · Bob 1000")
@@ -133,7 +133,7 @@ test "Bob removes the match on his own journey, and Play keeps its summary and i
   set_time_limit(120s)
   var book = logbook_of("Bob", 2)
   play(edit book, 2, guesses_at(2, [90]))
-  book.hear("Bob", link_with("Ann", :journey(2), guesses_at(2, [65])))
+  book.add_friend("Bob", link_with("Ann", :journey(2), guesses_at(2, [65])))
   tab = record_of(book)
   tab.click("Play")
   link = match_link(tab)

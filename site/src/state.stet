@@ -1,10 +1,10 @@
 // The logbook, as it's kept in this browser. Every change to it is made here.
 import json { Json }
 import storage
-import ./inbox
 import ./logbook { Logbook, Venue }
 import ./matches { Link, Rivers }
 import ./person { Name }
+import ./reply { Reply }
 import ./score { Guess }
 
 fn new_seed() -> Int { Random.below(1_000_000_000) }
@@ -42,7 +42,8 @@ pub fn dismiss_notice() {
   @notice.set(if @saved.is_unreadable { :dismissed } else { :absent })
 }
 
-// Every guess that's made from a link adds the link's friend, in the same change.
+// Every guess that's made from a link adds the link's friend in the same change, even if the player
+// has removed that match since the link was opened.
 pub fn answer(
   venue: Venue,
   rivers: Rivers,
@@ -58,7 +59,7 @@ pub fn answer(
       :scribble(scribble) => it.visit(name, scribble.id(), guess, turning)
     }
 
-    if link is some(came) { it.hear(name, came) }
+    if link is some(came) { it.add_friend(name, came) }
   })
 }
 
@@ -78,30 +79,9 @@ pub fn newest_book() -> Logbook {
   @book
 }
 
-// This runs again whenever another tab's save goes over a reply.
-task keep_replies {
-  run while inbox.replies.any((_, reply) => @player.lacks(reply))
-  restart on @player.name, inbox.replies
-
-  hear()
-}
-
-pub fn hear() {
-  inbox.read_again()
-  (name, replies) = (copy @player.name, inbox.replies.values())
-  @saved.change(it => for reply in replies { it.hear_reply(name, reply) })
-}
-
-live settled_replies =
-  inbox.replies.filter((_, reply) => not @book.people.any(person => person.lacks(reply))).keys()
-
-// The wait outlasts any save that set out before these were in the logbook.
-task empty_inbox {
-  run while not @settled_replies.is_empty()
-  restart on @settled_replies
-
-  await sleep(5s)
-  for key in copy @settled_replies { inbox.discard(key) }
+pub fn deliver(replies: List<Reply>) {
+  name = copy @player.name
+  @saved.change(it => for reply in replies { reply.deliver(edit it, name) })
 }
 
 // `name` is whose list it was when they were asked, which may be long before their answer.
