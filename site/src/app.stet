@@ -7,6 +7,7 @@ import ./desk
 import ./inbox
 import ./journey_view { JourneyView }
 import ./logbook { Logbook }
+import ./loss_view { LossNotice }
 import ./match_view { KeptMatch, LinkedMatch }
 import ./people_view { PlayerButton }
 import ./person { Person }
@@ -36,8 +37,8 @@ claim never uses Storage.set except [
   state.rename,
   state.join,
   state.remove,
-  state.update_notice,
-  state.dismiss_notice,
+  loss_view.update_notice,
+  loss_view.dismiss_notice,
   inbox.post,
   inbox.discard,
   desk.lift,
@@ -84,12 +85,7 @@ view Page() {
       </nav>
       <PlayerButton/>
     </header>
-    if state.shows_loss {
-      <div class="alert warning loss" role="alert">
-        <p>"The saved players and records couldn't be read, so the game has started afresh."</p>
-        <button class="small" on.click={state.dismiss_notice()}>"Dismiss"</button>
-      </div>
-    }
+    <LossNotice/>
     match @screen {
       :journey => <JourneyView/>
       :scribble => <ScribbleView/>
