@@ -4,10 +4,10 @@ import test_tabs { BrowserTab, css, wait }
 import ./friends { exact_guesses }
 import ./journey
 import ./logbook { Logbook }
-import ./reading {
-  give_name, guess_links, guess_percent, listed, match_link, remove_match, saved_book,
-  standing_rows, still_tab,
-}
+import ./logbooks { log_guesses, logbook_at, logbook_of }
+import ./playing { give_name, guess_links, play_percents, remove_match, rename_player }
+import ./reading { listed, match_link, saved_book, standing_rows }
+import ./tabs { record_of, still_tab }
 
 with test_tabs
 
@@ -16,31 +16,10 @@ const bobs_reply = "/#match=Qm9i.7.0.AAQrBKIABLUEtQIEbQRtAQLgBb8ABqUGpQIEFQQVAAP
 
 // Ann has finished her first journey, with full marks.
 fn anns_logbook() -> Logbook {
-  var book = Logbook(25)
-  book.rename("You", "Ann")
-  rounds = journey.rounds(25)
-  var guesses = exact_guesses(rounds)
+  var book = logbook_of("Ann", 25), guesses = exact_guesses(journey.rounds(25))
   (guesses[3].given, guesses[7].given) = (736, 816)
-  for round, guess in guesses {
-    book.answer("Ann", :on_play, 25, round, guess, rounds[round].rivers()[0].turning())
-    book.go_on("Ann", :on_play, 25)
-  }
-
+  log_guesses(edit book, 25, guesses)
   book
-}
-
-fn tab_for(logbook: Text, address: Str, browser: Str = "tab") -> BrowserTab {
-  tab = still_tab("/#record", browser: browser)
-  tab.store(:local, "logbook", logbook)
-  tab.visit(address)
-  tab
-}
-
-fn play_exactly(tab: BrowserTab, rounds: Int) {
-  for _ in 0..rounds {
-    guess_percent(tab, 100)
-    tab.press("enter")
-  }
 }
 
 fn expect_ann_wins(record: BrowserTab) {
@@ -50,16 +29,16 @@ fn expect_ann_wins(record: BrowserTab) {
 
 test "Ann gets full marks, and Bob answers her link with one ribbon that's a tenth short" {
   set_time_limit(240s)
-  ann = tab_for(`{"people":[{"name":"Ann","seed":25}]}`, "/")
-  play_exactly(ann, 10)
+  ann = still_tab(logbook: json.encode(logbook_of("Ann", 25)))
+  play_percents(ann, List.filled(10, 100))
   expect ann.is_visible("1000 points out of 1000") and match_link(ann) == anns_link
   expect saved_book(ann) == anns_logbook()
 
-  bob = tab_for(`{"people":[{"name":"You","seed":7}]}`, anns_link, browser: "Bob's")
+  bob = still_tab(anns_link, browser: "Bob's", logbook: logbook_at(7, 0))
   guess_links(bob, 1067)
   expect bob.texts(css(".of-rival")) == ["Ann's ribbon, 118.6 km · 100 points"]
   bob.press("enter")
-  play_exactly(bob, 9)
+  play_percents(bob, List.filled(9, 100))
   give_name(bob, "Bob")
   expect standing_rows(bob) == ["1 Ann 1000", "2 Bob that's you 980"]
   expect match_link(bob) == bobs_reply
@@ -67,13 +46,10 @@ test "Ann gets full marks, and Bob answers her link with one ribbon that's a ten
 
 test "Bob's open reply doesn't undo a removal when Ann changes her name, but a reload does" {
   set_time_limit(120s)
-  record = tab_for(json.encode(anns_logbook()), "/#record")
+  record = record_of(anns_logbook())
   bobs = still_tab(bobs_reply)
   remove_match(record, "Ten rivers, with Bob")
-  record.click("Playing as Ann")
-  record.type(css("dialog input"), "Anna")
-  record.click("Rename me")
-  record.click("Close")
+  rename_player(record, "Anna")
   wait(10s)
   expect bobs.is_visible("Playing as Anna") and saved_book(record).player().matches.is_empty()
   expect listed(record).is_empty()
@@ -83,7 +59,7 @@ test "Bob's open reply doesn't undo a removal when Ann changes her name, but a r
 
 test "damaged text in the inbox is passed over, and Bob's reply is kept as usual" {
   set_time_limit(120s)
-  tab = tab_for(json.encode(anns_logbook()), "/#record")
+  tab = record_of(anns_logbook())
   tab.store(:local, "reply/x", "\{")
   tab.reload()
   expect tab.count(css("[role=alert]")) == 0 and tab.has_text(css("main"), "There are none yet")
@@ -105,7 +81,7 @@ const waiting_reply =
 
 test "a reply that was left waiting in the inbox is taken in as the page opens" {
   set_time_limit(120s)
-  tab = tab_for(json.encode(anns_logbook()), "/#record")
+  tab = record_of(anns_logbook())
   tab.store(:local, "reply/25/journey-25/0/Bob", waiting_reply)
   tab.reload()
   expect_ann_wins(tab)

@@ -1,7 +1,10 @@
-import test_tabs { BrowserTab, css, open_blank_tab, open_tab, wait }
+import test_tabs { css, open_blank_tab, open_tab, wait }
+import ./logbooks { logbook_after_visits, logbook_at }
+import ./playing { play_rounds }
 import ./point { Point }
-import ./reading { drawn, logbook_after_visits, logbook_at, play_rounds, still_tab }
+import ./reading { drawn }
 import ./scribble { Scribble }
+import ./tabs { still_tab }
 
 with test_tabs
 
@@ -104,15 +107,6 @@ test "a logbook that was cut short is told of, and its text is kept" {
   expect tab.stored(:local, "logbook.unread") == cut
 }
 
-fn tab_with_logbook(text: Str?, address: Str = "/") -> BrowserTab {
-  tab = open_blank_tab()
-  tab.set_reduced_motion(true)
-  tab.resize(1280, 760)
-  tab.store(:local, "logbook", text)
-  tab.visit(address)
-  tab
-}
-
 test "every screen tells of a logbook that can't be read, and of no other" {
   set_time_limit(120s)
   river = "/#river={Scribble.traced("Test", [Point {}, Point { x: 300.0 }]).code()}"
@@ -124,13 +118,13 @@ test "every screen tells of a logbook that can't be read, and of no other" {
     (some(`{"people":[{"name":"A","seed":1,"round":7}]}`), true),
   )
 
-  tab = tab_with_logbook(text, address: each("/", "/#scribble", "/#record", river, "/#river="))
+  tab = still_tab(each("/", "/#scribble", "/#record", river, "/#river="), logbook: text)
   expect tab.is_visible(loss) == is_lost
 }
 
 test "the notice stays until it's dismissed, and then stays away until there's another loss" {
   set_time_limit(120s)
-  tab = tab_with_logbook("\{")
+  tab = still_tab(logbook: "\{")
   rounds = each(0, 1)
   play_rounds(tab, rounds)
   tab.click("Record")
@@ -156,7 +150,7 @@ test "the notice stays until it's dismissed, and then stays away until there's a
 }
 
 test "the notice shows, and can be dismissed, when nothing can be saved" {
-  tab = tab_with_logbook(none)
+  tab = still_tab()
   tab.store(:local, "logbook", "\{")
   tab.set_storage_full(true)
   tab.reload()
@@ -168,7 +162,7 @@ test "the notice shows, and can be dismissed, when nothing can be saved" {
 }
 
 test "a tab that still has the logbook doesn't say that it's lost, and saves it again" {
-  tab = tab_with_logbook(logbook_at(1, 2))
+  tab = still_tab(logbook: logbook_at(1, 2))
   tab.store(:local, "logbook", "\{", is_heard: each(true, false))
   play_rounds(tab, 1)
   tab.reload()
@@ -176,7 +170,7 @@ test "a tab that still has the logbook doesn't say that it's lost, and saves it 
 }
 
 test "the notice covers neither the map nor its buttons on a phone" {
-  tab = tab_with_logbook("\{")
+  tab = still_tab(logbook: "\{")
   tab.resize(320, 568)
   notice = tab.bounding_box(css(".loss"))
   expect not tab.bounding_boxes(css(".masthead, main")).any(box => box.overlaps(notice))

@@ -1,33 +1,31 @@
 // Whole matches, played between several browsers by the links that their pages give.
 import test_tabs { BrowserTab, css, open_tab, role, wait }
-import ./friends { address_of, exact_link, hook, hook_answered, old_logbook }
-import ./line { Length }
-import ./reading {
-  add_player, drawn, give_name, guess_links, guess_percent, headline, match_link, measured, number,
-  play_rounds, ribbon_pixels, river_pixels, saved_book, saved_sightings, standing_rows, still_tab,
-}
-import ./links
+import ./friends { address_of, exact_link, hook_answered }
 import ./journey
-import ./scribble { Scribble }
+import ./line { Length }
+import ./links
+import ./logbooks { old_logbook }
+import ./playing {
+  add_player, choose_player, give_name, guess_links, guess_percent, play_percents, play_rounds,
+  rename_player,
+}
 import ./point { Point }
+import ./reading {
+  drawn, headline, match_link, measured, number, ribbon_pixels, river_pixels, saved_book,
+  saved_sightings, standing_rows,
+}
+import ./scribble { Scribble }
+import ./tabs { still_tab }
 
 with test_tabs
 
 // The screen, without its address.
 fn shown(tab: BrowserTab) -> Text { tab.screen().cut('\n').1 else "" }
 
-// Each guess is this percentage of the right one.
-fn play(tab: BrowserTab, percents: [Int]) {
-  for percent in percents {
-    guess_percent(tab, percent)
-    tab.press("enter")
-  }
-}
-
 // Plays a link's ten rounds in a browser of one's own, exactly but for the first, and sends back.
 fn reply(address: Str, name: Str, first_percent: Int) -> Text {
   tab = still_tab(address, browser: "{name}'s")
-  play(tab, [first_percent] + List.filled(9, 100))
+  play_percents(tab, [first_percent] + List.filled(9, 100))
   give_name(tab, name)
   link = match_link(tab)
   tab.close()
@@ -60,7 +58,7 @@ test "Bob plays Ann's rivers with her tools, beside his own journey, and gets th
   for round in 1..=10 {
     if round == 4 { ann.click("Ribbon") }
     rivers.push(seen(ann))
-    play(ann, [100])
+    play_percents(ann, [100])
   }
 
   expect ann.is_visible("1000 points out of 1000") and not ann.is_visible("Your match link")
@@ -110,7 +108,7 @@ test "Bob plays Ann's rivers with her tools, beside his own journey, and gets th
 test "Ann hears back after setting out again, and each friend is in her standings once" {
   set_time_limit(240s)
   ann = still_tab(browser: "Ann's")
-  play(ann, List.filled(10, 100))
+  play_percents(ann, List.filled(10, 100))
   give_name(ann, "Ann")
   own = match_link(ann)
   ann.click("Set out again")
@@ -138,10 +136,7 @@ test "Ann hears back after setting out again, and each friend is in her standing
 
   ann.visit(reply(own, "BOB", 100))
   expect ann.has_text(css(".alert"), "Bob already has a result") and standing_rows(ann) == three
-  ann.click("Playing as Ann")
-  ann.type(css("dialog input"), "Anna")
-  ann.click("Rename me")
-  ann.click("Close")
+  rename_player(ann, "Anna")
   ann.visit(own)
   expect standing_rows(ann) == ["1 Anna that's you 1000", "2 Bob 930", "2 Cy 930"]
   ann.visit(reply(own, "Anna", 100))
@@ -259,12 +254,11 @@ test "an older logbook opens as it was, and two of its players can play each oth
   expect tab.is_visible("884 points out of 1000")
   (dee, address) = (copy saved_book(tab).people[0], match_link(tab))
 
-  tab.click("Playing as Dee")
-  tab.click(css(".choice", text: "Eli"))
+  choose_player(tab, "Eli")
   tab.visit("/#river={Scribble.traced("Test", [Point {}, Point { x: 600.0 }]).code()}")
   expect headline(tab) == "10% short"
   tab.visit(address)
-  play(tab, [100, 100, 100])
+  play_percents(tab, [100, 100, 100])
   expect tab.is_visible("You 300 · Dee 296") and saved_book(tab).people[0] == dee
 
   tab.click("Playing as Eli")

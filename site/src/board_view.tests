@@ -1,7 +1,9 @@
 import test_tabs { BrowserTab, css, wait }
-import ./reading { drawn, number, press_map, still_tab }
-import ./scribble { Scribble }
 import ./person { Name }
+import ./playing { press_map }
+import ./reading { drawn, number }
+import ./scribble { Scribble }
+import ./tabs { still_tab }
 
 with test_tabs
 

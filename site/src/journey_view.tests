@@ -1,9 +1,9 @@
 import test_tabs { css, open_tab }
+import ./playing { guess_anything, press_map }
 import ./point { Point }
+import ./reading { drawn, headline, number, saved_book, saved_sightings }
 import ./record { Sighting }
-import ./reading {
-  drawn, guess_anything, headline, number, press_map, saved_book, saved_sightings, still_tab,
-}
+import ./tabs { still_tab }
 
 with test_tabs
 

@@ -1,4 +1,4 @@
-import ./friends { hook_answered }
+import ./friends { hook, hook_answered }
 import ./score { Kind }
 
 fn names(book: Logbook) -> List<Text> { book.people.map(person => person.name) }
@@ -42,7 +42,7 @@ test "a match is removed only for the player who asked, and only on their turn" 
   link = hook_answered("Cy", :ribbon, 540)
   for name in ["Éva", "Bo"] {
     book.choose(name)
-    book.visit(name, friends.hook().id(), link.card.guesses[0], 0)
+    book.visit(name, hook().id(), link.card.guesses[0], 0)
     book.add_friend(name, link)
   }
 

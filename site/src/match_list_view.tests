@@ -1,12 +1,12 @@
 import json
-import test_tabs { BrowserTab, css, open_tab, role }
-import ./friends { address_of, exact_link, hook_answered, old_logbook }
+import test_tabs { BrowserTab, css }
+import ./friends { address_of, exact_link, hook_answered }
 import ./logbook { Logbook }
+import ./logbooks { logbook_of, old_logbook }
 import ./person { Name }
-import ./reading {
-  add_player, choose_player, guess_links, guess_percent, headline, listed, remove_match, saved_book,
-  standing_rows, still_tab,
-}
+import ./playing { add_player, choose_player, guess_links, guess_percent, remove_match }
+import ./reading { headline, listed, saved_book, standing_rows }
+import ./tabs { record_of, still_tab }
 
 with test_tabs
 
@@ -66,9 +66,8 @@ test "the list and the standings fit a phone, with many friends who have long na
 }
 
 // Eve and Fay each have a match under way with each of these friends. It's Eve's turn.
-fn shared_logbook(friends: [Name]) -> Text {
-  var book = Logbook(100)
-  book.rename("You", "Eve")
+fn shared_logbook(friends: [Name]) -> Logbook {
+  var book = logbook_of("Eve", 100)
   book.join("Fay", 101)
   for name in ["Fay", "Eve"] {
     book.choose(name)
@@ -79,13 +78,7 @@ fn shared_logbook(friends: [Name]) -> Text {
     }
   }
 
-  json.encode(book)
-}
-
-fn record_with(friends: [Name]) -> BrowserTab {
-  tab = still_tab("/#record")
-  tab.store(:local, "logbook", shared_logbook(friends))
-  tab
+  book
 }
 
 fn friends_listed(tab: BrowserTab) -> Text {
@@ -101,7 +94,7 @@ test "a yes removes one match, the rest keep their order, and the focus goes to 
     ("Al", "Di Cy Bo", "Bo"),
   )
 
-  tab = record_with(["Al", "Bo", "Cy", "Di"])
+  tab = record_of(shared_logbook(["Al", "Bo", "Cy", "Di"]))
   remove_match(tab, "Ten rivers, with {removed}")
   expect friends_listed(tab) == rest and tab.is_focused("Carry on: Ten rivers, with {focused}")
   tab.reload()
@@ -110,7 +103,7 @@ test "a yes removes one match, the rest keep their order, and the focus goes to 
 
 test "without a yes the match stays, and the focus goes back to its button" {
   set_time_limit(120s)
-  tab = record_with(["Al", "Bo"])
+  tab = record_of(shared_logbook(["Al", "Bo"]))
   tab.click("Remove: Ten rivers, with Al")
   expect tab.has_text(css("dialog"), "Ten rivers, with Al")
   expect tab.has_text(css("dialog"), "Round 1 of 10 · You 0 · Al 0")
@@ -121,18 +114,18 @@ test "without a yes the match stays, and the focus goes back to its button" {
   }
 
   expect friends_listed(tab) == "Bo Al" and tab.is_focused("Remove: Ten rivers, with Al")
-  expect tab.stored(:local, "logbook") == shared_logbook(["Al", "Bo"])
+  expect tab.stored(:local, "logbook") == json.encode(shared_logbook(["Al", "Bo"]))
 }
 
 test "the question goes if another tab changes the player, or removes that match" {
   set_time_limit(120s)
-  (tab, other) = (record_with(["Al", "Bo"]), still_tab("/#record"))
+  (tab, other) = (record_of(shared_logbook(["Al", "Bo"])), still_tab("/#record"))
   tab.click("Remove: Ten rivers, with Al")
   expect tab.is_visible("Remove this match?")
   choose_player(other, "Fay")
   expect not tab.is_visible("Remove this match?")
   choose_player(other, "Eve")
-  expect tab.stored(:local, "logbook") == shared_logbook(["Al", "Bo"])
+  expect tab.stored(:local, "logbook") == json.encode(shared_logbook(["Al", "Bo"]))
 
   tab.click("Remove: Ten rivers, with Al")
   remove_match(other, "Ten rivers, with Al")
@@ -141,7 +134,7 @@ test "the question goes if another tab changes the player, or removes that match
 
 test "two tabs that ask at once each remove their own match" {
   set_time_limit(120s)
-  (tab, other) = (record_with(["Al", "Bo", "Cy"]), still_tab("/#record"))
+  (tab, other) = (record_of(shared_logbook(["Al", "Bo", "Cy"])), still_tab("/#record"))
   tab.click("Remove: Ten rivers, with Cy")
   remove_match(other, "Ten rivers, with Bo")
   tab.click(css("dialog button", text: "Remove"))
@@ -149,7 +142,7 @@ test "two tabs that ask at once each remove their own match" {
 }
 
 test "a yes removes nothing in a tab that missed a change of player" {
-  tab = record_with(["Al"])
+  tab = record_of(shared_logbook(["Al"]))
   var book = saved_book(tab)
   book.choose("Fay")
   tab.click("Remove: Ten rivers, with Al")

@@ -1,18 +1,13 @@
 import test_tabs { BrowserTab, css, open_tab }
-import ./friends { address_of, exact_link, hook, hook_answered, old_logbook }
-import ./reading {
-  add_player, choose_player, guess_links, guess_percent, headline, listed, logbook_at, play_rounds,
-  remove_match, saved_book, saved_sightings, standing_rows, still_tab,
+import ./friends { address_of, exact_link, hook_answered }
+import ./logbooks { logbook_at, old_logbook }
+import ./playing {
+  add_player, choose_player, guess_links, guess_percent, play_percents, remove_match,
 }
+import ./reading { headline, listed, match_link, saved_book, saved_sightings, standing_rows }
+import ./tabs { still_tab }
 
 with test_tabs
-
-fn play_exactly(tab: BrowserTab, rounds: Int) {
-  for _ in 0..rounds {
-    guess_percent(tab, 100)
-    tab.press("enter")
-  }
-}
 
 fn totals(tab: BrowserTab) -> Text { tab.texts(css(".totals")).join("") }
 
@@ -29,9 +24,9 @@ test "a link says whose it is, and nothing is kept until the first guess" {
 test "partway through, a second friend is added and play carries on, beside another match" {
   (anns, cys, dees) = (exact_link("Ann", 7), exact_link("Cy", 7), exact_link("Dee", 8))
   tab = still_tab(address_of(anns))
-  play_exactly(tab, 2)
+  play_percents(tab, [100, 100])
   tab.visit(address_of(dees))
-  play_exactly(tab, 1)
+  play_percents(tab, [100])
   tab.visit(address_of(cys))
   expect tab.is_visible("A match from Cy") and tab.is_visible("Round 3 of 10")
   tab.visit(address_of(anns))
@@ -48,7 +43,7 @@ test "partway through, a second friend is added and play carries on, beside anot
 
 test "two tabs on one match end with one guess, even if one missed it" {
   first = still_tab(address_of(exact_link("Ann", 7)))
-  play_exactly(first, 1)
+  play_percents(first, [100])
   unanswered = first.stored(:local, "logbook")
   second = still_tab(address_of(exact_link("Cy", 7)))
   guess_percent(first, 90)
@@ -67,7 +62,7 @@ test "a link for the journey that's on Play carries that on, and doesn't start i
   tab.store(:local, "logbook", logbook_at(7, 2))
   tab.visit(address_of(exact_link("Ann", 7)))
   expect tab.is_visible("Round 3 of 10") and totals(tab) == "You 200 · Ann 200"
-  play_exactly(tab, 1)
+  play_percents(tab, [100])
   tab.click("Play")
   expect tab.texts(css(".cartouche")) == ["Round 4 of 10 · 300 points"]
 }
@@ -88,7 +83,7 @@ test "a match goes on when nothing can be saved" {
   tab = still_tab("/#record")
   tab.set_storage_full(true)
   tab.visit(address_of(exact_link("Ann", 7)))
-  play_exactly(tab, 1)
+  play_percents(tab, [100])
   expect totals(tab) == "You 100 · Ann 100"
   tab.click("Record")
   tab.back()
@@ -98,7 +93,7 @@ test "a match goes on when nothing can be saved" {
 test "a player's own link, before anyone has answered, shows only their own row" {
   tab = open_tab("/")
   tab.store(:local, "logbook", old_logbook)
-  tab.visit(reading.match_link(tab))
+  tab.visit(match_link(tab))
   expect standing_rows(tab) == ["1 Dee that's you 884"]
     and tab.is_visible("Nobody has answered yet")
   expect tab.stored(:local, "logbook") == old_logbook
@@ -132,7 +127,7 @@ test "a link or a guess brings a removed match back, from where the player had g
   set_time_limit(120s)
   (anns, cys) = (address_of(exact_link("Ann", 7)), address_of(exact_link("Cy", 7)))
   tab = still_tab(anns)
-  play_exactly(tab, 1)
+  play_percents(tab, [100])
   tab.visit(cys)
   record = still_tab("/#record")
   remove_match(record, "Ten rivers, with Ann, Cy")

@@ -1,20 +1,14 @@
+import ./line
+import ./logbooks { travel }
 import ./person { News, Person }
 import ./point { Point }
-import ./line
 
 fn ribbon(given: line.Length) -> Guess { Guess { kind: :ribbon, given, actual: 1000 } }
-
-fn play(edit person: Person, seed: Int, given: line.Length, rounds: Int = 10) {
-  for round in 0..rounds {
-    person.answer(seed, round, ribbon(given), 700)
-    person.go_on(seed)
-  }
-}
 
 // The link of someone whose own journey has the seed `own`, and who has played journey 5.
 fn link_from(name: Name, own: Int, given: line.Length) -> Link {
   var person = Person(name, own)
-  play(edit person, 5, given)
+  travel(edit person, 5, ribbon(given))
   person.link(:journey(5)) else panic("they have finished")
 }
 
@@ -25,10 +19,10 @@ fn friends(person: Person) -> List<(Text, Int)> {
 
 test "there's no link without a name and a guess at every river" {
   var person = Person(each("You", "YOU"), 5)
-  play(edit person, 5, 900)
+  travel(edit person, 5, ribbon(900))
   expect person.link(:journey(5)) is none
   person.rename("Ann")
-  play(edit person, 6, 900, rounds: 9)
+  travel(edit person, 6, ribbon(900), rounds: 9)
   expect person.link(:journey(5)) is not none and person.link(:journey(6)) is none
 }
 
@@ -36,7 +30,7 @@ test "a link is kept only from the first guess, and the first under a name stand
   var ann = Person("Ann", each(1, 5))
   ann.add_friend(link_from("Dee", 2, 700))
   expect ann.matches.is_empty()
-  play(edit ann, 5, 1000, rounds: 1)
+  travel(edit ann, 5, ribbon(1000), rounds: 1)
   for link in [link_from("Éva", 3, 900), link_from("Cy", 4, 800), link_from("ÉVA", 6, 950)] {
     ann.add_friend(link)
   }
@@ -48,7 +42,7 @@ test "a link is kept only from the first guess, and the first under a name stand
 
 test "a player's own link adds nobody, but a namesake's does, even with the same guesses" {
   var ann = Person("Ann", 5)
-  play(edit ann, 5, 1000)
+  travel(edit ann, 5, ribbon(1000))
   own = ann.link(:journey(5)) else panic("she has finished")
   ann.set_out(6)
   ann.rename("Anna")
@@ -69,13 +63,13 @@ test "a scribble under another name is the same match, which is saved and read b
   }
 
   expect ann.matches.size == 1 and friends(ann) == [("Bob", 900), ("Cy", 900)]
-  play(edit ann, 8, 900, rounds: 2)
+  travel(edit ann, 8, ribbon(900), rounds: 2)
   expect json.try_decode<Person>(json.encode(ann)) == ann
 }
 
 test "a link brings a removed match back with only its own friend, and with no second guess" {
   var ann = Person("Ann", each(1, 5))
-  play(edit ann, 5, 1000, rounds: 3)
+  travel(edit ann, 5, ribbon(1000), rounds: 3)
   unmatched = copy ann
   ann.add_friend(link_from("Bob", 3, 900))
   ann.add_friend(link_from("Cy", 4, 800))
@@ -83,7 +77,7 @@ test "a link brings a removed match back with only its own friend, and with no s
   expect json.encode(ann)
     == json.encode(unmatched).replace(`"removals":{}`, `"removals":{"journey-5":1}`)
   ann.add_friend(link_from("Cy", 4, 800))
-  play(edit ann, 5, 700, rounds: 1)
+  travel(edit ann, 5, ribbon(700), rounds: 1)
   expect friends(ann) == [("Cy", 800)] and ann.progress_on(5) == unmatched.progress_on(5)
 }
 

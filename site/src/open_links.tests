@@ -6,32 +6,28 @@ import test_tabs { BrowserTab, css, open_tab, wait }
 import ./friends { address_of, exact_guesses, exact_link, link_with }
 import ./journey
 import ./logbook { Logbook }
+import ./logbooks { log_guesses, logbook_of }
 import ./person { Name }
+import ./playing { choose_player, remove_match }
 import ./point { Point }
-import ./reading { choose_player, headline, listed, remove_match, saved_book, standing_rows }
+import ./reading { headline, listed, saved_book, standing_rows }
 import ./score { Guess }
 import ./scribble { Scribble }
+import ./tabs { record_of }
 
 with test_tabs
 
 // Eve has finished journeys 1 and 2, and has no matches. Fay hasn't played.
-fn record_for(player: Str) -> BrowserTab {
-  var book = Logbook(1)
-  book.rename("You", "Eve")
+fn eve_and_fay(turn: Str) -> Logbook {
+  var book = logbook_of("Eve", 1)
   for seed in 1..=2 {
-    for round, guess in exact_guesses(journey.rounds(seed)) {
-      book.answer("Eve", :on_play, seed, round, guess, 700)
-      book.go_on("Eve", :on_play, seed)
-    }
-
+    log_guesses(edit book, seed, exact_guesses(journey.rounds(seed)))
     book.set_out("Eve", seed + 1)
   }
 
   book.join("Fay", 9)
-  book.choose(player)
-  tab = open_tab("/#record")
-  tab.store(:local, "logbook", json.encode(book))
-  tab
+  book.choose(turn)
+  book
 }
 
 // A tab that hadn't heard of anything since `book` saves over it.
@@ -39,7 +35,7 @@ fn overwrite(tab: BrowserTab, book: Logbook) { tab.store(:local, "logbook", json
 
 test "a reply is saved again if another tab's save has gone over it" {
   set_time_limit(120s)
-  record = record_for("Eve")
+  record = record_of(eve_and_fay("Eve"))
   var unaware = saved_book(record)
   unaware.add_friend("Eve", exact_link("Cy", 2))
   bobs = open_tab(address_of(exact_link("Bob", 1)))
@@ -52,7 +48,7 @@ test "a reply is saved again if another tab's save has gone over it" {
 
 test "replies that were opened on Fay's turn are Eve's once it's hers" {
   set_time_limit(120s)
-  record = record_for("Fay")
+  record = record_of(eve_and_fay("Fay"))
   tabs = [exact_link("Bob", 1), exact_link("Cy", 2)].map(link => open_tab(address_of(link)))
   choose_player(record, "Eve")
   wait(2s)
@@ -66,11 +62,10 @@ test "replies that were opened on Fay's turn are Eve's once it's hers" {
 test "so is a reply about a scribble that Eve has guessed, though it asked Fay for a guess" {
   set_time_limit(120s)
   scribble = Scribble.traced("Scribble", [Point {}, Point { y: 400.0 }])
-  record = record_for("Eve")
-  var book = saved_book(record)
+  var book = eve_and_fay("Eve")
   book.visit("Eve", scribble.id(), Guess { kind: :flag, given: 200, actual: 400 }, 0)
   book.choose("Fay")
-  overwrite(record, book)
+  record = record_of(book)
   flag = Guess { kind: :flag, given: 180, actual: 400 }
   bobs = open_tab(address_of(link_with("Bob", :scribble(scribble), [flag])))
   expect headline(bobs) == "Where is halfway down the Scribble?"
@@ -86,7 +81,7 @@ test "so is a reply about a scribble that Eve has guessed, though it asked Fay f
 
 test "Dee's reply doesn't bring back Bob, whose tab was left open, until that's reloaded" {
   set_time_limit(120s)
-  record = record_for("Eve")
+  record = record_of(eve_and_fay("Eve"))
   bobs = open_tab(address_of(exact_link("Bob", 1)))
   remove_match(record, "Ten rivers, with Bob")
   _ = open_tab(address_of(exact_link("Dee", 1)))
@@ -117,7 +112,7 @@ fn eves_friends(tab: BrowserTab) -> List<Name> {
 test "in any order, Eve has just the replies that were opened since she last removed their match" {
   set_time_limit(240s)
   var rng = random.new(each(0..4)), opened = Set<Name>(), turn = "Eve"
-  record = record_for(turn)
+  record = record_of(eve_and_fay(turn))
   tabs = replies.map(_ => open_tab("/#record"))
   addresses = replies.map(reply => address_of(exact_link(reply.friend, reply.seed)))
   for _ in 0..20 {
@@ -153,7 +148,7 @@ test "in any order, Eve has just the replies that were opened since she last rem
 test "a tab that slept through its match's listing and removal doesn't bring it back" {
   set_time_limit(120s)
   address = address_of(exact_link("Bob", 1))
-  record = record_for("Fay")
+  record = record_of(eve_and_fay("Fay"))
   sleeper = open_tab("/#record", browser: "one that hears nothing")
   overwrite(sleeper, saved_book(record))
   sleeper.visit(address)
@@ -168,7 +163,7 @@ test "a tab that slept through its match's listing and removal doesn't bring it 
 
 test "a link that's opened after a removal is kept, even by a tab that missed the removal" {
   set_time_limit(120s)
-  tab = record_for("Eve")
+  tab = record_of(eve_and_fay("Eve"))
   tab.visit(address_of(exact_link("Bob", 1)))
   tab.click("Record")
   var book = saved_book(tab)
@@ -180,7 +175,7 @@ test "a link that's opened after a removal is kept, even by a tab that missed th
 
 test "replies that were saved over as their tabs closed are all taken in by the next page" {
   set_time_limit(120s)
-  record = record_for("Eve")
+  record = record_of(eve_and_fay("Eve"))
   unaware = saved_book(record)
   for reply in replies[..2] {
     open_tab(address_of(exact_link(reply.friend, reply.seed))).close()
@@ -199,7 +194,7 @@ test "replies that were saved over as their tabs closed are all taken in by the 
 
 test "a reply that's still in the inbox doesn't outlast its match" {
   set_time_limit(120s)
-  record = record_for("Eve")
+  record = record_of(eve_and_fay("Eve"))
   open_tab(address_of(exact_link("Bob", 1))).close()
   remove_match(record, "Ten rivers, with Bob")
   expect record.stored_keys(:local).size == 2

@@ -1,7 +1,8 @@
 // A round's controls on a touch screen. Larger type is in test/rounds_on_phones.py.
 import test_tabs { BrowserTab, css, wait }
 import ./friends { address_of, exact_link, hook, hook_answered }
-import ./reading { logbook_at, phone_tab }
+import ./logbooks { logbook_at }
+import ./tabs { phone_tab }
 
 with test_tabs
 

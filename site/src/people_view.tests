@@ -1,5 +1,7 @@
 import test_tabs { BrowserTab, css, open_tab }
-import ./reading { add_player, guess_anything, headline, still_tab }
+import ./playing { add_player, choose_player, guess_anything, rename_player }
+import ./reading { headline }
+import ./tabs { still_tab }
 
 with test_tabs
 
@@ -11,8 +13,8 @@ test "each player keeps their own journey" {
   verdict = headline(tab)
   add_player(tab, "  Bo ")
   expect headline(tab).starts_with("How long is the") and tab.is_disabled("Pull it straight")
-  tab.click("Playing as Bo")
-  tab.click("You")
+  expect tab.is_visible("Playing as Bo")
+  choose_player(tab, "You")
   expect headline(tab) == verdict
   tab.click("Record")
   expect tab.texts(css("tbody td:nth-child(2)")) == ["1", "0"]
@@ -51,12 +53,9 @@ test "Rename me doesn't rename a player whom another tab has given the turn" {
   tab = open_tab("/#record")
   add_player(tab, "Bo")
   bos_turn = tab.stored(:local, "logbook")
-  tab.click("Playing as Bo")
-  tab.click(css(".choice", text: "You"))
+  choose_player(tab, "You")
   tab.store(:local, "logbook", bos_turn, is_heard: false)
-  tab.click("Playing as You")
-  tab.type(css("dialog input"), "Ada")
-  tab.click("Rename me")
-  tab.click("Close")
+  expect tab.is_visible("Playing as You")
+  rename_player(tab, "Ada")
   expect names(tab) == ["You", "Bo"]
 }

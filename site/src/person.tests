@@ -1,11 +1,6 @@
-const tenth_short = Guess { kind: :ribbon, given: 900, actual: 1000 }
+import ./logbooks { travel }
 
-fn travel(edit person: Person, guess: Guess) {
-  for round in 0..round_count {
-    person.answer(person.seed, round, guess, 700)
-    person.go_on(person.seed)
-  }
-}
+const tenth_short = Guess { kind: :ribbon, given: 900, actual: 1000 }
 
 test "a round takes one guess, and only from a tab that's showing it" {
   var person = Person("Ada", 5)
@@ -23,10 +18,10 @@ test "a round takes one guess, and only from a tab that's showing it" {
 
 test "a worse journey leaves the best alone, and flags stay out of the record" {
   var person = Person("Ada", 5)
-  travel(edit person, tenth_short)
+  travel(edit person, 5, tenth_short)
   person.set_out(6)
   person.set_out(7)
-  travel(edit person, Guess { kind: :flag, given: 400, actual: 1000 })
+  travel(edit person, 6, Guess { kind: :flag, given: 400, actual: 1000 })
   expect person.seed == 6 and person.on_play().total() == 600 and person.best == 800
   expect person.sightings.size == 10
 }
@@ -36,7 +31,7 @@ test "a guess at a scribble outlasts other scribbles and later journeys" {
   var person = Person("Ada", 5)
   person.visit("first", tenth_short, 700)
   person.visit("second", flag, 700)
-  travel(edit person, flag)
+  travel(edit person, 5, flag)
   person.set_out(6)
   person.rename("Bo")
   for id in ["first", "second"] { person.visit(id, exact, 700) }
@@ -46,7 +41,7 @@ test "a guess at a scribble outlasts other scribbles and later journeys" {
 
 test "a better journey becomes the best only once its last verdict has been seen" {
   var person = Person("Ada", 5)
-  travel(edit person, tenth_short)
+  travel(edit person, 5, tenth_short)
   person.set_out(6)
   for round in 0..round_count {
     person.answer(6, round, Guess { ..tenth_short, given: 1000 - 10 * round }, 700)
@@ -57,21 +52,14 @@ test "a better journey becomes the best only once its last verdict has been seen
   expect person.on_play().total() == 910 and person.best == 910
 }
 
-fn play_match(edit person: Person, seed: Int, guess: Guess, rounds: Int) {
-  for round in 0..rounds {
-    person.answer(seed, round, guess, 700)
-    person.go_on(seed)
-  }
-}
-
 test "a finished journey is kept through later ones, and can't be played again" {
   exact = Guess { ..tenth_short, given: 1000 }
   var person = Person("Ada", 5)
-  travel(edit person, tenth_short)
+  travel(edit person, 5, tenth_short)
   person.set_out(6)
-  travel(edit person, tenth_short)
+  travel(edit person, 6, tenth_short)
   person.set_out(each(5, 6))
-  play_match(edit person, 5, exact, 10)
+  travel(edit person, 5, exact)
   expect person.seed == 6 and person.on_play().is_finished() and person.sightings.size == 20
   expect person.progress_on(5) == Progress { round: 10, guesses: List.filled(10, tenth_short) }
 }
@@ -79,8 +67,8 @@ test "a finished journey is kept through later ones, and can't be played again" 
 test "matches are played beside the player's own journey, and a finished one can be their best" {
   var person = Person("Ada", 5)
   person.answer(5, 0, tenth_short, 700)
-  play_match(edit person, 8, tenth_short, 3)
-  play_match(edit person, 9, tenth_short, 9)
+  travel(edit person, 8, tenth_short, rounds: 3)
+  travel(edit person, 9, tenth_short, rounds: 9)
   person.answer(9, 9, tenth_short, 700)
   expect person.best is none
   person.go_on(9)
@@ -93,7 +81,7 @@ test "matches are played beside the player's own journey, and a finished one can
 test "a match on the rivers of the player's own journey shares its guesses" {
   var person = Person("Ada", 5)
   person.answer(5, 0, tenth_short, 700)
-  play_match(edit person, 5, Guess { ..tenth_short, given: 1000 }, 2)
+  travel(edit person, 5, Guess { ..tenth_short, given: 1000 }, rounds: 2)
   expect person.on_play().round == 2
     and person.on_play().total() == 180
     and person.sightings.size == 2

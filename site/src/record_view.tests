@@ -1,5 +1,7 @@
-import test_tabs { BrowserTab, css, open_tab }
-import ./reading { drawn, measured, number, play_rounds, still_tab }
+import test_tabs { css, open_tab }
+import ./playing { choose_player, play_rounds }
+import ./reading { drawn, measured, number }
+import ./tabs { still_tab }
 
 with test_tabs
 
@@ -20,15 +22,8 @@ const two_people = """
       \{"turning": 3240, "given": 1100, "actual": 1000}]}]}
   """
 
-pub fn open_record() -> BrowserTab {
-  tab = open_tab("/#record")
-  tab.store(:local, "logbook", two_people)
-  tab.reload()
-  tab
-}
-
 test "the record says how much curls shorten a river, for the player and for everyone" {
-  tab = open_record()
+  tab = still_tab("/#record", logbook: two_people)
   expect tab.texts(css("h2")) == ["Tight curls shorten a river by 20% in Ada's mind"]
   expect tab.has_text(css("hgroup"), "for 3 tightly curled rivers with those for 2 gentle ones")
   expect tab.texts(css("figcaption"))
@@ -38,7 +33,7 @@ test "the record says how much curls shorten a river, for the player and for eve
 }
 
 test "each specimen is as long as its straight line, and its ribbon is the share that's seen" {
-  tab = open_record()
+  tab = still_tab("/#record", logbook: two_people)
   for (figure, share) in [(".specimen-gentle", 0.9), (".specimen-tight", 0.72)] {
     straight = measured(drawn(tab, "{figure} .straight"))
     expect measured(drawn(tab, "{figure} .river:not(.straight)")).is_near(straight, 0.5)
@@ -47,7 +42,7 @@ test "each specimen is as long as its straight line, and its ribbon is the share
 }
 
 test "a dot is level with its percentage and over its circles, or else at the chart's edge" {
-  tab = open_record()
+  tab = still_tab("/#record", logbook: two_people)
   expect tab.count(css(".dot")) == 6
   (winding, wild) = (css(".dot:nth-of-type(3)"), css(".dot:nth-of-type(6)"))
   (three, six) = (
@@ -79,9 +74,8 @@ test "one journey's ribbons are enough for a record, as its words promise" {
 }
 
 test "a player whom curls fool the other way is told so, and their medians are marked" {
-  tab = open_record()
-  tab.click("Playing as Ada")
-  tab.click(css(".choice", text: "Bo"))
+  tab = still_tab("/#record", logbook: two_people)
+  choose_player(tab, "Bo")
   expect tab.texts(css("h2")) == ["Tight curls lengthen a river by 10% in Bo's mind"]
   expect tab.count(css(".typical")) == 2
   for (line, dot) in [(1, 1), (2, 3)] {
@@ -94,7 +88,6 @@ test "a player whom curls fool the other way is told so, and their medians are m
 test "a player who sees both kinds alike is told that curls make no difference" {
   tab = open_tab("/#record")
   tab.store(:local, "logbook", two_people.replace("1100", "1004"))
-  tab.click("Playing as Ada")
-  tab.click(css(".choice", text: "Bo"))
+  choose_player(tab, "Bo")
   expect tab.texts(css("h2")) == ["Tight curls make no difference in Bo's mind"]
 }

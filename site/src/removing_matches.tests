@@ -1,16 +1,14 @@
 // Taking matches off Record's list, from start to end. The case of a phone is in
 // match_list_view.tests.
-import json
 import test_tabs { BrowserTab, css, role }
 import ./friends { address_of, exact_guesses, exact_link, hook, hook_answered, link_with }
 import ./journey
 import ./logbook { Logbook }
-import ./person { Name }
-import ./reading {
-  choose_player, guess_percent, listed, match_link, remove_match, saved_book, standing_rows,
-  still_tab,
-}
+import ./logbooks { log_guesses, logbook_of }
+import ./playing { choose_player, guess_percent, remove_match }
+import ./reading { listed, match_link, saved_book, standing_rows }
 import ./score { Guess }
+import ./tabs { record_of, still_tab }
 
 with test_tabs
 
@@ -21,34 +19,14 @@ fn guesses_at(seed: Int, percents: [Int]) -> List<Guess> {
   guesses
 }
 
-fn play(edit book: Logbook, seed: Int, guesses: [Guess]) {
-  (name, rounds) = (copy book.player().name, journey.rounds(seed))
-  for round, guess in guesses {
-    book.answer(name, :in_match, seed, round, guess, rounds[round].rivers()[0].turning())
-    book.go_on(name, :in_match, seed)
-  }
-}
-
-fn logbook_of(name: Name, seed: Int) -> Logbook {
-  var book = Logbook(seed)
-  book.rename("You", name)
-  book
-}
-
-fn record_of(book: Logbook) -> BrowserTab {
-  tab = still_tab("/#record")
-  tab.store(:local, "logbook", json.encode(book))
-  tab
-}
-
 fn statuses(tab: BrowserTab) -> List<Text> { tab.texts(css(".matches small")) }
 
 fn anns_logbook() -> Logbook {
   var book = logbook_of("Ann", 1)
-  play(edit book, 1, guesses_at(1, [90, 90])[..4])
-  play(edit book, 2, guesses_at(2, [65]))
+  log_guesses(edit book, 1, guesses_at(1, [90, 90])[..4])
+  log_guesses(edit book, 2, guesses_at(2, [65]))
   book.add_friend("Ann", link_with("Bob", :journey(2), guesses_at(2, [90])))
-  play(edit book, 3, guesses_at(3, [])[..2])
+  log_guesses(edit book, 3, guesses_at(3, [])[..2])
   book.add_friend("Ann", link_with("Cy", :journey(3), guesses_at(3, [90, 90])))
   book.visit("Ann", hook().id(), Guess { kind: :ribbon, given: 660, actual: 600 }, 90)
   book.add_friend("Ann", hook_answered("Bob", :ribbon, 540))
@@ -110,10 +88,10 @@ test "Ann removes her matches one by one, and Play and her record stay as they w
 test "Eve and Fay have both finished Bob's match, and Eve's yes removes only hers" {
   set_time_limit(120s)
   var book = logbook_of("Fay", 1)
-  play(edit book, 3, guesses_at(3, [90]))
+  log_guesses(edit book, 3, guesses_at(3, [90]))
   book.add_friend("Fay", exact_link("Bob", 3))
   book.join("Eve", 2)
-  play(edit book, 3, guesses_at(3, [65]))
+  log_guesses(edit book, 3, guesses_at(3, [65]))
   book.add_friend("Eve", exact_link("Bob", 3))
   (tab, other) = (record_of(book), still_tab("/#record"))
   tab.click("Remove: Ten rivers, with Bob")
@@ -132,7 +110,7 @@ test "Eve and Fay have both finished Bob's match, and Eve's yes removes only her
 test "Bob removes the match on his own journey, and Play keeps its summary and its link" {
   set_time_limit(120s)
   var book = logbook_of("Bob", 2)
-  play(edit book, 2, guesses_at(2, [90]))
+  log_guesses(edit book, 2, guesses_at(2, [90]))
   book.add_friend("Bob", link_with("Ann", :journey(2), guesses_at(2, [65])))
   tab = record_of(book)
   tab.click("Play")

@@ -1,11 +1,12 @@
 import test_tabs { BrowserTab, css, open_tab, wait }
 import ./friends { address_of, exact_link, hook_answered }
-import ./line { Length }
-import ./person { Name }
-import ./reading {
-  drawn, guess_links, guess_percent, logbook_at, number, ribbon_pixels, river_pixels, still_tab,
-}
 import ./journey
+import ./line { Length }
+import ./logbooks { logbook_at }
+import ./person { Name }
+import ./playing { guess_links, guess_percent }
+import ./reading { drawn, number, ribbon_pixels, river_pixels }
+import ./tabs { still_tab }
 
 with test_tabs
 

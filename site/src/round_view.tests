@@ -1,10 +1,10 @@
 import test_tabs { BrowserTab, css, open_blank_tab, open_tab, wait }
+import ./logbooks { logbook_at }
+import ./playing { play_rounds, press_map }
 import ./point { Bounds }
-import ./reading {
-  drawn, headline, logbook_at, measured, number, play_rounds, press_map, ribbon_pixels,
-  river_pixels, still_tab,
-}
+import ./reading { drawn, headline, measured, number, ribbon_pixels, river_pixels }
 import ./scribble { Scribble }
+import ./tabs { still_tab }
 
 with test_tabs
 

@@ -1,11 +1,11 @@
 import test_tabs { BrowserTab, css, open_blank_tab, open_tab, wait }
 import ./banks { smallest_stage }
 import ./doodles { doodle, one_spur, through_km, two_spurs, zigzag }
+import ./logbooks { logbook_after_visits }
 import ./pad { Pad }
-import ./reading {
-  add_player, drawn, guess_anything, guess_links, headline, logbook_after_visits, measured, number,
-  play_rounds, saved_sightings, still_tab,
-}
+import ./playing { add_player, choose_player, guess_anything, guess_links, play_rounds }
+import ./reading { drawn, headline, measured, number, saved_sightings }
+import ./tabs { still_tab }
 
 with test_tabs
 
@@ -89,8 +89,7 @@ test "each player gets one guess at a scribble, which goes in their record" {
   expect tab.texts(css(".cartouche")) == ["A scribbled river · You scored {points[0]}"]
   tab.click("Record")
   expect tab.texts(css("tbody td:nth-child(2)")) == ["1", "0"]
-  tab.click("Playing as Bo")
-  tab.click(css(".choice", text: "You"))
+  choose_player(tab, "You")
   expect tab.has_text(css("hgroup"), "So far there are 1 and 0.")
 }
 
@@ -121,8 +120,7 @@ test "a tab that missed a change of player doesn't put its ribbon in the new pla
   tab = still_tab("/#scribble")
   add_player(tab, "Bo")
   bos_turn = tab.stored(:local, "logbook")
-  tab.click("Playing as Bo")
-  tab.click("You")
+  choose_player(tab, "You")
   draw(tab, hook)
   tab.click("Try it yourself")
   tab.store(:local, "logbook", bos_turn, is_heard: false)

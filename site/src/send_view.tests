@@ -1,7 +1,10 @@
 import test_tabs { BrowserTab, css, open_tab, wait }
-import ./friends { hook, old_logbook }
+import ./friends { hook }
+import ./logbooks { old_logbook }
 import ./matches { Link }
-import ./reading { give_name, match_link, still_tab }
+import ./playing { give_name }
+import ./reading { match_link }
+import ./tabs { still_tab }
 
 with test_tabs
 

@@ -1,7 +1,9 @@
 // Scribble's sheet stays still from press to release, so that a line goes only where the pen went.
 import test_tabs { BrowserTab, css, wait }
+import ./playing { guess_links }
 import ./point { Point }
-import ./reading { drawn, guess_links, number, phone_tab, still_tab }
+import ./reading { drawn, number }
+import ./tabs { phone_tab, still_tab }
 
 with test_tabs
 
