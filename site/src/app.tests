@@ -1,4 +1,5 @@
 import test_tabs { css, open_blank_tab, open_tab, wait }
+import ./fitting { expect_clear_of }
 import ./logbooks { logbook_after_visits, logbook_at }
 import ./playing { play_rounds }
 import ./point { Point }
@@ -70,10 +71,7 @@ test "nothing lies over the map, on any screen and however many people play" {
   for (width, height) in [(320, 640), (667, 330), (1280, 760)] {
     tab.resize(width, height)
     map = tab.bounding_box(css(".stage"))
-    for other in tab.bounding_boxes(css(".masthead, .game > :not(.stage)")) {
-      expect not other.overlaps(map)
-    }
-
+    expect_clear_of(map, tab.bounding_boxes(css(".masthead, .game > :not(.stage)")))
     expect not tab.overflows_horizontally(css("html"))
   }
 }
@@ -172,7 +170,6 @@ test "a tab that still has the logbook doesn't say that it's lost, and saves it 
 test "the notice covers neither the map nor its buttons on a phone" {
   tab = still_tab(logbook: "\{")
   tab.resize(320, 568)
-  notice = tab.bounding_box(css(".loss"))
-  expect not tab.bounding_boxes(css(".masthead, main")).any(box => box.overlaps(notice))
+  expect_clear_of(tab.bounding_box(css(".loss")), tab.bounding_boxes(css(".masthead, main")))
   expect not tab.overflows_horizontally(css("html"))
 }

@@ -1,5 +1,6 @@
 // Whole matches, played between several browsers by the links that their pages give.
 import test_tabs { BrowserTab, css, open_tab, role, wait }
+import ./fitting { expect_whole_and_clear }
 import ./friends { address_of, exact_link, hook_answered }
 import ./journey
 import ./line { Length }
@@ -205,14 +206,7 @@ test "until the pull, a friend's ribbon of 1 km and one of 400 km look and read 
     theirs = number(tab.attribute(css(".rival-silk"), "width"))
     expect (theirs / ribbon_pixels(tab)).is_near(F64(links) / 600.0, 0.001)
     expect river_pixels(tab).is_near(ribbon_pixels(tab), 0.02)
-    map = tab.bounding_box(css(".stage"))
-    for mark in tab.bounding_boxes(css(".water, .ribbon, .rival, .label")) {
-      expect map.x <= mark.x and mark.x + mark.width <= map.x + map.width
-      expect map.y <= mark.y and mark.y + mark.height <= map.y + map.height
-    }
-
-    labels = tab.bounding_boxes(css(".label"))
-    for i, label in labels { expect not labels[..i].any(other => other.overlaps(label)) }
+    expect_whole_and_clear(tab)
   }
 
   expect pages[0] == pages[1] and pages[0][0] != pages[0][1]

@@ -1,4 +1,5 @@
 import test_tabs { BrowserTab, css, wait }
+import ./fitting { expect_whole_and_clear }
 import ./person { Name }
 import ./playing { press_map }
 import ./reading { drawn, number }
@@ -12,16 +13,10 @@ fn plant_flag(tab: BrowserTab, percent: Int) {
   press_map(tab, course[(course.size - 1) * percent / 100])
 }
 
-// As the browser has laid them out, in its own font.
-fn expect_whole_and_clear(tab: BrowserTab, count: Int) {
-  map = tab.bounding_box(css(".stage"))
-  marks = tab.bounding_boxes(css(".flag, .label, .keys, .compass"))
-  expect marks.size == count + tab.count(css(".compass"))
-  for i, mark in marks {
-    expect map.x <= mark.x and mark.x + mark.width <= map.x + map.width
-    expect map.y <= mark.y and mark.y + mark.height <= map.y + map.height
-    expect not marks[..i].any(other => other.overlaps(mark))
-  }
+// `count` is how many flags, labels and lines about the keys there should be.
+fn expect_marks(tab: BrowserTab, count: Int) {
+  expect tab.bounding_boxes(css(".flag, .label, .keys")).size == count
+  expect_whole_and_clear(tab)
 }
 
 test "on a phone, a flag that's near the mouth is on the map, and covers no label at the verdict" {
@@ -33,7 +28,7 @@ test "on a phone, a flag that's near the mouth is on the map, and covers no labe
   tab.click("Flag")
   plant_flag(tab, each(70, 85, 98))
   tab.click("Pull it straight")
-  expect_whole_and_clear(tab, 4)
+  expect_marks(tab, 4)
 }
 
 // The last has as low a map as there can be.
@@ -52,10 +47,10 @@ test "wherever the flag stands while the player guesses, it and the labels are w
   tab.resize(width, height)
   wait(100ms)
   tab.click("Flag")
-  expect_whole_and_clear(tab, 3)
+  expect_marks(tab, 3)
   for percent in 0..=100 by 10 {
     plant_flag(tab, percent)
-    expect_whole_and_clear(tab, 3)
+    expect_marks(tab, 3)
   }
 }
 
@@ -69,7 +64,7 @@ test "wherever the flag stands at the verdict, it and the labels are whole and c
   for (width, height) in windows {
     tab.resize(width, height)
     wait(100ms)
-    expect_whole_and_clear(tab, 4)
+    expect_marks(tab, 4)
   }
 }
 
@@ -87,7 +82,7 @@ test "on a phone that's on its side, the verdict's labels are clear of the compa
   expect tab.count(css(".compass")) == 1
   tab.resize(667, each(330, 440))
   wait(100ms)
-  expect_whole_and_clear(tab, 4)
+  expect_marks(tab, 4)
 }
 
 test "a scribble that ends in a pond has no bay pointing at it" {

@@ -1,5 +1,6 @@
 import json
 import test_tabs { BrowserTab, css }
+import ./fitting { expect_apart, expect_inside, small_phone }
 import ./friends { address_of, exact_link, hook_answered }
 import ./logbook { Logbook }
 import ./logbooks { logbook_of, old_logbook }
@@ -165,17 +166,13 @@ test "on a phone, both buttons and both answers are whole and clear of the longe
   tab.click("Record")
   parts = tab.bounding_boxes(css(".matches :is(strong, small, a, button)"))
   expect parts.size == 4 and not tab.overflows_horizontally(css("html, .matches, .matches *"))
-  for i, part in parts {
-    expect part.x >= 0.0 and part.x + part.width <= 320.0
-    expect not parts[..i].any(other => other.overlaps(part))
-  }
+  for part in parts { expect part.x >= 0.0 and part.x + part.width <= 320.0 }
+  expect_apart(parts)
 
   for answer in ["Cancel", "Remove"] {
     tab.click(css(".matches button"))
     expect not tab.overflows_horizontally(css("html, dialog, dialog *"))
-    box = tab.bounding_box(css("dialog button", text: answer))
-    expect box.x >= 0.0 and box.x + box.width <= 320.0
-    expect box.y >= 0.0 and box.y + box.height <= 568.0
+    expect_inside([tab.bounding_box(css("dialog button", text: answer))], small_phone)
     tab.click(css("dialog button", text: answer))
   }
 

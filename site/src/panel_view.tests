@@ -1,5 +1,6 @@
 // A round's controls on a touch screen. Larger type is in test/rounds_on_phones.py.
 import test_tabs { BrowserTab, css, wait }
+import ./fitting { expect_apart, expect_inside, small_phone }
 import ./friends { address_of, exact_link, hook, hook_answered }
 import ./logbooks { logbook_at }
 import ./tabs { phone_tab }
@@ -9,10 +10,8 @@ with test_tabs
 fn expect_whole_controls(tab: BrowserTab) {
   expect not tab.overflows_horizontally(css("html, .panel, .panel button"))
   controls = tab.bounding_boxes(css(".stage, .caption, .panel :is(button, a, .badge, .points)"))
-  for i, box in controls {
-    expect box.x >= 0.0 and box.x + box.width <= 320.0 and box.y + box.height <= 568.0
-    expect not controls[..i].any(other => other.overlaps(box))
-  }
+  expect_inside(controls, small_phone)
+  expect_apart(controls)
 }
 
 // The map keeps its size, though the controls may take two rows.

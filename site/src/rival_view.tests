@@ -1,4 +1,5 @@
 import test_tabs { BrowserTab, css, open_tab, wait }
+import ./fitting { expect_whole_and_clear }
 import ./friends { address_of, exact_link, hook_answered }
 import ./journey
 import ./line { Length }
@@ -15,26 +16,11 @@ const widest: Name = "WWWWWWWWWWWWWWWWWWWWWWWW"
 // The last has as low a map as there can be.
 const windows = [(320, 568), (390, 800), (1280, 760), (667, 280)]
 
-// In each window, as the browser has laid them out. The river lies on the player's own guess.
-fn expect_whole_and_clear(tab: BrowserTab) {
+fn expect_readable_in_each_window(tab: BrowserTab) {
   for (width, height) in windows {
     tab.resize(width, height)
     wait(100ms)
-    map = tab.bounding_box(css(".stage"))
-    apart = tab.bounding_boxes(css(".label, .compass, .rival"))
-    own = tab.bounding_boxes(css(".flag, .ribbon, .stake, .picked"))
-    for mark in apart + own + tab.bounding_boxes(css(".water")) {
-      expect map.x <= mark.x and mark.x + mark.width <= map.x + map.width
-      expect map.y <= mark.y and mark.y + mark.height <= map.y + map.height
-    }
-
-    for i, mark in apart { expect not apart[..i].any(other => other.overlaps(mark)) }
-
-    // Only the ring round a pick may lie on the player's guess.
-    for mark in tab.bounding_boxes(css(".label, .rival:not(.rival-pick)")) {
-      expect not own.any(other => other.overlaps(mark))
-    }
-
+    expect_whole_and_clear(tab)
     expect tab.bounding_boxes(css(".of-rival")).all(label => label.height >= 13.0)
     expect not tab.overflows_horizontally(css("html"))
   }
@@ -57,7 +43,7 @@ test "both ribbons are on the river's scale, whole and clear, however long eithe
   expect (rival_pixels(tab) / river_pixels(tab)).is_near(F64(theirs) / 600.0, 0.001)
   expect (ribbon_pixels(tab) / river_pixels(tab)).is_near(F64(own) / 600.0, 0.001)
   expect tab.bounding_box(css(".ends")).x.is_near(tab.bounding_box(css(".hem")).x, 0.1)
-  expect_whole_and_clear(tab)
+  expect_readable_in_each_window(tab)
 }
 
 test "both flags are on the river's scale, whole and clear, wherever either stands" {
@@ -68,7 +54,7 @@ test "both flags are on the river's scale, whole and clear, wherever either stan
   pole = tab.bounding_box(css(".rival-flag")).x - tab.bounding_box(css(".stage")).x
   expect pole.is_near(drawn(tab, ".current")[theirs].x, 1.5)
   expect tab.has_text(css(".board"), "flag, {theirs / 10}.{theirs % 10} km")
-  expect_whole_and_clear(tab)
+  expect_readable_in_each_window(tab)
 }
 
 test "a friend's pick is ringed and named, and so is the player's" {
@@ -90,7 +76,7 @@ test "a friend's pick is ringed and named, and so is the player's" {
   ring = tab.bounding_box(css(".rival-pick"))
   expect ring.overlaps(tab.bounding_box(css(".stream-{picked} .water")))
   expect not ring.overlaps(tab.bounding_box(css(".stream-{1 - picked} .water")))
-  expect_whole_and_clear(tab)
+  expect_readable_in_each_window(tab)
 }
 
 test "with several friends, the verdict shows the one whose link came first" {
@@ -134,7 +120,6 @@ test "on a map that's wide but not high, the northern river's label is clear of 
   for height in 540..=640 by 20 {
     tab.resize(900, height)
     wait(100ms)
-    marks = tab.bounding_boxes(css(".label, .compass, .rival"))
-    for i, mark in marks { expect not marks[..i].any(other => other.overlaps(mark)) }
+    expect_whole_and_clear(tab)
   }
 }
