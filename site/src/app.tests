@@ -1,10 +1,9 @@
 import test_tabs { css, open_blank_tab, open_tab, wait }
+import ./doodles { river_address, straight }
 import ./fitting { expect_clear_of }
 import ./logbooks { logbook_after_visits, logbook_at }
 import ./playing { play_rounds }
-import ./point { Point }
 import ./reading { drawn }
-import ./scribble { Scribble }
 import ./tabs { still_tab }
 
 with test_tabs
@@ -65,8 +64,8 @@ test "pressing things at random never breaks the page" {
 
 test "nothing lies over the map, on any screen and however many people play" {
   set_time_limit(120s)
-  scribble = Scribble.traced("Test", [Point {}, Point { x: 300.0 }])
-  tab = still_tab(each("/", "/#river={scribble.code()}"))
+  scribble = straight(300.0)
+  tab = still_tab(each("/", river_address(scribble)))
   tab.store(:local, "logbook", logbook_after_visits(scribble.id(), 12))
   for (width, height) in [(320, 640), (667, 330), (1280, 760)] {
     tab.resize(width, height)
@@ -107,7 +106,7 @@ test "a logbook that was cut short is told of, and its text is kept" {
 
 test "every screen tells of a logbook that can't be read, and of no other" {
   set_time_limit(120s)
-  river = "/#river={Scribble.traced("Test", [Point {}, Point { x: 300.0 }]).code()}"
+  river = river_address(straight(300.0))
   (text, is_lost) = each<(Text?, Bool)>(
     (none, false),
     (some(logbook_at(1, 2)), false),

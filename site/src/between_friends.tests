@@ -1,5 +1,6 @@
 // Whole matches, played between several browsers by the links that their pages give.
 import test_tabs { BrowserTab, css, open_tab, role, wait }
+import ./doodles { river_address, straight }
 import ./fitting { expect_whole_and_clear }
 import ./friends { address_of, exact_link, hook_answered }
 import ./journey
@@ -10,12 +11,10 @@ import ./playing {
   add_player, choose_player, give_name, guess_links, guess_percent, play_percents, play_rounds,
   rename_player,
 }
-import ./point { Point }
 import ./reading {
   drawn, headline, match_link, measured, number, ribbon_pixels, river_pixels, saved_book,
   saved_sightings, standing_rows,
 }
-import ./scribble { Scribble }
 import ./tabs { still_tab }
 
 with test_tabs
@@ -42,7 +41,7 @@ fn seen(tab: BrowserTab) -> List<Seen> {
   List.filled_by(names.size, i => {
     course = drawn(tab, ".stream-{i} .current")
     tenths = List.filled_by(10, tenth => course[(course.size - 1) * (tenth + 1) / 10] - course[0])
-    shape = tenths.flat_map(place => [place.x, place.y]).map(reach => reach / measured(course))
+    shape = tenths.flat_map(place => [place.x, place.y]).map(offset => offset / measured(course))
     Seen { name: names[i], links: course.size - 1, shape }
   })
 }
@@ -249,7 +248,7 @@ test "an older logbook opens as it was, and two of its players can play each oth
   (dee, address) = (copy saved_book(tab).people[0], match_link(tab))
 
   choose_player(tab, "Eli")
-  tab.visit("/#river={Scribble.traced("Test", [Point {}, Point { x: 600.0 }]).code()}")
+  tab.visit(river_address(straight(600.0)))
   expect headline(tab) == "10% short"
   tab.visit(address)
   play_percents(tab, [100, 100, 100])

@@ -1,9 +1,9 @@
 import test_tabs { BrowserTab, css, wait }
+import ./doodles { river_address, scribbled }
 import ./fitting { expect_whole_and_clear }
 import ./person { Name }
 import ./playing { press_map }
 import ./reading { drawn, number }
-import ./scribble { Scribble }
 import ./tabs { still_tab }
 
 with test_tabs
@@ -35,15 +35,12 @@ test "on a phone, a flag that's near the mouth is on the map, and covers no labe
 const windows = [(320, 568), (1280, 760), (667, 280)]
 
 // It rises in the northwest, and runs along the top of the map and then down its eastern side.
-fn river_called(name: Name) -> Text {
-  corners = [Point {}, Point { x: 650.0 }, Point { x: 650.0, y: 400.0 }]
-  "/#river={Scribble.traced(name, corners).code()}"
-}
+const along_the_edges = [(0.0, 0.0), (650.0, 0.0), (650.0, 400.0)]
 
 test "wherever the flag stands while the player guesses, it and the labels are whole and clear" {
   set_time_limit(120s)
   (width, height) = each(windows)
-  tab = still_tab(each("/", river_called("Test")))
+  tab = still_tab(each("/", river_address(scribbled(along_the_edges))))
   tab.resize(width, height)
   wait(100ms)
   tab.click("Flag")
@@ -57,7 +54,7 @@ test "wherever the flag stands while the player guesses, it and the labels are w
 test "wherever the flag stands at the verdict, it and the labels are whole and clear" {
   set_time_limit(120s)
   name: Name = each("Test", "Great Winding Mississipi", "WWWWWWWWWWWWWWWWWWWWWWWW")
-  tab = still_tab(river_called(name))
+  tab = still_tab(river_address(scribbled(along_the_edges, name: name)))
   tab.click("Flag")
   plant_flag(tab, each(0, 35, 62, 80, 100))
   tab.click("Pull it straight")
@@ -69,13 +66,8 @@ test "wherever the flag stands at the verdict, it and the labels are whole and c
 }
 
 test "on a phone that's on its side, the verdict's labels are clear of the compass" {
-  corners = [
-    Point {},
-    Point { x: 650.0 },
-    Point { x: 650.0, y: 100.0 },
-    Point { x: 400.0, y: 100.0 },
-  ]
-  tab = still_tab("/#river={Scribble.traced("Test", corners).code()}")
+  corners = [(0.0, 0.0), (650.0, 0.0), (650.0, 100.0), (400.0, 100.0)]
+  tab = still_tab(river_address(scribbled(corners)))
   tab.click("Flag")
   plant_flag(tab, 98)
   tab.click("Pull it straight")
@@ -86,8 +78,8 @@ test "on a phone that's on its side, the verdict's labels are clear of the compa
 }
 
 test "a scribble that ends in a pond has no bay pointing at it" {
-  corners = [Point { x: 300.0, y: 10.0 }, Point { x: 300.0, y: 430.0 }]
-  tab = still_tab("/#river={Scribble.traced("Test", corners).code()}")
+  corners = [(300.0, 10.0), (300.0, 430.0)]
+  tab = still_tab(river_address(scribbled(corners)))
   pond = number(tab.attribute(css(".lake"), "cy"))
   outline = (tab.attribute(css(".sea"), "d") else "").cut('h').0.replace("M", "")
   coast = outline.words().list().map(pair => {

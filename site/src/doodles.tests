@@ -1,6 +1,24 @@
 // Helpers that make up scribbles for tests.
 import random
+import ./person { Name }
 import ./point { Point }
+import ./scribble { Scribble }
+
+// The scribble through these corners, which are in links to the east and the south.
+pub fn scribbled(corners: [(F64, F64)], name: Name = "Test") -> Scribble {
+  Scribble.traced(name, corners.map(((x, y)) => Point { x, y }))
+}
+
+pub fn straight(links: F64, name: Name = "Test") -> Scribble {
+  scribbled([(0.0, 0.0), (links, 0.0)], name: name)
+}
+
+// It's exactly 60.0 km long.
+pub fn hook() -> Scribble {
+  scribbled([(0.0, 0.0), (400.0, 0.0), (400.0, 200.0)], name: "Hook")
+}
+
+pub fn river_address(scribble: Scribble) -> Text { "/#river={scribble.code()}" }
 
 // The line through these places, which are in kilometers from the sheet's top left corner.
 pub fn through_km(places: [(F64, F64)]) -> List<Point> {

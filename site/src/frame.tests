@@ -1,20 +1,13 @@
+import ./doodles { scribbled }
 import ./journey
 import ./playhead { Act }
+import ./reading { measured }
 import ./score { Kind }
-import ./scribble { Scribble }
-
-fn scribbled(corners: [(F64, F64)]) -> List<River> {
-  [
-    Scribble.traced("Test", corners.map(((x, y)) => Point { x, y })).river() catch _ {
-      panic("it's flawed")
-    },
-  ]
-}
 
 fn samples() -> List<List<River>> {
-  westward = scribbled([(600.0, 0.0), (300.0, 100.0), (0.0, 0.0)])
-  southward = scribbled([(0.0, 0.0), (40.0, 200.0), (0.0, 400.0)])
-  [westward, southward] + journey.rounds(1)[..3].map(round => round.rivers())
+  westward = scribbled([(600.0, 0.0), (300.0, 100.0), (0.0, 0.0)]).river()
+  southward = scribbled([(0.0, 0.0), (40.0, 200.0), (0.0, 400.0)]).river()
+  journey.rounds(1)[..3].map(round => round.rivers()) + [[westward], [southward]]
 }
 
 test "all of each river stays on the stage while it's pulled, however bad the guess" {
@@ -43,15 +36,6 @@ test "all of each river stays on the stage while it's pulled, however bad the gu
       }
     }
   }
-}
-
-fn measured(points: [Point]) -> F64 {
-  var total = 0.0
-  for i in 1..points.size {
-    total += (points[i].x - points[i - 1].x).hypot(points[i].y - points[i - 1].y)
-  }
-
-  total
 }
 
 // The proof that a line is drawn to scale takes the scale's range as given, and would allow 0.

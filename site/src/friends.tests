@@ -1,17 +1,11 @@
 // Helpers that make up friends' guesses and links for tests.
+import ./doodles { hook }
 import ./journey { Round }
 import ./line { Length }
 import ./links
 import ./matches { Link, Rivers, Scorecard }
 import ./person { Name }
-import ./point { Point }
 import ./score { Guess, Kind }
-import ./scribble { Scribble }
-
-// It's exactly 60.0 km long.
-pub fn hook() -> Scribble {
-  Scribble.traced("Hook", [Point {}, Point { x: 400.0 }, Point { x: 400.0, y: 200.0 }])
-}
 
 pub fn rounds_of(rivers: Rivers) -> List<Round> { rivers.rounds() else panic("it's flawed") }
 

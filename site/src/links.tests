@@ -1,5 +1,5 @@
-import ./friends { exact_guesses, hook, hook_answered, link_with, rounds_of }
-import ./point { Point }
+import ./doodles { hook, straight }
+import ./friends { exact_guesses, hook_answered, link_with, rounds_of }
 
 fn exact_code(rounds: [Round]) -> Text {
   write(link_with("Ann", :journey(1), exact_guesses(rounds)), rounds)
@@ -76,7 +76,7 @@ test "a link is refused if any of its rivers would come out otherwise here" {
 
 test "a link can't bring its own length to be scored against, or a scribble that isn't a river" {
   rounds = rounds_of(:scribble(hook()))
-  brook = Scribble.traced("Test", [Point {}, Point { x: 100.0 }])
+  brook = straight(100.0)
   (scribble, actual) = each((hook(), 540), (brook, 100))
   link = link_with("Bob", :scribble(scribble), [Guess { kind: :ribbon, given: 540, actual }])
   expect open(write(link, rounds)) fails Refusal.other_rivers

@@ -1,4 +1,5 @@
-import ./friends { hook, hook_answered }
+import ./doodles { hook }
+import ./friends { hook_answered }
 import ./score { Kind }
 
 fn names(book: Logbook) -> List<Text> { book.people.map(person => person.name) }

@@ -1,7 +1,7 @@
+import ./doodles { straight }
 import ./line
 import ./logbooks { travel }
 import ./person { News, Person }
-import ./point { Point }
 
 fn ribbon(given: line.Length) -> Guess { Guess { kind: :ribbon, given, actual: 1000 } }
 
@@ -55,7 +55,7 @@ test "a player's own link adds nobody, but a namesake's does, even with the same
 test "a scribble under another name is the same match, which is saved and read back" {
   var ann = Person("Ann", 5)
   for name in ["Bob", "Cy"] {
-    scribble = Scribble.traced(Name(name), [Point {}, Point { x: 1000.0 }])
+    scribble = straight(1000.0, name: Name(name))
     var friend = Person(Name(name), 6)
     friend.visit(scribble.id(), ribbon(900), 0)
     ann.visit(scribble.id(), ribbon(1000), 0)

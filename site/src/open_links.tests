@@ -3,13 +3,13 @@
 import json
 import random
 import test_tabs { BrowserTab, css, open_tab, wait }
+import ./doodles { scribbled }
 import ./friends { address_of, exact_guesses, exact_link, link_with }
 import ./journey
 import ./logbook { Logbook }
 import ./logbooks { log_guesses, logbook_of }
 import ./person { Name }
 import ./playing { choose_player, remove_match }
-import ./point { Point }
 import ./reading { headline, listed, saved_book, standing_rows }
 import ./score { Guess }
 import ./scribble { Scribble }
@@ -61,7 +61,7 @@ test "replies that were opened on Fay's turn are Eve's once it's hers" {
 
 test "so is a reply about a scribble that Eve has guessed, though it asked Fay for a guess" {
   set_time_limit(120s)
-  scribble = Scribble.traced("Scribble", [Point {}, Point { y: 400.0 }])
+  scribble = scribbled([(0.0, 0.0), (0.0, 400.0)], name: "Scribble")
   var book = eve_and_fay("Eve")
   book.visit("Eve", scribble.id(), Guess { kind: :flag, given: 200, actual: 400 }, 0)
   book.choose("Fay")

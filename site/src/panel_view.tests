@@ -1,7 +1,8 @@
 // A round's controls on a touch screen. Larger type is in test/rounds_on_phones.py.
 import test_tabs { BrowserTab, css, wait }
+import ./doodles { hook, river_address }
 import ./fitting { expect_apart, expect_inside, small_phone }
-import ./friends { address_of, exact_link, hook, hook_answered }
+import ./friends { address_of, exact_link, hook_answered }
 import ./logbooks { logbook_at }
 import ./tabs { phone_tab }
 
@@ -42,7 +43,7 @@ test "on a small touch screen, every round of a journey has whole buttons" {
 test "so does a scribble's link, and a round of a match" {
   set_time_limit(120s)
   address = each(
-    "/#river={hook().code()}",
+    river_address(hook()),
     address_of(exact_link("Ann", 25)),
     address_of(hook_answered("Bob", :flag, 315)),
   )

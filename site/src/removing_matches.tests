@@ -1,7 +1,8 @@
 // Taking matches off Record's list, from start to end. The case of a phone is in
 // match_list_view.tests.
 import test_tabs { BrowserTab, css, role }
-import ./friends { address_of, exact_guesses, exact_link, hook, hook_answered, link_with }
+import ./doodles { hook }
+import ./friends { address_of, exact_guesses, exact_link, hook_answered, link_with }
 import ./journey
 import ./logbook { Logbook }
 import ./logbooks { log_guesses, logbook_of }

@@ -1,9 +1,9 @@
 import test_tabs { BrowserTab, css, open_blank_tab, open_tab, wait }
+import ./doodles { river_address, scribbled, straight }
 import ./logbooks { logbook_at }
 import ./playing { play_rounds, press_map }
 import ./point { Bounds }
 import ./reading { drawn, headline, measured, number, ribbon_pixels, river_pixels }
-import ./scribble { Scribble }
 import ./tabs { still_tab }
 
 with test_tabs
@@ -151,12 +151,8 @@ test "a flag can't be nudged past the mouth" {
   expect flag_foot(tab) == moved_to(drawn(tab, ".current").last() else Point {})
 }
 
-fn straight_scribble(links: Int) -> Text {
-  "/#river={Scribble.traced("Test", [Point {}, Point { x: F64(links) }]).code()}"
-}
-
 test "the keys can plant a flag at the very middle of a 21 km scribble" {
-  tab = still_tab(straight_scribble(210))
+  tab = still_tab(river_address(straight(210.0)))
   tab.click("Flag")
   tab.focus("Your guess")
   for _ in 0..10 { tab.press("right") }
@@ -269,8 +265,7 @@ test "until the pull, the page says the same of two rivers that differ only in t
   set_time_limit(120s)
   var heard = List<List<List<Text?>>>()
   for size in [150.0, 400.0] {
-    corners = [Point {}, Point { x: size }, Point { x: size, y: size }]
-    tab = still_tab("/#river={Scribble.traced("Test", corners).code()}")
+    tab = still_tab(river_address(scribbled([(0.0, 0.0), (size, 0.0), (size, size)])))
     var said = [told(tab)].list()
     tab.click("Flag")
     course = drawn(tab, ".current")

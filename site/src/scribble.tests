@@ -1,28 +1,25 @@
 import random
-
-fn traced(corners: [(F64, F64)]) -> Scribble {
-  Scribble.traced("Test", corners.map(((x, y)) => Point { x, y }))
-}
+import ./doodles { scribbled, straight }
 
 test "a scribble keeps its length and its shape" {
-  river = traced([(0.0, 0.0), (300.0, 0.0), (300.0, -100.0)]).river()
+  river = scribbled([(0.0, 0.0), (300.0, 0.0), (300.0, -100.0)]).river()
   expect river.length() == 400
   expect river.course.end().distance(Point { x: 300.0, y: -100.0 }) < 4.0
 }
 
 test "a river may cross itself" {
-  expect traced([(0.0, 0.0), (200.0, 0.0), (200.0, 80.0), (100.0, 80.0), (100.0, -80.0)])
+  expect scribbled([(0.0, 0.0), (200.0, 0.0), (200.0, 80.0), (100.0, 80.0), (100.0, -80.0)])
       .river()
       .length()
     == 540
 }
 
 test "a dot, a ring and a fork are each refused" {
-  expect traced([]).river() fails Flaw.too_short
-  expect traced([(0.0, 0.0), (199.0, 0.0)]).river() fails Flaw.too_short
-  expect traced([(0.0, 0.0), (90.0, 0.0), (90.0, 90.0), (0.0, 90.0), (0.0, 0.0)])
+  expect scribbled([]).river() fails Flaw.too_short
+  expect scribbled([(0.0, 0.0), (199.0, 0.0)]).river() fails Flaw.too_short
+  expect scribbled([(0.0, 0.0), (90.0, 0.0), (90.0, 90.0), (0.0, 90.0), (0.0, 0.0)])
     .river() fails Flaw.hidden_source
-  expect traced([(0.0, 0.0), (200.0, 0.0), (100.0, 0.0), (100.0, 100.0)])
+  expect scribbled([(0.0, 0.0), (200.0, 0.0), (100.0, 0.0), (100.0, 100.0)])
     .river() fails Flaw.doubles_back
 }
 
@@ -39,17 +36,17 @@ test "a hairpin with land between its reaches is a river" {
 
 fn hairpin(apart: F64) -> Scribble {
   y = 200.0 + apart
-  traced([(100.0, 200.0), (500.0, 200.0), (500.0, y), (300.0, y), (300.0, 350.0)])
+  scribbled([(100.0, 200.0), (500.0, 200.0), (500.0, y), (300.0, y), (300.0, 350.0)])
 }
 
 test "a short spur is refused too, whichever way it points" {
   (turn, depth) = (F64(each(0..12)) * 0.55, each(25.0, 32.0, 60.0))
   corners = [(0.0, 0.0), (200.0 + depth, 0.0), (200.0, 0.0), (200.0, 100.0)]
-  expect traced(corners.map(((x, y)) => turned(x, y, turn))).river() fails Flaw.doubles_back
+  expect scribbled(corners.map(((x, y)) => turned(x, y, turn))).river() fails Flaw.doubles_back
 }
 
 test "a stub on a scribble that fills the sheet is refused" {
-  expect traced([
+  expect scribbled([
     (0.0, 0.0), (0.0, 430.0), (300.0, 430.0), (300.0, 396.0), (300.0, 430.0), (600.0, 430.0),
   ]).river() fails Flaw.doubles_back
 }
@@ -58,13 +55,13 @@ test "a spur of 2.2 km or more is refused, whatever the size of the scribble" {
   (size, depth) = (each(110.0, 222.0, 433.0), each(22.0, 24.0, 27.0, 31.0))
   corners = [(-size, 0.0), (0.0, 0.0), (0.0, depth), (0.0, 0.0), (size, 0.0)]
   turn = each(0.0, 0.9, 1.6)
-  expect traced(corners.map(((x, y)) => turned(x, y, turn))).river() fails Flaw.doubles_back
+  expect scribbled(corners.map(((x, y)) => turned(x, y, turn))).river() fails Flaw.doubles_back
 }
 
 // A stride that straddles the tip evenly would hold the two sides apart, and none does here.
 test "a spur of 1.6 km is refused if its sides lie on each other" {
   size = each(110.0, 220.0, 430.0)
-  expect traced([(-size - 4.0, 0.0), (0.0, 0.0), (0.0, 16.0), (0.0, 0.0), (size, 0.0)])
+  expect scribbled([(-size - 4.0, 0.0), (0.0, 0.0), (0.0, 16.0), (0.0, 0.0), (size, 0.0)])
     .river() fails Flaw.doubles_back
 }
 
@@ -74,7 +71,7 @@ fn turned(x: F64, y: F64, angle: F64) -> (F64, F64) {
 
 test "two reaches that flow side by side the same way are refused, unless there's land between" {
   (y, is_river) = each((4.0, false), (7.0, false), (20.0, true))
-  scribble = traced([
+  scribble = scribbled([
     (0.0, 0.0),
     (300.0, 0.0),
     (300.0, 100.0),
@@ -99,7 +96,7 @@ test "an end that the water would join to the river's side is refused, source an
     (300.0, 400.0),
     (300.0, clearance),
   ]
-  (forward, backward) = (traced(corners), traced(corners.reversed()))
+  (forward, backward) = (scribbled(corners), scribbled(corners.reversed()))
   if is_river {
     expect forward.river() succeeds
     expect backward.river() succeeds
@@ -111,7 +108,7 @@ test "an end that the water would join to the river's side is refused, source an
 
 // Six loops, which are 80 links apart.
 fn cursive(radius: F64) -> Scribble {
-  traced(List.filled_by(241, i => {
+  scribbled(List.filled_by(241, i => {
     angle = tau * F64(i) / 40.0
     (2.0 * F64(i) + radius * angle.sin(), radius * angle.cos())
   }))
@@ -124,14 +121,14 @@ test "cursive loops are a river, unless they're so thin that water would fill th
 }
 
 test "a sharp corner and a slanting crossing aren't taken for forks" {
-  expect traced([(0.0, 0.0), (300.0, 0.0), (40.0, 150.0)]).river() succeeds
-  expect traced([(0.0, 0.0), (300.0, 0.0), (300.0, 80.0), (40.0, -100.0)]).river() succeeds
+  expect scribbled([(0.0, 0.0), (300.0, 0.0), (40.0, 150.0)]).river() succeeds
+  expect scribbled([(0.0, 0.0), (300.0, 0.0), (300.0, 80.0), (40.0, -100.0)]).river() succeeds
 }
 
 // A corner whose sides are this many links long, and meet at this many degrees.
 fn corner(side: F64, degrees: F64, turn: F64) -> Scribble {
   corners = [(side, 0.0), (0.0, 0.0), turned(side, 0.0, degrees.to_radians())]
-  traced(corners.map(((x, y)) => turned(x, y, turn)))
+  scribbled(corners.map(((x, y)) => turned(x, y, turn)))
 }
 
 test "a corner of 22 degrees is a river and one of 9 isn't, however large it's drawn" {
@@ -154,7 +151,7 @@ test "a link that was sent before the rule for forks changed is still the same r
 }
 
 test "a code that's cut short or mistyped doesn't read" {
-  code = traced([(0.0, 0.0), (300.0, 0.0), (300.0, -100.0)]).code()
+  code = scribbled([(0.0, 0.0), (300.0, 0.0), (300.0, -100.0)]).code()
   for at in 0..code.size {
     expect Scribble.read(code[..at]) is none
     expect Scribble.read("{code[..at]}z{code[at + 1..]}") is none or code[at] == 'z'
@@ -169,9 +166,9 @@ test "any strides give a river of their own length, or a flaw" (pattern: List<u8
 }
 
 test "a course keeps its id under another name" {
-  path = [Point {}, Point { x: 300.0 }]
-  expect Scribble.traced("One", path).id() == Scribble.traced("Two", path).id()
-  expect Scribble.traced("One", path).id() != traced([(0.0, 0.0), (0.0, 300.0)]).id()
+  id = straight(300.0, name: "One").id()
+  expect straight(300.0, name: "Two").id() == id
+  expect scribbled([(0.0, 0.0), (0.0, 300.0)]).id() != id
 }
 
 // Long level reaches that are joined by half circles, as a hand would draw them. The pen strays by

@@ -1,6 +1,6 @@
 import test_tabs { BrowserTab, css, open_blank_tab, open_tab, wait }
 import ./banks { smallest_stage }
-import ./doodles { doodle, one_spur, through_km, two_spurs, zigzag }
+import ./doodles { doodle, one_spur, river_address, scribbled, through_km, two_spurs, zigzag }
 import ./logbooks { logbook_after_visits }
 import ./pad { Pad }
 import ./playing { add_player, choose_player, guess_anything, guess_links, play_rounds }
@@ -21,11 +21,13 @@ fn draw(tab: BrowserTab, corners: [(F64, F64)]) {
 fn draw_line(tab: BrowserTab, path: [Point]) { draw(tab, path.map(point => (point.x, point.y))) }
 
 // It's 300 links east, 200 south and 103 west, of which 600 make whole strides.
-const hook: List<(F64, F64)> = [(100.0, 100.0), (400.0, 100.0), (400.0, 300.0), (297.0, 300.0)]
+const three_sides: List<(F64, F64)> = [
+  (100.0, 100.0), (400.0, 100.0), (400.0, 300.0), (297.0, 300.0),
+]
 
 test "a friend who opens the link gets the river that was drawn" {
   tab = still_tab("/#scribble")
-  draw(tab, hook)
+  draw(tab, three_sides)
   expect number(tab.value(css("progress"))).is_near(3000.0 - 603.0, 4.0)
   tab.type("Its name", "The Grand Détour")
   tab.click("Copy link")
@@ -72,13 +74,13 @@ test "a flag on a line straight down the sheet is judged against half of its len
 
 test "each player gets one guess at a scribble, which goes in their record" {
   tab = still_tab("/#scribble")
-  draw(tab, hook)
+  draw(tab, three_sides)
   tab.click("Try it yourself")
   guess_anything(tab)
   (verdict, points) = (headline(tab), tab.texts(css(".points strong")))
   [seen] = saved_sightings(tab) else panic("it should have one ribbon")
 
-  // The hook turns through two right angles.
+  // The line turns through two right angles.
   expect seen.actual == 600 and (seen.turning - 180).abs() <= 5
   tab.click("Scribble a river")
   tab.type("Its name", "Disguise")
@@ -97,7 +99,7 @@ test "a guess at a scribble is still final after another scribble, a new journey
   set_time_limit(120s)
   tab = still_tab()
   var played = List<(Text, Text)>()
-  for corners in [hook[..], hook[..2]] {
+  for corners in [three_sides[..], three_sides[..2]] {
     tab.click("Scribble")
     draw(tab, corners)
     address = "/#{tab.value("Its link").cut('#').1 else ""}"
@@ -121,7 +123,7 @@ test "a tab that missed a change of player doesn't put its ribbon in the new pla
   add_player(tab, "Bo")
   bos_turn = tab.stored(:local, "logbook")
   choose_player(tab, "You")
-  draw(tab, hook)
+  draw(tab, three_sides)
   tab.click("Try it yourself")
   tab.store(:local, "logbook", bos_turn, is_heard: false)
   guess_anything(tab)
@@ -286,7 +288,7 @@ test "Cut back works by keyboard, and what's left may be a brook to carry on" {
 fn hairpin(apart: Int, tail: F64) -> Scribble {
   y = F64(apart)
   corners = [(0.0, 0.0), (400.0, 0.0), (400.0, y), (200.0, y), (200.0, tail)]
-  Scribble.traced("Pin", corners.map(((east, south)) => Point { x: east, y: south }))
+  scribbled(corners, name: "Pin")
 }
 
 test "the narrowest hairpin that gets a link has land between its reaches, even on a small phone" {
@@ -294,8 +296,7 @@ test "the narrowest hairpin that gets a link has land between its reaches, even 
   tail = each(150.0, 430.0)
   narrowest =
     List.filled_by(30, apart => hairpin(apart, tail)).first_where(pin => pin.flaw() is none)
-  code = (narrowest else panic("none gets a link")).code()
-  tab = still_tab("/#river={code}")
+  tab = still_tab(river_address(narrowest else panic("none gets a link")))
   for (width, height) in [(320, 640), (800, 380), (1280, 760)] {
     tab.resize(width, height)
     wait(100ms)
@@ -328,7 +329,7 @@ test "a plain zigzag gets a link, and has land between its sides on a small phon
 }
 
 test "a link that would seem to fork doesn't play, wherever it was made" {
-  tab = open_tab("/#river={hairpin(4, 150.0).code()}")
+  tab = open_tab(river_address(hairpin(4, 150.0)))
   expect tab.is_visible("This river has run dry") and tab.has_text(css("hgroup"), "seem to fork")
 }
 
@@ -352,7 +353,7 @@ test "a damaged link says so" {
 
 test "the other players' scores don't hide the source of the river that's to be guessed" {
   scribble = hairpin(30, 400.0)
-  tab = still_tab("/#river={scribble.code()}")
+  tab = still_tab(river_address(scribble))
   tab.store(:local, "logbook", logbook_after_visits(scribble.id(), 6))
   tab.resize(360, 640)
   wait(100ms)
@@ -371,7 +372,7 @@ test "carrying on from the back of the ring adds no hidden length" {
 
 test "a scribble isn't lost for good by missing the ring" {
   tab = still_tab("/#scribble")
-  draw(tab, hook)
+  draw(tab, three_sides)
   link = tab.value("Its link")
   draw(tab, [(270.0, 300.0), (200.0, 300.0)])
   expect tab.has_text(css(".alert"), "only a brook")
@@ -381,7 +382,7 @@ test "a scribble isn't lost for good by missing the ring" {
 
 test "a scribble and its name outlast a reload" {
   tab = still_tab("/#scribble")
-  draw(tab, hook)
+  draw(tab, three_sides)
   tab.type("Its name", "Hook")
   link = tab.value("Its link")
   tab.reload()
@@ -393,7 +394,7 @@ type Change = start_over | carry_on | clear | draw_in_another_tab
 test "whatever changes the sheet can be undone, and what's on it outlasts the tab" {
   set_time_limit(120s)
   tab = still_tab("/#scribble")
-  draw(tab, hook)
+  draw(tab, three_sides)
   line = drawn(tab, ".line")
   stray = [(50.0, 50.0), (600.0, 50.0)]
   for change in Change.all {
@@ -422,7 +423,7 @@ test "whatever changes the sheet can be undone, and what's on it outlasts the ta
 test "a tab that was on another screen has the newest scribble" {
   first = still_tab()
   second = still_tab("/#scribble")
-  draw(second, hook)
+  draw(second, three_sides)
   first.click("Scribble")
   expect first.value("Its link") == second.value("Its link")
 }
@@ -449,7 +450,7 @@ test "a river can be scribbled with the arrow keys" {
 
 test "a tab that missed a scribble doesn't lose it by saving its own" {
   tab = still_tab("/#scribble")
-  draw(tab, hook)
+  draw(tab, three_sides)
   (line, saved) = (drawn(tab, ".line"), tab.stored(:local, "scribble"))
   tab.click("Clear")
   tab.reload()
@@ -467,10 +468,10 @@ test "a tab that missed a scribble doesn't lose it by saving its own" {
 
 test "a scribble can be drawn, named and undone when nothing can be saved" {
   tab = still_tab("/#scribble")
-  draw(tab, hook[..2])
+  draw(tab, three_sides[..2])
   tab.set_storage_full(true)
-  draw(tab, hook[1..3])
-  draw(tab, hook[2..])
+  draw(tab, three_sides[1..3])
+  draw(tab, three_sides[2..])
   tab.type("Its name", "Hook")
   tab.click("Undo")
   expect measured(drawn(tab, ".line")).is_near(500.0, 2.0) and tab.value("Its name") == "Hook"

@@ -1,5 +1,5 @@
 import test_tabs { BrowserTab, css, open_tab, wait }
-import ./friends { hook }
+import ./doodles { hook, river_address }
 import ./logbooks { old_logbook }
 import ./matches { Link }
 import ./playing { give_name }
@@ -38,7 +38,7 @@ test "a player who's called You is asked for a name, which can't be that or anot
 }
 
 test "a scribble's verdict offers a match of one round, and fits a phone as its question did" {
-  tab = still_tab("/#river={hook().code()}")
+  tab = still_tab(river_address(hook()))
   tab.resize(320, 568)
   wait(100ms)
   map = tab.bounding_box(css(".stage"))
