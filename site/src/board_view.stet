@@ -1,4 +1,5 @@
-// Draws one frame of a round: the paper, the map, the rivers and the guess.
+// Draws one frame of a round: the paper, the map, the rivers and the guess. rows.stet says where
+// the verdict's labels go.
 import ./banks { clearance_of }
 import ./frame { Frame }
 import ./land_view { Land }
@@ -11,6 +12,7 @@ import ./playhead { Playhead }
 import ./point { Point }
 import ./rival_view { RivalGuess }
 import ./river { River }
+import ./rows { Rows, flag_label_row, rows_for, stake_foot }
 import ./score { Guess, Kind }
 import ./standings { Rival }
 import ./stream_view { Stream }
@@ -32,15 +34,12 @@ pub view Board(
 
   stage = layout.stage
   loosened = playhead.done(:loosening)
-
-  // A friend's guess goes under the river, so what's above it has less room, or takes its place.
-  has_rival = rival is not none and playhead.is_past(:guessing)
-  headroom = if has_rival { 3.0 + 56.0 * playhead.done(:lifting) } else { 3.0 }
-  is_ribbon_labeled_above = has_rival and tool == :ribbon
+  rows = rows_for(tool, rival is not none)
 
   // The flag stays on its own link of the river, and so it rides along with the pull.
   pole = if tool == :flag and playhead.is_past(:loosening) and guess is some(flag) {
-    Flagpole(@frame.streams[0].at(min(flag.given, rivers[0].length())), stage, headroom)
+    foot = @frame.streams[0].at(min(flag.given, rivers[0].length()))
+    rows.pole(foot, stage, playhead.done(:lifting))
   } else {
     none
   }
@@ -54,13 +53,7 @@ pub view Board(
     if tool == :flag and playhead.is_past(:lifting) and guess is some(flag) {
       <Ribbon pin={@frame.pin} width={@frame.ribbon_width(flag.given)}/>
     } else if tool == :ribbon and playhead.is_past(:loosening) {
-      <Stretched
-        layout={layout}
-        frame={@frame}
-        playhead={playhead}
-        guess={guess}
-        is_labeled_above={is_ribbon_labeled_above}
-      />
+      <Stretched layout={layout} frame={@frame} playhead={playhead} guess={guess} rows={rows}/>
     }
     if playhead.is_past(:lifting) and rival is some(friend) {
       <RivalGuess
@@ -81,15 +74,18 @@ pub view Board(
         written={min(playhead.done(:writing) * 1.15, 1.0)}
         wetness={eased(loosened)}
       />
-      <Name
-        river={rivers[i]}
-        stream={stream}
-        stage={stage}
-        playhead={playhead}
-        pole={pole}
-        is_raised={is_ribbon_labeled_above}
-        is_own_pick={has_rival and is_picked(rivers[i], guess)}
-      />
+      if playhead.act == :guessing {
+        <NameOnMap river={rivers[i]} stream={stream} stage={stage} pole={pole}/>
+      } else if playhead.act == :settled {
+        <NameAtMouth
+          river={rivers[i]}
+          stream={stream}
+          stage={stage}
+          pole={pole}
+          guess={guess}
+          rows={rows}
+        />
+      }
     }
     if pole is some(planted) and guess is some(flag) {
       <Planted
@@ -98,7 +94,7 @@ pub view Board(
         guess={flag}
         stage={stage}
         playhead={playhead}
-        has_rival={has_rival}
+        rows={rows}
       />
     } else if playhead.act == :guessing and tool == :flag {
       <Label
@@ -110,46 +106,35 @@ pub view Board(
   </svg>
 }
 
-// The name is over the river's course, and then at its mouth, along with its length. It makes way
-// for a flag, by going under the course, and then over the flag's own label. `is_raised` puts it
-// over the ribbon's.
-view Name(
+// The name is over the river's course, or under it to make way for a flag.
+view NameOnMap(river: River, stream: Placed, stage: Stage, pole: Flagpole?) {
+  bounds = stream.bounds()
+  y = if pole is none { bounds.top - 16.0 } else { bounds.bottom + 28.0 }
+
+  <Label
+    at={Point { x: bounds.center().x, y }}
+    words="The {river.name}"
+    stage={stage}
+    tone="river-name"
+  />
+}
+
+view NameAtMouth(
   river: River,
   stream: Placed,
   stage: Stage,
-  playhead: Playhead,
   pole: Flagpole?,
-  is_raised: Bool,
-  is_own_pick: Bool,
+  guess: Guess?,
+  rows: Rows,
 ) {
-  if playhead.act == :guessing {
-    bounds = stream.bounds()
-    y = if pole is none { bounds.top - 16.0 } else { bounds.bottom + 28.0 }
-    <Label
-      at={Point { x: bounds.center().x, y }}
-      words="The {river.name}"
-      stage={stage}
-      tone="river-name"
-    />
-  } else if playhead.act == :settled {
-    words = "{river.name}, {km(F64(river.length()))}{if is_own_pick { " · your pick" } else { "" }}"
-    rise = match pole {
-      some(flag) if flag.is_in_front_of(Lettering(stream.mouth(), words, stage)) =>
-        flag.height + 40.0
-      else => if is_raised { 52.0 } else { 26.0 }
-    }
+  note = if rows.tells_own_pick and is_picked(river, guess) { " · your pick" } else { "" }
+  words = "{river.name}, {km(F64(river.length()))}{note}"
+  y = rows.name_row(Lettering(stream.mouth(), words, stage), pole)
 
-    <Label at={stream.mouth() - Point { y: rise }} words={words} stage={stage} tone="river-name"/>
-  }
+  <Label at={stream.mouth() + Point { y }} words={words} stage={stage} tone="river-name"/>
 }
 
-view Stretched(
-  layout: Layout,
-  frame: Frame,
-  playhead: Playhead,
-  guess: Guess?,
-  is_labeled_above: Bool,
-) {
+view Stretched(layout: Layout, frame: Frame, playhead: Playhead, guess: Guess?, rows: Rows) {
   links = guess?.given else layout.slack_ribbon()
   width = frame.ribbon_width(links)
   end = frame.pin + Point { x: width }
@@ -159,7 +144,7 @@ view Stretched(
     <Grip at={end} is_untouched={guess is none}/>
   } else {
     <Label
-      at={end + Point { y: if is_labeled_above { -26.0 } else { 39.0 } }}
+      at={end + Point { y: rows.measure }}
       words="Your ribbon, {km(F64(links))}"
       stage={layout.stage}
       tone="of-guess"
@@ -173,16 +158,16 @@ view Planted(
   guess: Guess,
   stage: Stage,
   playhead: Playhead,
-  has_rival: Bool,
+  rows: Rows,
 ) {
   if playhead.act == :settled {
     middle = stream.source.toward(stream.mouth(), 0.5)
     words = "Halfway, {km(F64(guess.actual) / 2.0)}"
-    below = Lettering(middle + Point { y: if has_rival { 39.0 } else { 62.0 } }, words, stage).at
-    <Stake at={middle} depth={below.y - 20.0 - middle.y}/>
+    below = Lettering(middle + Point { y: rows.measure }, words, stage).at
+    <Stake at={middle} depth={stake_foot(below.y) - middle.y}/>
     <Label at={below} words={words} stage={stage} tone="of-water"/>
     <Label
-      at={pole.foot - Point { y: pole.height + 12.0 }}
+      at={pole.foot + Point { y: flag_label_row(pole) }}
       words="Your flag, {km(F64(guess.given))}"
       stage={stage}
       tone="of-guess"

@@ -1,11 +1,11 @@
 // What the stage shows at one moment of a round. The rivers and the guess share one scale.
 import ./layout { Layout, Placed, Stage }
 import ./line { Length, Line, lies_straight }
-import ./marks { rival_depth }
 import ./motion { eased }
 import ./playhead { Playhead }
 import ./point { Bounds, Point }
 import ./river { River }
+import ./rows { rival_depth }
 import ./score { Guess }
 
 // The map keeps its own scale while the handwriting loosens over it.

@@ -1,10 +1,9 @@
 // How the flag and the labels fit on the stage, in its pixels.
 import ./layout { Stage }
 import ./point { Point }
-import ./score { Kind }
 
 pub const type_size = 19.0
-const margin = 8.0
+pub const margin = 8.0
 
 // A label's words are centered on `at`, which is on their baseline.
 pub data Lettering { at: Point, size: F64, half_width: F64 }
@@ -50,14 +49,3 @@ pub fn Flagpole.is_in_front_of(self, words: Lettering) -> Bool {
   middle = @foot.x + @way * pennant_width / 2.0
   (middle - words.at.x).abs() < pennant_width / 2.0 + words.half_width + margin
 }
-
-// How far under the river a friend's guess lies, by the kind of the player's. It's next to their
-// ribbon, but under the label of the halfway stake, and a pick is on the river itself.
-pub table rival_drop(own: Kind) -> F64 {
-  :ribbon => 31.0
-  :flag   => 56.0
-  :pick   => 7.0
-}
-
-// How much of the map a friend's guess needs under the river, with two lines of words.
-pub fn rival_depth(own: Kind) -> F64 { rival_drop(own) + 48.0 }

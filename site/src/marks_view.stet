@@ -3,12 +3,13 @@ import ./layout { Placed, Stage }
 import ./marks { Flagpole, Lettering, full_pole, type_size }
 import ./paths { spot, through }
 import ./point { Point }
+import ./rows { half_hem }
 
 pub view Ribbon(pin: Point, width: F64) {
   <g class="ribbon" transform="translate({spot(pin)})">
     <rect class="silk" y="-13" width={width} height="26"/>
     <path class="stitches" d="M0,-9.5h{width}M0,9.5h{width}"/>
-    <path class="hem" d="M0,-19v38M{width},-19v38"/>
+    <path class="hem" d="M0,{-half_hem}v{2.0 * half_hem}M{width},{-half_hem}v{2.0 * half_hem}"/>
   </g>
 }
 

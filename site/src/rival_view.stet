@@ -2,17 +2,19 @@
 // solid, so color isn't needed to tell them apart.
 import ./frame { Frame }
 import ./layout { Stage }
-import ./marks { Lettering, rival_depth, rival_drop }
+import ./marks { Lettering }
 import ./marks_view { Label }
 import ./pair { is_picked }
 import ./paths { spot }
 import ./point { Point }
 import ./river { River }
+import ./rows {
+  caption_top, fits_between, half_rival, half_ring, lower_line, only_line, rival_row, upper_line,
+}
 import ./score { Kind }
 import ./standings { Rival }
 import ./wording
 
-const name_height = 44.0
 const small_type = 14.0
 
 // `own` is the kind of the player's guess.
@@ -26,28 +28,33 @@ pub view RivalGuess(
 ) {
   // A pick's words go under its own river, unless they'd cover the name of the one below.
   lowest = frame.streams[frame.streams.size - 1].source
-  has_room = lowest.y - frame.pin.y > rival_depth(own) + name_height
+  has_room = fits_between(own, lowest.y - frame.pin.y)
   source = if has_room and is_picked(rivers[0], rival.guess) { frame.pin } else { lowest }
-  start = source + Point { y: rival_drop(own) }
+  start = source + Point { y: rival_row(own) }
   width = frame.ribbon_width(rival.guess.given)
+  height = 2.0 * half_rival
 
   match rival.guess.kind {
     :ribbon => <g class="rival" transform="translate({spot(start)})">
       <rect class="rival-silk" y="-6" width={width} height="12"/>
-      <path class="ends" d="M0,-9v18M{width},-9v18"/>
+      <path class="ends" d="M0,{-half_rival}v{height}M{width},{-half_rival}v{height}"/>
     </g>
     :flag => <g class="rival" transform="translate({spot(start)})">
       <path class="trail" d="M0,8h{width}"/>
-      <path class="rival-flag" transform="translate({width})" d="M0,9v-18l15,5.5 -15,5.5"/>
+      <path
+        class="rival-flag"
+        transform="translate({width})"
+        d="M0,{half_rival}v{-height}l15,5.5 -15,5.5"
+      />
     </g>
     :pick => for i, stream in frame.streams key i {
       if is_settled and is_picked(rivers[i], rival.guess) {
         <rect
           class="rival rival-pick"
           x={stream.source.x - 8.0}
-          y={stream.source.y - 13.0}
+          y={stream.source.y - half_ring}
           width={width + 16.0}
-          height="26"
+          height={2.0 * half_ring}
           rx="8"
         />
       }
@@ -55,7 +62,7 @@ pub view RivalGuess(
   }
   if is_settled {
     <Caption
-      top={start + Point { x: width, y: 11.0 }}
+      top={start + Point { x: width, y: caption_top }}
       whose="{rival.name}'s"
       what={wording.of_rival(rivers, rival.guess)}
       stage={stage}
@@ -68,17 +75,17 @@ view Caption(top: Point, whose: Str, what: Str, stage: Stage) {
   words = "{whose} {what}"
 
   if Lettering(top, words, stage).size >= small_type {
-    <Label at={top + Point { y: 18.0 }} words={words} stage={stage} tone="of-rival"/>
+    <Label at={top + Point { y: only_line }} words={words} stage={stage} tone="of-rival"/>
   } else {
     <Label
-      at={top + Point { y: 13.0 }}
+      at={top + Point { y: upper_line }}
       words={whose}
       stage={stage}
       tone="of-rival"
       largest={small_type}
     />
     <Label
-      at={top + Point { y: 29.0 }}
+      at={top + Point { y: lower_line }}
       words={what}
       stage={stage}
       tone="of-rival"
