@@ -1,6 +1,7 @@
-// Whether a river's banks keep its reaches apart. A line can't fork, but water has a width, so two
-// reaches that run side by side are drawn as one, with a branch where they part.
-import ./layout { Layout, Stage, full_width, least_clearance }
+// Whether a river's banks keep its reaches apart. A *reach* is any part of its course. A line can't
+// branch, but water has a width, so two reaches that run side by side are drawn as one, with
+// a *fork* where they part. A *gap* is such a width, in links.
+import ./layout { Layout, Stage, full_width }
 import ./line { Line }
 import ./point { Point }
 
@@ -8,8 +9,13 @@ import ./point { Point }
 // upright phone's, and as low as that of one on its side.
 pub const smallest_stage = Stage { width: 320.0, height: 236.0 }
 
-// On a large map, a small river's water is only about this many links wide.
-pub const finest_gap = 3
+// A scribble is judged for forks at two gaps, of 300 m and 800 m. On a large map, a small river's
+// water is only about as wide as the narrow one.
+pub const narrow_gap = 3
+
+// This is also how far apart the reaches of a made-up river are kept, so water of up to this width
+// suits both kinds of river. A change to it would change the rivers of every journey.
+pub const wide_gap = 8
 
 // Reaches are compared at every fifth joint.
 const pace = 5
@@ -23,15 +29,15 @@ pub fn gap_for(course: Line) -> Gap {
   (full_width(scale) / scale).ceil().to_int_clamped(1, 1000)
 }
 
-// How near the course comes to itself where it has doubled back, in links. A scribble that crosses
+// How near two separate reaches of the course come to each other, in links. A scribble that crosses
 // itself gets the least that a made-up river can have, or less if it would fork in such water.
 pub fn clearance_of(course: Line) -> F64 {
   claim result >= 3.0
   claim every gap in 4..8 { F64(gap) > result or not seems_to_fork(course, gap) }
 
-  // Narrower water forks after a shorter run, so passing at the widest gap says nothing of these.
-  for gap in finest_gap + 1..least_clearance {
-    if has_merged_reaches(course, gap) { return F64(gap - 1) }
+  // Narrower water forks after a shorter run, so passing at the wide gap says nothing of these.
+  for gap in narrow_gap + 1..wide_gap {
+    if has_fork(course, gap) { return F64(gap - 1) }
   }
 
   var nearest = F64(course.length())
@@ -46,7 +52,7 @@ pub fn clearance_of(course: Line) -> F64 {
     }
   }
 
-  max(nearest, F64(least_clearance))
+  max(nearest, F64(wide_gap))
 }
 
 spec fn is_within(a: Point, b: Point, gap: Gap) -> Bool {
@@ -101,13 +107,14 @@ spec fn keep_abreast(
   }
 }
 
-pub fn has_merged_reaches(course: Line, gap: Gap) -> Bool {
+pub fn has_fork(course: Line, gap: Gap) -> Bool {
   claim result == seems_to_fork(course, gap)
 
-  first_merge(course, gap) is not none
+  first_meeting(course, gap) is not none
 }
 
-// Two links that lie side by side. The later is the one that completes a fork.
+// Two links that lie side by side, one from each reach of a fork. The later is the one that
+// completes it.
 pub data Meeting { earlier: Int, later: Int }
 
 pub fn sooner(one: Meeting?, other: Meeting?) -> Meeting? {
@@ -115,7 +122,8 @@ pub fn sooner(one: Meeting?, other: Meeting?) -> Meeting? {
   if other is some(second) and second.later < first.later { other } else { one }
 }
 
-pub fn first_merge(course: Line, gap: Gap) -> Meeting? {
+// Where the first fork that shows at this gap is complete.
+pub fn first_meeting(course: Line, gap: Gap) -> Meeting? {
   claim (result is not none) == seems_to_fork(course, gap)
 
   (last, paces) = (course.length() / pace, (4 * gap).ceil_div(pace))

@@ -7,7 +7,7 @@ import ./scribble { Scribble }
 test "a made-up river that's alone on the smallest map shows both ends, and no fork" {
   var rng = random.new(each(0..6))
   course = make_river(each(Curl.all), each(900, 1800), edit rng).course
-  expect not has_merged_reaches(course, gap_for(course))
+  expect not has_fork(course, gap_for(course))
   expect not hides_source(course, gap_for(course)) and not hides_mouth(course, gap_for(course))
 }
 
@@ -43,7 +43,7 @@ fn drawn_gap(scale: F64, clearance: F64) -> Gap {
 
 test "a scribble that passes at 300 m and 800 m isn't drawn at a width between, at which it forks" {
   course = Scribble.traced("Test", doodle(134)).river().course
-  expect not has_merged_reaches(course, drawn_gap(0.4, clearance_of(course)))
+  expect not has_fork(course, drawn_gap(0.4, clearance_of(course)))
 }
 
 test "a scribble that got a link doesn't seem to fork, at any width that its water is drawn" {
@@ -53,8 +53,6 @@ test "a scribble that got a link doesn't seem to fork, at any width that its wat
     clearance = clearance_of(river.course)
 
     // The water is at its widest when the map has drawn far back.
-    for gap in finest_gap..=drawn_gap(0.01, clearance) {
-      expect not has_merged_reaches(river.course, gap)
-    }
+    for gap in narrow_gap..=drawn_gap(0.01, clearance) { expect not has_fork(river.course, gap) }
   }
 }

@@ -1,10 +1,9 @@
 // Where a course seems to fork, and which two of its reaches run together there.
-import ./banks { Meeting, finest_gap, first_merge, seems_to_fork, sooner }
-import ./layout { least_clearance }
+import ./banks { Meeting, first_meeting, narrow_gap, seems_to_fork, sooner, wide_gap }
 import ./line { Line, first_touch }
 import ./point { Point }
 
-// A reach runs from one link of a course to another.
+// A reach runs from one link of a line to another.
 pub data Reach { from: Int, to: Int }
 pub data Fork { earlier: Reach, later: Reach }
 
@@ -16,14 +15,14 @@ pub fn first_fork(course: Line) -> Fork? {
       or seems_to_fork(course, 8)
       or first_retrace(course.points) is not none)
 
-  merge = sooner(first_merge(course, least_clearance), first_merge(course, finest_gap))
-  reaches_at(try sooner(merge, first_retrace(course.points)), course.points)
+  meeting = sooner(first_meeting(course, wide_gap), first_meeting(course, narrow_gap))
+  reaches_at(try sooner(meeting, first_retrace(course.points)), course.points)
 }
 
 const retraced_links = 25
 
 // A river may cross itself. But one that ran along on top of itself would hide some of its length,
-// and would seem to have a branch.
+// and would seem to fork.
 fn first_retrace(points: [Point]) -> Meeting? {
   var first: Meeting? = none, run = List<Meeting>()
   for earlier in 0..points.size {
@@ -69,5 +68,5 @@ fn Reach.take_in(edit self, link: Int) { (@from, @to) = (min(@from, link), max(@
 fn link_beside(place: Point, near: Int, points: [Point]) -> Int? {
   links = [near, near - 1, near + 1, near - 2, near + 2].filter(link => 0 <= link < points.size)
   closest = try links.min_by(link => points[link].distance(place))
-  if points[closest].distance(place) < F64(least_clearance) { closest } else { none }
+  if points[closest].distance(place) < F64(wide_gap) { closest } else { none }
 }

@@ -119,10 +119,10 @@ fn with_room_for(rival: Guess?, scale: F64, stage: Stage, lifted: F64) -> F64 {
 
 // A river may reach west of its source, or far to the north or south. Its lane then gives way,
 // until those bends have been drawn out.
-fn kept_in_view(lane: Point, reach: Bounds, scale: F64, stage: Stage) -> Point {
+fn kept_in_view(lane: Point, bounds: Bounds, scale: F64, stage: Stage) -> Point {
   margin = 10.0
   Point {
-    x: max(lane.x, margin - reach.left * scale),
-    y: max(min(lane.y, stage.height - margin - reach.bottom * scale), margin - reach.top * scale),
+    x: max(lane.x, margin - bounds.left * scale),
+    y: max(min(lane.y, stage.height - margin - bounds.bottom * scale), margin - bounds.top * scale),
   }
 }

@@ -23,9 +23,6 @@ pub fn Stage.lane(self, number: Int) -> Point {
 // The width that a straight line may take up.
 pub fn Stage.room(self) -> F64 { @width - 2.0 * @pin().x }
 
-// The reaches of a made-up river are always at least this many links apart.
-pub const least_clearance = 8
-
 // How wide a river is at its mouth, where it's widest, with both of its banks.
 pub fn full_width(scale: F64) -> F64 { (6.5 * scale).clamp(3.0, 11.0) + 1.8 }
 

@@ -2,8 +2,8 @@
 // that wanders too.
 import math { pi, tau }
 import random { Rng }
+import ./banks { wide_gap }
 import ./handwriting
-import ./layout { least_clearance }
 import ./line { Line, first_touch }
 import ./point { Point }
 import ./river { Curl, River }
@@ -84,7 +84,7 @@ pub fn reaches_the_coast(course: Line) -> Bool {
 // A change to this check would change the rivers of journeys that are under way.
 fn crowds_itself(points: [Point]) -> Bool {
   for i in 0..points.size {
-    if first_touch(points, i, F64(least_clearance)) is not none { return true }
+    if first_touch(points, i, F64(wide_gap)) is not none { return true }
   }
 
   false

@@ -38,9 +38,7 @@ test "the reaches of a made-up river keep clear of each other" {
   var rng = random.new(each(0..6))
   points = make_river(:tight, 900, edit rng).course.points
   for i, point in points {
-    expect points[min(i + 14, points.size)..].all(
-      later => point.distance(later) >= F64(least_clearance)
-    )
+    expect points[min(i + 14, points.size)..].all(later => point.distance(later) >= F64(wide_gap))
   }
 }
 

@@ -15,14 +15,14 @@ const least_step = 1.5
 
 // A press this near to the line's end carries it on, and a stroke that's shorter than this is a
 // slip.
-pub const reach = 22.0
+pub const fingertip = 22.0
 
 pub fn Pad.new(take path: List<Point> = []) -> Pad { Pad { path } }
 
 pub fn Pad.ink_left(self) -> F64 { max(0.0, F64(most_ink) - path_length(@path)) }
 
 pub fn Pad.press(edit self, place: Point) {
-  if @path.last() is some(end) and end.distance(place) <= reach {
+  if @path.last() is some(end) and end.distance(place) <= fingertip {
     // The pen may have come down behind the end, and a line back to it would be a hidden fold.
     @slack = end.distance(place) + 4.0
     @earlier.push(@path)
@@ -47,7 +47,7 @@ pub fn Pad.move_to(edit self, place: Point) {
 
 // A stray tap doesn't cost the line that it would have replaced.
 pub fn Pad.lift(edit self) {
-  if path_length(@path) < reach or @earlier.last() == @path { @path = @earlier.pop() else [] }
+  if path_length(@path) < fingertip or @earlier.last() == @path { @path = @earlier.pop() else [] }
 }
 
 pub fn Pad.cut_to(edit self, length: F64) {

@@ -4,10 +4,10 @@ import crc
 import json { Json }
 import math { tau }
 import ./banks {
-  finest_gap, gap_for, hides_mouth, hides_source, seems_to_fork, shows_mouth, shows_source,
+  gap_for, hides_mouth, hides_source, narrow_gap, seems_to_fork, shows_mouth, shows_source,
+  wide_gap,
 }
-import ./fork { Reach, first_fork }
-import ./layout { least_clearance }
+import ./fork { Fork, Reach, first_fork }
 import ./line { Line, path_length, shortened, smoothed, spaced_evenly }
 import ./person { Name }
 import ./point { Point }
@@ -17,7 +17,7 @@ import ./river { River, has_clear_source, min_length }
 pub const most_ink = 3000
 
 // A scribble is kept as strides of five links, each of which heads in one of 256 directions. So no
-// code can describe a gap or a fork.
+// code can describe a line that breaks or branches.
 const stride_links = 5
 type Strides = List<u8> where it.size <= most_ink / stride_links
 
@@ -29,7 +29,7 @@ pub Scribble is Json
 
 // A scribble that has several flaws is refused for the first of these, so one that more drawing
 // can't mend is never hidden by one that it can.
-pub type Flaw = doubles_back | hidden_source | too_short | hidden_mouth
+pub type Flaw = fork | hidden_source | too_short | hidden_mouth
 
 // `path` is measured in links.
 pub fn Scribble.traced(name: Name, path: [Point]) -> Scribble {
@@ -43,21 +43,26 @@ fn direction(step: Point) -> u8 {
   u8.wrap((step.angle() / tau * 256.0).round().to_int_clamped(-128, 128))
 }
 
-pub fn Scribble.is_brook(self) -> Bool { @strides.size * stride_links < min_length }
+pub fn Scribble.length(self) -> Int { @strides.size * stride_links }
+pub fn Scribble.is_brook(self) -> Bool { @length() < min_length }
 
 // The pen's own path is the river's handwriting, and the same path relaxed is its course.
 pub fn Scribble.river(self) -> River fails Flaw {
   claim if succeeds { result.length() == 5 * @strides.size }
-  claim if succeeds { not seems_to_fork(result.course, least_clearance) }
-  claim if succeeds { not seems_to_fork(result.course, finest_gap) }
+  claim if succeeds { not seems_to_fork(result.course, wide_gap) }
+  claim if succeeds { not seems_to_fork(result.course, narrow_gap) }
   claim if succeeds { shows_source(result.course, gap_for(result.course)) }
   claim if succeeds { shows_mouth(result.course, gap_for(result.course)) }
 
   if @strides.is_empty() { fail Flaw.too_short }
   pen = @pen()
   course = Line.along(relaxed(pen), pen.length())
-  if first_fork(course) is not none { fail Flaw.doubles_back }
+  if first_fork(course) is not none { fail Flaw.fork }
   gap = gap_for(course)
+
+  // `hides_source` goes by the width of this river's water, but passes over the source's own reach,
+  // and so can miss a tiny curl there. `has_clear_source` is the rule for every river, which looks
+  // closer in. `River.of` applies it too, but can't say which end it refused.
   if hides_source(course, gap) or not has_clear_source(course) { fail Flaw.hidden_source }
   if @is_brook() { fail Flaw.too_short }
   if hides_mouth(course, gap) { fail Flaw.hidden_mouth }
@@ -73,33 +78,28 @@ fn Scribble.pen(self) -> Line {
   require @strides.size > 0
   claim result.length() == 5 * @strides.size
 
-  length = @strides.size * stride_links
-  Line(List.filled_by(length, link => F64(@strides[link / stride_links]) * tau / 256.0))
+  Line(List.filled_by(@length(), link => F64(@strides[link / stride_links]) * tau / 256.0))
 }
 
 // This has a point for each of the pen's.
 fn relaxed(pen: Line) -> List<Point> { smoothed(pen.points, 30) }
 
-// A part of the pen's path, as the shares of its length at which the part starts and ends.
-pub data Stretch { from: F64, to: F64 }
-
-// The earlier and the later of the two reaches that first run together.
-pub fn Scribble.merged_reaches(self) -> (Stretch, Stretch)? {
+// The course's first fork, with its reaches in links of the pen's own path.
+pub fn Scribble.fork(self) -> Fork? {
   if @strides.is_empty() { return none }
   pen = @pen()
   shape = relaxed(pen)
-  fork = try first_fork(Line.along(shape, pen.length()))
-  (stretch_of(fork.earlier, shape), stretch_of(fork.later, shape))
+  found = try first_fork(Line.along(shape, pen.length()))
+  Fork { earlier: as_drawn(found.earlier, shape), later: as_drawn(found.later, shape) }
 }
 
 // Relaxing takes the most out of the sharpest corners, so a link of the course can be some way from
 // the same link of the pen's.
-fn stretch_of(reach: Reach, shape: [Point]) -> Stretch {
-  links = F64(shape.size - 1)
-  link_length = path_length(shape) / links
-  Stretch {
-    from: F64(shortened(shape, F64(reach.from) * link_length).size - 1) / links,
-    to: F64(shortened(shape, F64(reach.to) * link_length).size - 1) / links,
+fn as_drawn(reach: Reach, shape: [Point]) -> Reach {
+  link_length = path_length(shape) / F64(shape.size - 1)
+  Reach {
+    from: shortened(shape, F64(reach.from) * link_length).size - 1,
+    to: shortened(shape, F64(reach.to) * link_length).size - 1,
   }
 }
 

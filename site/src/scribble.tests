@@ -1,5 +1,6 @@
 import random
 import ./doodles { scribbled, straight }
+import ./layout
 
 test "a scribble keeps its length and its shape" {
   river = scribbled([(0.0, 0.0), (300.0, 0.0), (300.0, -100.0)]).river()
@@ -19,13 +20,12 @@ test "a dot, a ring and a fork are each refused" {
   expect scribbled([(0.0, 0.0), (199.0, 0.0)]).river() fails Flaw.too_short
   expect scribbled([(0.0, 0.0), (90.0, 0.0), (90.0, 90.0), (0.0, 90.0), (0.0, 0.0)])
     .river() fails Flaw.hidden_source
-  expect scribbled([(0.0, 0.0), (200.0, 0.0), (100.0, 0.0), (100.0, 100.0)])
-    .river() fails Flaw.doubles_back
+  expect scribbled([(0.0, 0.0), (200.0, 0.0), (100.0, 0.0), (100.0, 100.0)]).river() fails Flaw.fork
 }
 
-test "a hairpin whose two reaches would merge into one band of water is refused" {
+test "a hairpin whose two reaches would be drawn as one band of water is refused" {
   apart = F64(each(0..=6))
-  expect hairpin(apart).river() fails Flaw.doubles_back
+  expect hairpin(apart).river() fails Flaw.fork
 }
 
 test "a hairpin with land between its reaches is a river" {
@@ -42,27 +42,27 @@ fn hairpin(apart: F64) -> Scribble {
 test "a short spur is refused too, whichever way it points" {
   (turn, depth) = (F64(each(0..12)) * 0.55, each(25.0, 32.0, 60.0))
   corners = [(0.0, 0.0), (200.0 + depth, 0.0), (200.0, 0.0), (200.0, 100.0)]
-  expect scribbled(corners.map(((x, y)) => turned(x, y, turn))).river() fails Flaw.doubles_back
+  expect scribbled(corners.map(((x, y)) => turned(x, y, turn))).river() fails Flaw.fork
 }
 
 test "a stub on a scribble that fills the sheet is refused" {
   expect scribbled([
     (0.0, 0.0), (0.0, 430.0), (300.0, 430.0), (300.0, 396.0), (300.0, 430.0), (600.0, 430.0),
-  ]).river() fails Flaw.doubles_back
+  ]).river() fails Flaw.fork
 }
 
 test "a spur of 2.2 km or more is refused, whatever the size of the scribble" {
   (size, depth) = (each(110.0, 222.0, 433.0), each(22.0, 24.0, 27.0, 31.0))
   corners = [(-size, 0.0), (0.0, 0.0), (0.0, depth), (0.0, 0.0), (size, 0.0)]
   turn = each(0.0, 0.9, 1.6)
-  expect scribbled(corners.map(((x, y)) => turned(x, y, turn))).river() fails Flaw.doubles_back
+  expect scribbled(corners.map(((x, y)) => turned(x, y, turn))).river() fails Flaw.fork
 }
 
 // A stride that straddles the tip evenly would hold the two sides apart, and none does here.
 test "a spur of 1.6 km is refused if its sides lie on each other" {
   size = each(110.0, 220.0, 430.0)
   expect scribbled([(-size - 4.0, 0.0), (0.0, 0.0), (0.0, 16.0), (0.0, 0.0), (size, 0.0)])
-    .river() fails Flaw.doubles_back
+    .river() fails Flaw.fork
 }
 
 fn turned(x: F64, y: F64, angle: F64) -> (F64, F64) {
@@ -80,11 +80,7 @@ test "two reaches that flow side by side the same way are refused, unless there'
     (200.0, y),
     (200.0, 60.0),
   ])
-  if is_river {
-    expect scribble.river() succeeds
-  } else {
-    expect scribble.river() fails Flaw.doubles_back
-  }
+  if is_river { expect scribble.river() succeeds } else { expect scribble.river() fails Flaw.fork }
 }
 
 test "an end that the water would join to the river's side is refused, source and mouth alike" {
@@ -106,6 +102,11 @@ test "an end that the water would join to the river's side is refused, source an
   }
 }
 
+test "a large scribble that starts in a tiny curl has a hidden source, and not a hidden mouth" {
+  expect scribbled([(0.0, 0.0), (8.0, 0.0), (8.0, 3.0), (-600.0, 3.0), (-600.0, 400.0)])
+    .river() fails Flaw.hidden_source
+}
+
 // Six loops, which are 80 links apart.
 fn cursive(radius: F64) -> Scribble {
   scribbled(List.filled_by(241, i => {
@@ -117,7 +118,7 @@ fn cursive(radius: F64) -> Scribble {
 test "cursive loops are a river, unless they're so thin that water would fill them" {
   expect cursive(30.0).river() succeeds
   expect cursive(50.0).river() succeeds
-  expect cursive(20.0).river() fails Flaw.doubles_back
+  expect cursive(20.0).river() fails Flaw.fork
 }
 
 test "a sharp corner and a slanting crossing aren't taken for forks" {
@@ -134,7 +135,7 @@ fn corner(side: F64, degrees: F64, turn: F64) -> Scribble {
 test "a corner of 22 degrees is a river and one of 9 isn't, however large it's drawn" {
   (side, turn) = (each(120.0, 251.0, 402.0, 423.0), each(0.0, 0.7, 1.4))
   expect corner(side, 22.0, turn).river() succeeds
-  expect corner(side, 9.0, turn).river() fails Flaw.doubles_back
+  expect corner(side, 9.0, turn).river() fails Flaw.fork
 }
 
 test "a code reads back as its scribble" (scribble: Scribble) {

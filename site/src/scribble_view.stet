@@ -4,7 +4,7 @@ import icons { Icon }
 import page
 import unicode
 import ./desk
-import ./pad { reach }
+import ./pad { fingertip }
 import ./paths
 import ./person { Name }
 import ./point { Point }
@@ -26,7 +26,7 @@ const ink_to_get_clear = 40.0
 
 fn advice(flaw: Flaw, ink_left: F64) -> Str {
   match flaw {
-    :doubles_back => "The two marked reaches run too close together, so it would seem to fork. Cut back takes off the striped one, and all that was drawn after it."
+    :fork => "The two marked reaches run too close together, so it would seem to fork. Cut back takes off the striped one, and all that was drawn after it."
     :hidden_source => "Its source, in the diamond, is hidden by the rest of the river. Draw another that keeps clear of where it starts."
     :too_short => "That's only a brook. Carry on from the ring to make it a river."
     :hidden_mouth if ink_left < ink_to_get_clear => "Its mouth, in the diamond, is hidden by the rest of the river, and the ink is running out. Draw another that ends in the clear."
@@ -46,7 +46,7 @@ pub view ScribbleView() {
   live scribble =
     Scribble.traced(river_name(desk.typed_name), if @is_ready { desk.pad.path } else { [] })
   live flaw = @scribble.flaw()
-  live is_forked = @flaw == Flaw.doubles_back
+  live is_forked = @flaw == Flaw.fork
   live snag = if @is_forked { Snag.of(desk.pad.path) } else { none }
 
   fn keep_room() {
@@ -169,7 +169,7 @@ view Sheet(edit held_pointer: Int?, flaw: Flaw?, snag: Snag?, on.press) {
       <path class="line" d={paths.through(desk.pad.path)}/>
       <circle class="source" cx={source.x} cy={source.y} r="4"/>
       if @held_pointer is none {
-        <circle class="ring" cx={end.x} cy={end.y} r={reach * 0.7}/>
+        <circle class="ring" cx={end.x} cy={end.y} r={fingertip * 0.7}/>
       }
       if flaw == Flaw.hidden_source { <Diamond at={source}/> }
       if flaw == Flaw.hidden_mouth { <Diamond at={end}/> }

@@ -11,7 +11,7 @@ fn runs(reach: [Point], from: (F64, F64), to: (F64, F64)) -> Bool {
 
 test "both sides of a long hairpin are marked, from its tip to where they part" {
   path = through_km([(10.0, 20.0), (50.0, 20.0), (50.0, 20.4), (30.0, 20.4), (30.0, 35.0)])
-  expect Scribble.traced("Test", path).river() fails Flaw.doubles_back
+  expect Scribble.traced("Test", path).river() fails Flaw.fork
   snag = snag_in(path)
   expect runs(snag.earlier, (30.0, 20.0), (50.0, 20.0))
   expect runs(snag.later, (50.0, 20.4), (30.0, 20.4))
@@ -19,7 +19,7 @@ test "both sides of a long hairpin are marked, from its tip to where they part" 
 
 test "both sides of a spur of 2.5 km are marked" {
   path = through_km([(10.0, 20.0), (30.0, 20.0), (30.0, 17.5), (30.0, 20.0), (50.0, 20.0)])
-  expect Scribble.traced("Test", path).river() fails Flaw.doubles_back
+  expect Scribble.traced("Test", path).river() fails Flaw.fork
   snag = snag_in(path)
   expect runs(snag.earlier, (30.0, 20.0), (30.0, 17.5))
   expect runs(snag.later, (30.0, 17.5), (30.0, 20.0))
@@ -48,7 +48,7 @@ test "a mark is in its place after many sharp corners" {
   expect runs(snag.later, (65.0, 15.0), (65.0, 10.0))
 }
 
-fn seems_forked(path: [Point]) -> Bool { traced(path).flaw() == Flaw.doubles_back }
+fn seems_forked(path: [Point]) -> Bool { traced(path).flaw() == Flaw.fork }
 
 test "every doodle that's refused as a fork has two marked reaches, which lie side by side" {
   set_time_limit(120s)
@@ -92,8 +92,9 @@ test "a cut takes a little more, if that leaves the mouth clear" {
 test "a cut leaves no fork even if the shorter line has one that the longer didn't" {
   path = doodle(758)
   snag = snag_in(path)
-  (_, later) = traced(path).merged_reaches() else panic("it should seem to fork")
-  expect snag.kept < later.from * path_length(path) - 30.0
+  scribble = traced(path)
+  fork = scribble.fork() else panic("it should seem to fork")
+  expect snag.kept < F64(fork.later.from) / F64(scribble.length()) * path_length(path) - 30.0
   cut = shortened(path, snag.kept)
   expect not seems_forked(cut) and cut[cut.size - 1].distance(snag.later[0]) < 30.0
 }
