@@ -6,7 +6,8 @@ import ./line { Length }
 import ./matches { Link, Rivers, Scorecard, Shortening }
 import ./person { Name }
 import ./score { Guess, Kind }
-import ./scribble { Scribble, checksum }
+import ./scribble { Scribble }
+import ./seal { checksum, sealed, unsealed }
 
 pub type Refusal = damaged | other_rivers | impossible_guess
 
@@ -34,11 +35,6 @@ pub fn write(link: Link, rounds: [Round]) -> Text {
       :scribble(scribble) => scribble.code()
     },
   ])
-}
-
-fn sealed(parts: [Text]) -> Text {
-  body = parts.join(".")
-  "{body}.{checksum(body)}"
 }
 
 // Another browser's arithmetic, or another version of the page, might make other rivers of a seed.
@@ -87,9 +83,7 @@ fn check(guesses: [Guess], rounds: [Round]) fails Refusal {
 
 // The link, and the fingerprint of its rivers in the sender's browser.
 fn parse(code: Str) -> (Link, Text)? {
-  (body, sum) = code.cut_last('.')
-  if checksum(body) != try sum { return none }
-  parts = body.split('.').list()
+  parts = try unsealed(code)
   [name, sender, shortening, guesses, theirs, ..] = parts else return none
   card = Scorecard {
     name: try Name.of(try (try decoded(name)).utf8()),

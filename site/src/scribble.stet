@@ -12,6 +12,7 @@ import ./line { Line, path_length, shortened, smoothed, spaced_evenly }
 import ./person { Name }
 import ./point { Point }
 import ./river { River, has_clear_source, min_length }
+import ./seal { sealed, unsealed }
 
 // This keeps a link under about a thousand characters.
 pub const most_ink = 3000
@@ -106,21 +107,15 @@ fn as_drawn(reach: Reach, shape: [Point]) -> Reach {
 // Tells this course from others, whatever it's called.
 pub fn Scribble.id(self) -> Text { crc.crc32(0, @strides).hex(8) }
 
-// The last part is a checksum, since a link that was cut short could pass for a shorter river.
 pub fn Scribble.code(self) -> Text {
-  body = "{codec.base64_url(@name)}.{codec.base64_url(@strides)}"
-  "{body}.{checksum(body)}"
+  sealed([codec.base64_url(@name), codec.base64_url(@strides)])
 }
 
-pub fn checksum(body: Str) -> Text { crc.crc32(0, body).hex(8) }
-
 pub fn Scribble.read(code: Str) -> Scribble? {
-  (body, sum) = code.cut_last('.')
-  if checksum(body) != try sum { return none }
-  (name, strides) = body.cut('.')
+  [name, strides] = try unsealed(code) else return none
   name_bytes = try codec.from_base64_exact(name, codec.base64_url_safe)
   Scribble {
     name: try Name.of(try name_bytes.utf8()),
-    strides: try Strides.of(try codec.from_base64_exact(try strides, codec.base64_url_safe)),
+    strides: try Strides.of(try codec.from_base64_exact(strides, codec.base64_url_safe)),
   }
 }
