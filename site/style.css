@@ -1,4 +1,5 @@
 @import "stet/look";
+@import "./round.css";
 
 @palette { color: #b93c28; gray: warm }
 
@@ -54,32 +55,6 @@ dialog p { overflow-wrap: anywhere }
   nav a { padding-block: 0.3rem; border-bottom: 2px solid transparent; color: var(--faint-ink); text-decoration: none }
   nav a:hover, nav a[aria-current] { color: var(--ink) }
   nav a[aria-current] { border-color: var(--ribbon) }
-}
-
-/* The stage takes whatever room the panel under it leaves. */
-.game { display: grid; grid-template: minmax(12rem, 1fr) auto auto / minmax(0, 1fr) }
-.game .primary { min-height: 2.75rem; padding-inline: clamp(0.5rem, 8vw - 1rem, 1.25rem); font-size: clamp(0.875rem, 4vw, 1rem) }
-
-/* With large type, the panel's height depends on what wraps, so the stage sets its own. */
-@media (width < 20rem) {
-  .game { grid-template-rows: auto auto 1fr }
-}
-
-/* This has a row of its own under the map, so that it never hides a river. */
-.cartouche {
-  grid-row: 2;
-  display: flex;
-  align-items: center;
-  gap: 0.75rem;
-  margin: 0;
-  padding: 0.35rem 1.5rem 0;
-  border-top: 1px solid var(--rule);
-  color: var(--faint-ink);
-  font-size: 0.875rem;
-  line-height: 1.2;
-
-  @media (width < 56rem) { padding-inline: 1rem }
-  @media (width < 26rem) { padding-inline: 0.5rem }
 }
 
 /* A screen that's read from top to bottom. */

@@ -6,7 +6,7 @@ import ./line { Line }
 import ./point { Point }
 
 // The water is widest, for the size of its river, on the smallest map. This is as narrow as an
-// upright phone's, and as low as that of one on its side.
+// upright phone's, and as low as site/round.css leaves it at 320 by 568.
 pub const smallest_stage = Stage { width: 320.0, height: 236.0 }
 
 // A scribble is judged for forks at two gaps, of 300 m and 800 m. On a large map, a small river's
