@@ -6,7 +6,7 @@ import ./journey
 import ./logbook { Logbook }
 import ./logbooks { log_guesses, logbook_at, logbook_of }
 import ./playing { give_name, guess_links, play_percents, remove_match, rename_player }
-import ./reading { listed, match_link, saved_book, standing_rows }
+import ./reading { headline, listed, match_link, saved_book, standing_rows }
 import ./tabs { record_of, still_tab }
 
 with test_tabs
@@ -42,6 +42,20 @@ test "Ann gets full marks, and Bob answers her link with one ribbon that's a ten
   give_name(bob, "Bob")
   expect standing_rows(bob) == ["1 Ann 1000", "2 Bob that's you 980"]
   expect match_link(bob) == bobs_reply
+}
+
+test "the example in README.md runs as shown" {
+  set_time_limit(120s)
+  tab = still_tab(anns_link)
+  expect headline(tab) == "How long is the Ellenne?"
+  for _ in 0..40 { tab.press("left") }
+  for _ in 0..11 { tab.press("shift+right") }
+  tab.press("enter")
+  expect headline(tab) == "7% short" and tab.texts(css(".points strong")) == ["86"]
+  expect tab.texts(css(".label"))
+    == ["Your ribbon, 110.1 km", "Ann's ribbon, 118.6 km · 100 points", "Ellenne, 118.6 km"]
+  tab.click("Next river")
+  expect tab.is_visible("Round 2 of 10")
 }
 
 test "Bob's open reply doesn't undo a removal when Ann changes her name, but a reload does" {
